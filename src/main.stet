@@ -2,6 +2,7 @@ import cli
 import io
 import system
 import ./shape_file
+import ./solid { Solid }
 
 // Estimates how often a convex die lands on each face, by simulating throws onto a table.
 data Options {
@@ -12,8 +13,8 @@ Options is cli.Cli { file as "FILE" }
 
 fn run(options: Options) -> Text {
   input = io.reader_or_stdin(options.file.path()).read_all()
-  corners = shape_file.parse(input.utf8_lossy())
-  "{corners.size} corners\n"
+  die = Solid.new(shape_file.parse(input.utf8_lossy()))
+  "{die.points.size} corners, {die.faces.size} faces\n"
 }
 
 fn report_error(exit_code: u8, message: Str) -> u8 {
@@ -26,6 +27,7 @@ fn main() -> u8 {
     return match e {
       io.Error(reason) => report_error(2, "{reason}")
       shape_file.BadLine(line) => report_error(1, "{line}")
+      solid.NotSolid(reason) => report_error(1, "{reason}")
     }
   }
 

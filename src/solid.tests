@@ -1,0 +1,43 @@
+import vectors { vec3 }
+import ./samples { Sample, solid_of }
+
+fn face_names(solid: Solid) -> List<Text> { solid.faces.map(face => solid.face_name(face)) }
+
+test "a wedge has five faces" {
+  wedge = Sample.wedge.solid()
+  expect face_names(wedge) == ["A B C D", "A B E", "A D E F", "B C E F", "C D F"]
+  expect wedge.faces[0].area == 24.0 * 16.0
+  expect wedge.faces[0].normal == vec3(0.0, 0.0, -1.0)
+  expect wedge.faces[0].center == vec3(12.0, 8.0, 0.0)
+}
+
+test "a dodecahedron with rounded coordinates has twelve pentagons" {
+  expect Sample.d12.solid().faces.map(face => face.corners.size) == List.filled(12, 5)
+}
+
+test "each sample obeys Euler's formula" {
+  solid = each(Sample.all).solid()
+  edges = solid.faces.sum(face => face.edges.size) / 2
+  expect solid.points.size - edges + solid.faces.size == 2
+}
+
+test "a corner that's repeated, or is on an edge or a face, adds no face" {
+  extra = each("X 0 0 0", "X 8 0 0", "X 8 -0.001 -0.001", "X 8 8 0", "X 8 8 0.01", "X 8 8 -0.004")
+  expect solid_of(Sample.cube.file() + extra).faces.size == 6
+  expect solid_of(extra + "\n" + Sample.cube.file()).faces.size == 6
+}
+
+test "a low point on a face splits it" {
+  expect solid_of(Sample.cube.file() + "X 8 8 -0.1").faces.size == 9
+}
+
+test "a shape that isn't a convex solid is refused" {
+  expect solid_of("") fails NotSolid.too_few_corners
+  expect solid_of("A 0 0 0\nB 1 0 0\nC 0 1 0") fails NotSolid.too_few_corners
+  expect solid_of("A 1 1 1\nB 1 1 1\nC 1 1 1\nD 1 1 1") fails NotSolid.too_small
+  expect solid_of("A 0 0 0\nB 1 1 1\nC 2 2 2\nD 3 3 3") fails NotSolid.too_thin
+  expect solid_of("A 0 0 0\nB 1 0 0\nC 0 1 0\nD 1 1 0") fails NotSolid.too_thin
+  expect solid_of("A 0 0 0\nB 1 0 0\nC 0 1 0\nD 0 0 0.004") fails NotSolid.too_thin
+  expect solid_of("A 1 0 0\nB 0 1 0\nC 0 0 1\nD 0.3 0.3 0.4") fails NotSolid.too_thin
+  expect solid_of(Sample.cube.file() + "X 8 8 0.1") fails NotSolid.dented("X")
+}
