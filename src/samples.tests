@@ -1,4 +1,6 @@
 // The sample dice, for the tests of other modules.
+import ./body { Body }
+import ./mass { Mass }
 import ./shape_file
 import ./solid { Solid }
 
@@ -14,3 +16,10 @@ pub fn Sample.file(self) -> Text {
 pub fn Sample.solid(self) -> Solid { solid_of(@file()) }
 
 pub fn solid_of(text: Str) -> Solid { Solid.new(shape_file.parse(text)) }
+
+pub fn Sample.body(self) -> Body { body_of(@file()) }
+
+pub fn body_of(text: Str) -> Body {
+  solid = solid_of(text)
+  Body.new(solid, Mass.of(solid))
+}

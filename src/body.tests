@@ -1,0 +1,44 @@
+import ./samples { Sample, body_of }
+
+fn lying_on(die: Body, face: Int) -> Motion {
+  pole = die.footings[face].pole
+  still = Vec3.zero<F32>()
+  Motion { height: 1.0 / pole.length(), up: -pole / pole.length(), velocity: still, spin: still }
+}
+
+test "a die that lies still on a face rests there" {
+  die = each(Sample.barrel, Sample.cube, Sample.d12, Sample.wedge).body()
+  for face in 0..die.footings.size { expect die.resting_face(lying_on(die, face)) == face }
+}
+
+test "a leaning block doesn't rest on either end" {
+  solid = Sample.leaning.solid()
+  die = Sample.leaning.body()
+  for index, face in solid.faces {
+    is_end = solid.face_name(face) is "A B C D" | "E F G H"
+    expect die.resting_face(lying_on(die, index)) == if is_end { none } else { index }
+  }
+}
+
+test "a cube isn't at rest in the air, on an edge, or with the energy to tip over" {
+  die = Sample.cube.body()
+  flat = lying_on(die, 0)
+  edge_height = F32(2.0 / 3.0).sqrt()
+  on_edge = (flat.up + lying_on(die, 1).up).normalize_or_zero()
+  tipping_speed = (2.0 * (edge_height - flat.height)).sqrt()
+  sideways = lying_on(die, 1).up
+
+  expect die.resting_face(Motion { ..flat, height: 3.0 }) is none
+  expect die.resting_face(Motion { ..flat, height: edge_height, up: on_edge }) is none
+  expect die.resting_face(Motion { ..flat, velocity: sideways * tipping_speed }) is none
+  expect die.resting_face(Motion { ..flat, spin: sideways * 1.5 }) is none
+  expect die.resting_face(Motion { ..flat, velocity: sideways * (tipping_speed / 2.0) }) == 0
+}
+
+test "the file's unit of length makes no difference" {
+  unit = each("e-29", "e0", "e29")
+  die = body_of("A 0 0 0\nB 1{unit} 0 0\nC 0 2{unit} 0\nD 0 0 3{unit}")
+  expected = body_of("A 0 0 0\nB 1 0 0\nC 0 2 0\nD 0 0 3")
+  expect (die.inertia - expected.inertia).length() < 1e-6
+  for index, corner in die.corners { expect (corner - expected.corners[index]).length() < 1e-6 }
+}
