@@ -15,7 +15,7 @@ pub type Vector = Vec3<F32>
 pub data Motion {
   height: F32,  // of the center of mass
   up: Vector,
-  velocity: Vector,
+  velocity: Vector,  // the average over the next time step, so half a step of gravity is in it
   spin: Vector,
 }
 
@@ -32,7 +32,8 @@ pub data Footing {
   // through the face whose pole has the largest dot product with it.
   pole: Vector,
 
-  // With less energy than this, the die can't tip off the face. It's none if it can't stand there.
+  // With less energy than this, the die can't tip off the face. It's none if the die can't stand
+  // there, or is too finely balanced to tell.
   rest_energy: F32?,
 }
 
@@ -45,24 +46,24 @@ pub fn Body.new(solid: Solid, mass: Mass) -> Body {
     mass.along_axes(face.normal) * (radius / face.normal.dot(face.center - mass.center))
   })
 
+  lifts = List.filled_by(poles.size, i => tipping_lift(corners, solid.faces[i], poles[i], poles))
+  time_step = choose_time_step(inertia, lifts)
+
   Body {
     corners: corners.map(corner => corner.to_f32()),
     inertia: inertia.to_f32(),
     inverse_inertia: (vec3(1.0, 1.0, 1.0) / inertia).to_f32(),
-
-    // A slender die can spin faster, and needs shorter steps to turn by as little in each.
-    time_step: F32(min(inertia.x, min(inertia.y, inertia.z)).sqrt() / 16.0),
-    footings: List.filled_by(poles.size, index => Footing {
-      pole: poles[index].to_f32(),
-      rest_energy: rest_energy(corners, solid.faces[index], poles, index),
+    time_step: F32(time_step),
+    footings: List.filled_by(poles.size, i => Footing {
+      pole: poles[i].to_f32(),
+      rest_energy: rest_energy(1.0 / poles[i].length(), lifts[i], time_step),
     }),
   }
 }
 
-// To tip over an edge, the die has to lift its center above it, so at least as high as the edge is
-// far from the center. Only half of that lift is allowed, to leave room for the steps' errors.
-fn rest_energy(corners: [Vec3<F64>], face: Face, poles: [Vec3<F64>], index: Int) -> F32? {
-  pole = poles[index]
+// Returns how far a die that lies on this face has to lift its center to tip over an edge, or none
+// if it falls over by itself. Above an edge, the center is as high as the edge is far from it.
+fn tipping_lift(corners: [Vec3<F64>], face: Face, pole: Vec3<F64>, poles: [Vec3<F64>]) -> F64? {
   is_center_over_face = poles.all(other => other.dot(pole) <= pole.dot(pole))
   if not is_center_over_face { return none }
 
@@ -70,13 +71,32 @@ fn rest_energy(corners: [Vec3<F64>], face: Face, poles: [Vec3<F64>], index: Int)
     shapes.closest_point_on_segment(Vec3.zero(), corners[from], corners[to]).length()
   })
 
-  tipping_height = distances.min() else panic("a face has edges")
-  resting_height = 1.0 / pole.length()
-  F32((resting_height + tipping_height) / 2.0)
+  (distances.min() else panic("a face has edges")) - 1.0 / pole.length()
 }
 
+// A slender die can spin faster, and needs shorter steps to turn by as little in each. A finely
+// balanced face needs them too, or their errors would tip the die off it.
+fn choose_time_step(inertia: Vec3<F64>, lifts: [F64?]) -> F64 {
+  longest = min(inertia.x, min(inertia.y, inertia.z)).sqrt() / 16.0
+  var time_step = longest
+  for face_lift in lifts {
+    if face_lift is some(lift) and lift > 0.0 { time_step = min(time_step, lift.sqrt()) }
+  }
+
+  max(time_step, longest / 8.0)
+}
+
+// The margin allows for errors that grow with the die's speed, and for those of a lying die.
+fn rest_energy(resting_height: F64, face_lift: F64?, time_step: F64) -> F32? {
+  lift = try face_lift
+  margin = max(lift / 2.0, time_step * time_step / 4.0)
+  if margin < lift { F32(resting_height + lift - margin) } else { none }
+}
+
+// The velocity belongs to the middle of the next time step, so the height is taken there too.
 pub fn Body.energy(self, motion: Motion) -> F32 {
-  motion.height + (motion.velocity.length_squared() + motion.spin.dot(@inertia * motion.spin)) / 2.0
+  height = motion.height + motion.velocity.dot(motion.up) * @time_step / 2.0
+  height + (motion.velocity.length_squared() + motion.spin.dot(@inertia * motion.spin)) / 2.0
 }
 
 // Returns the face that's directly below the center of mass.

@@ -19,9 +19,8 @@ pub data Experiment {
 pub type Outcome = face(Size) | unsettled
 
 // In a tick, a die either takes one impulse from the table or moves for one time step. It's tested
-// for rest after each round of ticks. A lying die repeats a short cycle of ticks, and a prime
-// number makes sure that the test doesn't always meet the same point of that cycle.
-pub const ticks_per_round = 31
+// for rest after each round of ticks.
+pub const ticks_per_round = 32
 
 // A die moves on after this many impulses in a row. What they left undone is mended by the next.
 pub const max_impulses = 4

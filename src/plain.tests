@@ -1,0 +1,128 @@
+import ./samples { Sample }
+
+type Tenths = Int where 0 <= it <= 10
+type SomeTenths = Int where 1 <= it <= 10
+
+const still = vec3<F32>(0.0, 0.0, 0.0)
+
+fn table_of(bounce: Tenths, friction: Tenths) -> Table {
+  Table { bounce: F32(bounce) / 10.0, friction: F32(friction) / 5.0 }
+}
+
+fn lowest_corner_height(motion: Motion, body: Body) -> F32 {
+  motion.height + (body.corners.map(corner => corner.dot(motion.up)).min() else panic("no corners"))
+}
+
+test "in the air, a die falls freely and keeps its angular momentum" (sample: Sample, seed: Int) {
+  body = sample.body()
+  start = model.launch(seed, 0)
+  var die = Die { motion: start }
+  for _ in 0..2 { die.tumble(body, table_of(5, 5)) }
+
+  steps = F32(2 * model.ticks_per_round)
+  drop = body.time_step * body.time_step * steps * (steps - 1.0) / 2.0
+  (before, after) = (body.inertia * start.spin, body.inertia * die.motion.spin)
+  expect (start.height - drop - die.motion.height).abs() < 1e-3
+  expect (after.length() - before.length()).abs() < 1e-4
+  expect (after.dot(die.motion.up) - before.dot(start.up)).abs() < 1e-4
+  expect (body.energy(die.motion) - body.energy(start)).abs() < 1e-2
+}
+
+test "a corner rises as fast as the die's velocity and spin say" (sample: Sample, seed: Int) {
+  body = Body { ..sample.body(), time_step: 0.002 }
+  start = model.launch(seed, 0)
+  var motion = copy start
+  fly(edit motion, body)
+  for corner in body.corners {
+    rise = motion.height - start.height + corner.dot(motion.up - start.up)
+    expected = (start.velocity + start.spin.cross(corner)).dot(start.up)
+    expect (rise / 0.002 - expected).abs() < 0.02
+  }
+}
+
+test "a die that's dropped squarely on a corner rebounds by the square of the bounce" {
+  bounce: Tenths = each(0, 3, 7, 10)
+  table = table_of(bounce, 0)
+  body = Body { ..Sample.cube.body(), time_step: 0.002 }
+  var die = Die {
+    motion: Motion { height: 2.0, up: -body.corners[0], velocity: still, spin: still },
+  }
+
+  while die.impulses == 0 { die.tick(body, table) }
+
+  var peak: F32 = 0.0
+  for _ in 0..800 {
+    die.tick(body, table)
+    peak = max(peak, die.motion.height)
+  }
+
+  expect (peak - 1.0 - table.bounce * table.bounce).abs() < 0.005
+}
+
+test "a sliding die slows by the friction times gravity" {
+  table = table_of(5, each(0, 1, 2))
+  body = Sample.cube.body()
+  down = body.footings[0].pole
+  forward = body.footings[1].pole.normalize_or_zero()
+  height = 1.0 / down.length()
+  var die = Die {
+    motion: Motion { height, up: -down * height, velocity: forward * 3.0, spin: still },
+  }
+
+  var time: F32 = 0.0
+  while time < 4.0 {
+    die.tick(body, table)
+    if die.impulses == 0 { time += body.time_step }
+  }
+
+  expect (die.motion.velocity.length() - (3.0 - table.friction * time)).abs() < 0.03
+}
+
+test "the table only pushes a die that touches it, and never makes it livelier" (
+  sample: Sample,
+  seed: Int,
+  bounce: Tenths,
+  friction: Tenths,
+) {
+  body = sample.body()
+  var die = Die { motion: model.launch(seed, 0) }
+  for _ in 0..1000 {
+    before = die.motion
+    die.tick(body, table_of(bounce, friction))
+    if die.impulses == 0 { continue }
+
+    // No corner is farther than 1 from the center, so this is the farthest that one can move.
+    reach = (before.velocity.length() + before.spin.length()) * body.time_step
+    gap = lowest_corner_height(before, body)
+    lifted = max(-gap, 0.0)
+    step_error = body.time_step * body.time_step / 2.0
+    expect -0.1 < gap <= reach
+    expect (die.motion.velocity - before.velocity).dot(before.up) > -1e-5
+    expect body.energy(die.motion) <= body.energy(before) + lifted + step_error
+  }
+}
+
+test "a die goes on to lie flat on the face that it was counted for" (
+  sample: Sample,
+  seed: Int,
+  bounce: Tenths,
+  friction: SomeTenths,
+) {
+  body = sample.body()
+  table = table_of(bounce, friction)
+  outcome = roll_one(Experiment { body, table, seed, max_rounds: 400 }, 0)
+  :face(face) = outcome else panic("the die didn't settle")
+
+  var die = Die { motion: model.launch(seed, 0) }
+  for _ in 0..500 { die.tumble(body, table) }
+
+  heights = body.corners.map(corner => die.motion.height + corner.dot(die.motion.up))
+  for corner in sample.solid().faces[face].corners { expect heights[corner].abs() < 0.005 }
+}
+
+test "a die is unsettled if it slides for ever, or its time runs out" {
+  cube = Experiment { body: Sample.cube.body(), table: table_of(5, 2), seed: 1, max_rounds: 100 }
+  expect not roll(cube, 0, 5).has(:unsettled)
+  expect roll(Experiment { ..cube, table: table_of(5, 0) }, 0, 5) == List.filled(5, :unsettled)
+  expect roll(Experiment { ..cube, max_rounds: 1 }, 0, 5) == List.filled(5, :unsettled)
+}
