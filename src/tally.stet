@@ -1,0 +1,54 @@
+// Counts the outcomes of throws, and estimates shares from the counts.
+import ./model { Outcome }
+
+pub type Tally {
+  pub readonly by_face: List<Size>,
+  pub readonly unsettled: Size,
+  pub readonly throws: Size,
+}
+  // Every throw is counted once, either for a face or as unsettled.
+  claim @by_face.sum() + @unsettled == @throws
+
+pub fn Tally.of(outcomes: [Outcome], faces: Size) -> Tally {
+  claim result.throws == outcomes.size and result.by_face.size == faces
+  claim result.unsettled == outcomes.count(outcome => outcome is :unsettled)
+  claim every face in 0..faces {
+    result.by_face[face] == outcomes.count(outcome => outcome is :face(down) and down == face)
+  }
+
+  var by_face = List<Size>.filled(faces, 0), unsettled: Size = 0
+  for outcome in outcomes {
+    match outcome {
+      :face(face) => by_face[face] += 1
+      :unsettled => unsettled += 1
+    }
+  }
+
+  Tally { by_face, unsettled, throws: outcomes.size }
+}
+
+pub data Estimate {
+  share: F64,
+  standard_error: F64,
+  low: F64,  // the ends of the 95% confidence interval
+  high: F64,
+}
+
+// The interval is Wilson's. Unlike two standard errors each way, it doesn't claim that a face that
+// never came up is impossible.
+pub fn estimate(count: Size, throws: Size) -> Estimate {
+  require 0 < throws, count <= throws
+
+  z = 1.959964
+  n = F64(throws)
+  share = F64(count) / n
+  variance = share * (1.0 - share) / n
+  middle = share + z * z / (2.0 * n)
+  reach = z * (variance + z * z / (4.0 * n * n)).sqrt()
+  Estimate {
+    share,
+    standard_error: variance.sqrt(),
+    low: if count == 0 { 0.0 } else { (middle - reach) / (1.0 + z * z / n) },
+    high: if count == throws { 1.0 } else { (middle + reach) / (1.0 + z * z / n) },
+  }
+}
