@@ -1,20 +1,42 @@
 import cli
 import io
 import system
+import ./body { Body }
+import ./mass { Mass }
+import ./model { Bounce, Experiment, Friction, Table }
+import ./plain
+import ./report
 import ./shape_file
 import ./solid { Solid }
+import ./tally { Tally }
+
+type Count = Int where it >= 1
 
 // Estimates how often a convex die lands on each face, by simulating throws onto a table.
 data Options {
   file: cli.FileOrDash,  // the die's shape, with a line such as `A 0 12.5 -3` for each corner
+  throws: Count = 10_000,  // how many times to throw it
+  bounce: Bounce = 0.4,  // the share of its speed that a corner keeps in a bounce, from 0 to 1
+  friction: Friction = 0.4,  // the coefficient of friction between the die and the table
+  seed: Int = 1,  // the same seed gives the same throws
+  max_steps: Count = 300_000,  // call a throw unsettled after this many moves and impulses
 }
 
-Options is cli.Cli { file as "FILE" }
+Options is cli.Cli { file as "FILE", throws as "-n --throws" }
 
 fn run(options: Options) -> Text {
   input = io.reader_or_stdin(options.file.path()).read_all()
   die = Solid.new(shape_file.parse(input.utf8_lossy()))
-  "{die.points.size} corners, {die.faces.size} faces\n"
+  die_mass = Mass.of(die)
+  experiment = Experiment {
+    body: Body.new(die, die_mass),
+    table: Table { bounce: options.bounce, friction: options.friction },
+    seed: options.seed,
+    max_rounds: options.max_steps.ceil_div(model.ticks_per_round),
+  }
+
+  counts = Tally.of(plain.roll(experiment, 0, options.throws), die.faces.size)
+  report.write(die, die_mass, experiment, counts)
 }
 
 fn report_error(exit_code: u8, message: Str) -> u8 {

@@ -4,7 +4,7 @@ import ./body { Body, Motion, Vector }
 import ./model { Experiment, Outcome, Table }
 
 // Returns the outcomes of `count` throws, starting with the one numbered `first`.
-pub fn roll(experiment: Experiment, first: Size, count: Size) -> List<Outcome> {
+pub fn roll(experiment: Experiment, first: Int, count: Size) -> List<Outcome> {
   List.filled_by(count, index => roll_one(experiment, first + index))
 }
 

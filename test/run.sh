@@ -3,5 +3,25 @@
 set -eu
 dice=$(dirname "$0")/../dice
 
-"$PROGRAM" "$dice/cube.die" > out
-grep -q '8 corners' out
+# Prints the first column of a report's table: each face's count, and then the unsettled throws.
+counts() {
+  awk '$2 ~ /%$/ { gsub(",", "", $1); print $1 }' "$1"
+}
+
+for die in "$dice"/*.die; do
+  "$PROGRAM" "$die" > report
+  grep -q 'Real materials may behave differently' report
+  test "$(counts report | awk '{ total += $1 } END { print total }')" = 10000
+  test "$(counts report | tail -n 1)" = 0
+done
+
+# A fair die's counts pass a chi-squared test, whose limit is exceeded once in a thousand times.
+expect_fair() {
+  "$PROGRAM" "$dice/$1" --throws 60000 > report
+  counts report | sed '$d' | awk -v die="$1" -v faces="$2" -v limit="$3" '
+    { expected = 60000 / faces; score += ($1 - expected) ^ 2 / expected }
+    END { if (NR != faces || score > limit) { print die " is unfair: " score; exit 1 } }'
+}
+
+expect_fair cube.die 6 20.5
+expect_fair d12.die 12 31.3

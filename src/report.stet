@@ -1,0 +1,83 @@
+// Words the result of a run.
+import unicode
+import ./mass { Mass }
+import ./model { Experiment }
+import ./solid { Solid }
+import ./tally { Tally }
+
+const caveat = """
+  Real materials may behave differently. These are the odds of a rigid die of even density, with
+  sharp corners, on a simulated table. The errors above are only those of sampling, and leave out
+  the model's own, so roll a prototype before you pay for a mold.
+  """
+
+const unsettled_advice = """
+  Some throws didn't come to rest in time, so the faces' shares may be too low. Try more friction,
+  less bounce or a higher --max-steps.
+  """
+
+pub fn write(solid: Solid, mass: Mass, experiment: Experiment, counts: Tally) -> Text {
+  require counts.throws > 0
+
+  var sections: List<Text> = [
+    describe_die(solid, mass),
+    describe_run(experiment, counts),
+    shares_table(solid, experiment, counts),
+  ]
+  if counts.unsettled > 0 { sections.push(unsettled_advice) }
+  sections.join("\n\n") + "\n\n{caveat}\n"
+}
+
+fn describe_die(solid: Solid, mass: Mass) -> Text {
+  length = solid.length
+  moments = [mass.moments.x, mass.moments.y, mass.moments.z].sorted_by(moment => moment)
+  """
+    A die with {solid.points.size} corners and {solid.faces.size} faces
+    Volume: {measurements([mass.volume], length * length * length)}
+    Center of mass: {measurements([mass.center.x, mass.center.y, mass.center.z], length)}
+    Principal moments of inertia, per unit of mass: {measurements(moments, length * length)}
+    """
+}
+
+// Writes numbers with the decimals that would give `scale` five digits, so any unit of length
+// suits.
+fn measurements(numbers: [F64], scale: F64) -> Text {
+  places = (4.0 - scale.log10().floor()).to_int_clamped(0, 100)
+  zero = F64(0).to_fixed(places)
+  texts = numbers.map(number => number.to_fixed(places))
+  texts.map(text => if text == "-{zero}" { zero } else { text }).join(", ")
+}
+
+fn describe_run(experiment: Experiment, counts: Tally) -> Text {
+  throws = if counts.throws == 1 { "1 throw" } else { "{counts.throws.with_commas()} throws" }
+  table = experiment.table
+  "{throws}, with bounce {table.bounce}, friction {table.friction} and seed {experiment.seed}"
+}
+
+fn shares_table(solid: Solid, experiment: Experiment, counts: Tally) -> Text {
+  require counts.throws > 0
+
+  var rows: List<List<Text>> = [["Throws", "Share", "Std. error", "95% interval", "Face down"]]
+  for index, face in solid.faces {
+    can_rest = experiment.body.footings[index].rest_energy is not none
+    label = solid.face_name(face) + if can_rest { "" } else { " (tips over)" }
+    rows.push(share_row(label, counts.by_face[index], counts.throws))
+  }
+
+  rows.push(share_row("(unsettled)", counts.unsettled, counts.throws))
+  unicode.format_table(rows, [:right, :right, :right, :right, :left]).trim_end()
+}
+
+fn share_row(label: Str, count: Size, throws: Size) -> List<Text> {
+  found = tally.estimate(count, throws)
+  places = max(2, "{throws}".size / 2)  // A hundred times the throws earns one more digit.
+  [
+    count.with_commas(),
+    percent(found.share, places),
+    percent(found.standard_error, places),
+    "{percent(found.low, places)} to {percent(found.high, places).pad_start(places + 4)}",
+    label,
+  ]
+}
+
+fn percent(share: F64, places: Int) -> Text { "{(share * 100.0).to_fixed(places)}%" }
