@@ -1,0 +1,95 @@
+// Arithmetic on rows, which hold a number for each lane. Inside a `simd fn`, each of these
+// operations becomes vector instructions, and rounds exactly as it would for a single number.
+import vectors { vec3 }
+import ./body { Vector }
+
+pub const width = 16
+
+pub type Lane = Int where 0 <= it < width
+
+pub data Row { lanes: [F32; width] }
+
+pub Row is vector
+
+pub inline fn Row.of(number: F32) -> Row { Row { lanes: [number; width] } }
+
+inline fn Row.from_lanes(number: fn(Lane) -> F32) -> Row {
+  var lanes = [F32(0); width]
+  for lane in 0..width { lanes[lane] = number(lane) }
+  Row { lanes }
+}
+
+pub inline fn Row.times(self, b: Row) -> Row { Row.from_lanes(k => @lanes[k] * b.lanes[k]) }
+pub inline fn Row.over(self, b: Row) -> Row { Row.from_lanes(k => @lanes[k] / b.lanes[k]) }
+pub inline fn Row.sqrt(self) -> Row { Row.from_lanes(k => @lanes[k].sqrt()) }
+
+pub inline fn Row.mul_add(self, by: Row, plus: Row) -> Row {
+  Row.from_lanes(k => @lanes[k].mul_add(by.lanes[k], plus.lanes[k]))
+}
+
+pub inline fn Row.min(self, b: Row) -> Row {
+  Row.from_lanes(k => if @lanes[k] < b.lanes[k] { @lanes[k] } else { b.lanes[k] })
+}
+
+pub inline fn Row.at_least_zero(self) -> Row {
+  Row.from_lanes(k => if 0.0 < @lanes[k] { @lanes[k] } else { 0.0 })
+}
+
+// A yes or a no for each lane. Each is as wide as a number, as a vector comparison's results are.
+pub type Mask { lanes: [i32; width] }
+
+pub inline fn Row.is_below(self, b: Row) -> Mask {
+  var lanes = [i32(0); width]
+  for k in 0..width {
+    lanes[k] = if @lanes[k] < b.lanes[k] { -1 } else { 0 }
+  }
+
+  Mask { lanes }
+}
+
+pub inline fn Mask.both(self, b: Mask) -> Mask {
+  var lanes = [i32(0); width]
+  for k in 0..width { lanes[k] = @lanes[k] & b.lanes[k] }
+  Mask { lanes }
+}
+
+pub inline fn Mask.choose(self, yes: Row, no: Row) -> Row {
+  Row.from_lanes(k => if @lanes[k] < 0 { yes.lanes[k] } else { no.lanes[k] })
+}
+
+// A three-dimensional vector for each lane.
+pub data Row3 { x: Row, y: Row, z: Row }
+
+pub Row3 is vector
+
+pub inline fn Row3.of(v: Vector) -> Row3 { Row3 { x: Row.of(v.x), y: Row.of(v.y), z: Row.of(v.z) } }
+
+pub fn Row3.get(self, lane: Lane) -> Vector { vec3(@x.lanes[lane], @y.lanes[lane], @z.lanes[lane]) }
+
+pub fn Row3.set(edit self, lane: Lane, v: Vector) {
+  @x.lanes[lane] = v.x
+  @y.lanes[lane] = v.y
+  @z.lanes[lane] = v.z
+}
+
+pub inline fn Row3.times(self, b: Row3) -> Row3 { Row3 { x: @x * b.x, y: @y * b.y, z: @z * b.z } }
+
+pub inline fn Row3.scale(self, by: Row) -> Row3 { Row3 { x: @x * by, y: @y * by, z: @z * by } }
+
+pub inline fn Row3.add_scaled(self, b: Row3, by: Row) -> Row3 {
+  Row3 { x: b.x.mul_add(by, @x), y: b.y.mul_add(by, @y), z: b.z.mul_add(by, @z) }
+}
+
+pub inline fn Row3.dot(self, b: Row3) -> Row { @x.mul_add(b.x, @y.mul_add(b.y, @z * b.z)) }
+
+pub inline fn Row3.cross(self, b: Row3) -> Row3 {
+  Row3 {
+    x: @y.mul_add(b.z, -(@z * b.y)),
+    y: @z.mul_add(b.x, -(@x * b.z)),
+    z: @x.mul_add(b.y, -(@y * b.x)),
+  }
+}
+
+pub inline fn Mask.choose3(self, yes: Row3, no: Row3) -> Row3 {
+  Row3 { x: @choose(yes.x, no.x), y: @choose(yes.y, no.y), z: @choose(yes.z, no.z) }
+}

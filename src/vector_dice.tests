@@ -1,0 +1,36 @@
+import ./plain { Die }
+import ./samples { Sample }
+
+type Tenths = Int where 0 <= it <= 10
+
+// Unlike `==`, this tells 0 from -0.
+fn bits(motion: Motion) -> List<u32> {
+  parts = [motion.up, motion.velocity, motion.spin].flat_map(v => [v.x, v.y, v.z].map(x => x))
+  parts.map(part => part.bits()) + [motion.height.bits()]
+}
+
+// The lanes start in different rounds, so some are in the air while others lie on the table.
+test "each lane matches a plain die bit for bit, whatever the other lanes are doing" (
+  sample: Sample,
+  seed: Int,
+  bounce: Tenths,
+  friction: Tenths,
+) {
+  body = sample.body()
+  table = Table { bounce: F32(bounce) / 10.0, friction: F32(friction) / 5.0 }
+  var dice = Dice.filled(model.launch(seed, 0))
+  var expected = List.filled(rows.width, Die { motion: model.launch(seed, 0) })
+  for round in 0..40 {
+    restarted = round % rows.width
+    if round < 24 {
+      dice.start(restarted, model.launch(seed, round))
+      expected[restarted] = Die { motion: model.launch(seed, round) }
+    }
+
+    dice.tumble(body, table)
+    for lane in 0..rows.width {
+      expected[lane].tumble(body, table)
+      expect bits(dice.motion(lane)) == bits(expected[lane].motion)
+    }
+  }
+}
