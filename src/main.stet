@@ -2,6 +2,7 @@ import cli
 import io
 import system
 import ./body { Body }
+import ./lanes
 import ./mass { Mass }
 import ./model { Bounce, Experiment, Friction, Table }
 import ./plain
@@ -20,6 +21,7 @@ data Options {
   friction: Friction = 0.4,  // the coefficient of friction between the die and the table
   seed: Int = 1,  // the same seed gives the same throws
   max_steps: Count = 300_000,  // call a throw unsettled after this many moves and impulses
+  plain: Bool,  // roll one die at a time, which is slower and gives the same counts
 }
 
 Options is cli.Cli { file as "FILE", throws as "-n --throws" }
@@ -35,7 +37,13 @@ fn run(options: Options) -> Text {
     max_rounds: options.max_steps.ceil_div(model.ticks_per_round),
   }
 
-  counts = Tally.of(plain.roll(experiment, 0, options.throws), die.faces.size)
+  outcomes = if options.plain {
+    plain.roll(experiment, 0, options.throws)
+  } else {
+    lanes.roll(experiment, 0, options.throws)
+  }
+
+  counts = Tally.of(outcomes, die.faces.size)
   report.write(die, die_mass, experiment, counts)
 }
 

@@ -48,6 +48,12 @@ test "each setting changes the counts, which still add up to the throws" with sc
   })
 }
 
+test "--plain prints the same report" with scenarios {
+  with_tool(() => {
+    expect run_command("cube.die -n 100 --plain") == run_command("cube.die -n 100")
+  })
+}
+
 test "a throw that runs out of steps is counted as unsettled" with scenarios {
   with_tool(() => {
     expect counts("cube.die -n 9 --max-steps 1") == [0, 0, 0, 0, 0, 0, 9]

@@ -6,6 +6,7 @@ import ./body { Body, Motion, Vector }
 
 pub type Bounce = F32 where 0.0 <= it <= 1.0, "has to be from 0 to 1"
 pub type Friction = F32 where 0.0 <= it and it.is_finite(), "has to be a number, 0 or more"
+pub type Rounds = Int where it >= 1
 
 pub data Table { bounce: Bounce, friction: Friction }
 
@@ -13,7 +14,7 @@ pub data Experiment {
   body: Body,
   table: Table,
   seed: Int,
-  max_rounds: Int,  // a die that isn't at rest after this many rounds is unsettled
+  max_rounds: Rounds,  // a die that isn't at rest after this many rounds is unsettled
 }
 
 pub type Outcome = face(Size) | unsettled

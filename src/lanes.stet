@@ -1,0 +1,65 @@
+// Feeds throws through the vector lanes. A lane starts the next throw as soon as its own is over,
+// so a die that's slow to settle doesn't hold up the others.
+import ./body { Motion }
+import ./model { Experiment, Outcome }
+import ./rows
+import ./vector_dice { Dice }
+
+// The throw that a lane is working on.
+data Seat { index: Size, rounds_left: Int }
+
+// Returns the outcomes of `count` throws, starting with the one numbered `first`.
+pub fn roll(experiment: Experiment, first: Int, count: Size) -> List<Outcome> {
+  claim result.size == count
+
+  var outcomes = List<Outcome?>.filled(count, none), started: Size = 0
+  var seats = List<Seat?>.filled(rows.width, none)
+
+  // A lane with no seat tumbles a leftover die, which nothing looks at.
+  var dice = Dice.filled(model.launch(experiment.seed, first))
+  while started < count or seats.any(seat => seat is not none) {
+    invariant is_accounted_for(outcomes, seats, started)
+
+    for lane in 0..rows.width {
+      invariant is_accounted_for(outcomes, seats, started)
+
+      if seats[lane] is none and started < count {
+        dice.start(lane, model.launch(experiment.seed, first + started))
+        seats[lane] = Seat { index: started, rounds_left: experiment.max_rounds }
+        started += 1
+      }
+    }
+
+    dice.tumble(experiment.body, experiment.table)
+    for lane in 0..rows.width {
+      invariant is_accounted_for(outcomes, seats, started)
+
+      Seat { index, rounds_left } = seats[lane] else continue
+      if judge(experiment, dice.motion(lane), rounds_left - 1) is some(outcome) {
+        prove outcomes[index] is none  // No throw gets a second outcome.
+        outcomes[index] = outcome
+        seats[lane] = none
+      } else {
+        seats[lane] = Seat { index, rounds_left: rounds_left - 1 }
+      }
+    }
+  }
+
+  prove every outcome in outcomes { outcome is not none }  // No throw is left without one.
+  outcomes.map(outcome => outcome else panic("every throw has an outcome"))
+}
+
+// Returns none if the throw isn't over yet.
+fn judge(experiment: Experiment, motion: Motion, rounds_left: Int) -> Outcome? {
+  if experiment.body.resting_face(motion) is some(face) { return :face(face) }
+  if rounds_left == 0 { :unsettled } else { none }
+}
+
+// Each throw that has started is in just one place: either in one lane, or among the outcomes.
+spec fn is_accounted_for(outcomes: [Outcome?], seats: [Seat?], started: Int) -> Bool {
+  every index in 0..outcomes.size {
+    seats.count(seat => seat is some(held) and held.index == index)
+        + Int(outcomes[index] is not none)
+      == Int(index < started)
+  }
+}

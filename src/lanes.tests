@@ -1,0 +1,32 @@
+import ./model { Table }
+import ./plain
+import ./samples { Sample }
+
+type Tenths = Int where 0 <= it <= 10
+type FewThrows = Int where 0 <= it <= 70
+type FewRounds = Int where 1 <= it <= 60  // Many throws take longer, so both outcomes come up.
+
+test "each throw ends as it does in the plain version" (
+  sample: Sample,
+  seed: Int,
+  bounce: Tenths,
+  friction: Tenths,
+  max_rounds: FewRounds,
+  first: u32,
+  count: FewThrows,
+) {
+  table = Table { bounce: F32(bounce) / 10.0, friction: F32(friction) / 5.0 }
+  experiment = Experiment { body: sample.body(), table, seed, max_rounds }
+  expect roll(experiment, first, count) == plain.roll(experiment, first, count)
+}
+
+test "that holds when the throws just fill the lanes, or just fail to" {
+  count = each(0, 1, rows.width - 1, rows.width, rows.width + 1, 5 * rows.width + 3)
+  table = Table { bounce: 0.4, friction: 0.4 }
+  experiment = Experiment { body: Sample.wedge.body(), table, seed: 1, max_rounds: 22 }
+  outcomes = roll(experiment, 0, count)
+  expect outcomes == plain.roll(experiment, 0, count)
+  if count > 1 {
+    expect 0 < outcomes.count(outcome => outcome is :unsettled) < count
+  }
+}
