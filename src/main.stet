@@ -2,25 +2,23 @@ import cli
 import io
 import system
 import ./body { Body }
-import ./lanes
 import ./mass { Mass }
 import ./model { Bounce, Experiment, Friction, Table }
-import ./plain
 import ./report
 import ./shape_file
 import ./solid { Solid }
-import ./tally { Tally }
+import ./throwing { Method }
 
-type Count = Int where it >= 1
+type Positive = Int where it >= 1
 
 // Estimates how often a convex die lands on each face, by simulating throws onto a table.
 data Options {
   file: cli.FileOrDash,  // the die's shape, with a line such as `A 0 12.5 -3` for each corner
-  throws: Count = 10_000,  // how many times to throw it
+  throws: Positive = 10_000,  // how many times to throw it
   bounce: Bounce = 0.4,  // the share of its speed that a corner keeps in a bounce, from 0 to 1
   friction: Friction = 0.4,  // the coefficient of friction between the die and the table
   seed: Int = 1,  // the same seed gives the same throws
-  max_steps: Count = 300_000,  // call a throw unsettled after this many moves and impulses
+  max_steps: Positive = 300_000,  // call a throw unsettled after this many moves and impulses
   plain: Bool,  // roll one die at a time, which is slower and gives the same counts
 }
 
@@ -37,13 +35,8 @@ fn run(options: Options) -> Text {
     max_rounds: options.max_steps.ceil_div(model.ticks_per_round),
   }
 
-  outcomes = if options.plain {
-    plain.roll(experiment, 0, options.throws)
-  } else {
-    lanes.roll(experiment, 0, options.throws)
-  }
-
-  counts = Tally.of(outcomes, die.faces.size)
+  method: Method = if options.plain { :one_at_a_time } else { :in_lanes }
+  counts = throwing.count_throws(experiment, method, 0, options.throws)
   report.write(die, die_mass, experiment, counts)
 }
 

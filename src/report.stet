@@ -3,7 +3,7 @@ import unicode
 import ./mass { Mass }
 import ./model { Experiment }
 import ./solid { Solid }
-import ./tally { Tally }
+import ./tally { Count, Tally }
 
 const caveat = """
   Real materials may behave differently. These are the odds of a rigid die of even density, with
@@ -68,7 +68,7 @@ fn shares_table(solid: Solid, experiment: Experiment, counts: Tally) -> Text {
   unicode.format_table(rows, [:right, :right, :right, :right, :left]).trim_end()
 }
 
-fn share_row(label: Str, count: Size, throws: Size) -> List<Text> {
+fn share_row(label: Str, count: Count, throws: Count) -> List<Text> {
   found = tally.estimate(count, throws)
   places = max(2, "{throws}".size / 2)  // A hundred times the throws earns one more digit.
   [

@@ -1,10 +1,12 @@
 // Counts the outcomes of throws, and estimates shares from the counts.
 import ./model { Outcome }
 
+pub type Count = Int where it >= 0
+
 pub type Tally {
-  pub readonly by_face: List<Size>,
-  pub readonly unsettled: Size,
-  pub readonly throws: Size,
+  pub readonly by_face: List<Count>,
+  pub readonly unsettled: Count,
+  pub readonly throws: Count,
 }
   // Every throw is counted once, either for a face or as unsettled.
   claim @by_face.sum() + @unsettled == @throws
@@ -16,7 +18,7 @@ pub fn Tally.of(outcomes: [Outcome], faces: Size) -> Tally {
     result.by_face[face] == outcomes.count(outcome => outcome is :face(down) and down == face)
   }
 
-  var by_face = List<Size>.filled(faces, 0), unsettled: Size = 0
+  var by_face = List<Count>.filled(faces, 0), unsettled: Count = 0
   for outcome in outcomes {
     match outcome {
       :face(face) => by_face[face] += 1
@@ -25,6 +27,24 @@ pub fn Tally.of(outcomes: [Outcome], faces: Size) -> Tally {
   }
 
   Tally { by_face, unsettled, throws: outcomes.size }
+}
+
+pub fn Tally.plus(self, other: Tally) -> Tally {
+  require @by_face.size == other.by_face.size
+  claim result.throws == @throws + other.throws and result.by_face.size == @by_face.size
+  claim result.unsettled == @unsettled + other.unsettled
+  claim every face in 0..@by_face.size {
+    result.by_face[face] == @by_face[face] + other.by_face[face]
+  }
+
+  var by_face = @by_face
+  for face, count in other.by_face {
+    invariant by_face.sum() == @by_face.sum() + other.by_face[..face].sum()
+
+    by_face[face] += count
+  }
+
+  Tally { by_face, unsettled: @unsettled + other.unsettled, throws: @throws + other.throws }
 }
 
 pub data Estimate {
@@ -36,7 +56,7 @@ pub data Estimate {
 
 // The interval is Wilson's. Unlike two standard errors each way, it doesn't claim that a face that
 // never came up is impossible.
-pub fn estimate(count: Size, throws: Size) -> Estimate {
+pub fn estimate(count: Count, throws: Count) -> Estimate {
   require 0 < throws, count <= throws
 
   z = 1.959964
