@@ -29,23 +29,24 @@ pub fn write(solid: Solid, mass: Mass, experiment: Experiment, counts: Tally) ->
 }
 
 fn describe_die(solid: Solid, mass: Mass) -> Text {
-  length = solid.length
+  center = [mass.center.x, mass.center.y, mass.center.z].map(x => measurement(x, solid.length))
   moments = [mass.moments.x, mass.moments.y, mass.moments.z].sorted_by(moment => moment)
+  inertia = moments.map(moment => measurement(moment, moment))
   """
     A die with {solid.points.size} corners and {solid.faces.size} faces
-    Volume: {measurements([mass.volume], length * length * length)}
-    Center of mass: {measurements([mass.center.x, mass.center.y, mass.center.z], length)}
-    Principal moments of inertia, per unit of mass: {measurements(moments, length * length)}
+    Volume: {measurement(mass.volume, mass.volume)}
+    Center of mass: {center.join(", ")}
+    Principal moments of inertia, per unit of mass: {inertia.join(", ")}
     """
 }
 
-// Writes numbers with the decimals that would give `scale` five digits, so any unit of length
-// suits.
-fn measurements(numbers: [F64], scale: F64) -> Text {
-  places = (4.0 - scale.log10().floor()).to_int_clamped(0, 100)
+// Writes a number with the decimals that would give `scale` four digits, to suit any unit of
+// length.
+fn measurement(number: F64, scale: F64) -> Text {
+  places = (3.0 - scale.log10().floor()).to_int_clamped(0, 100)
   zero = F64(0).to_fixed(places)
-  texts = numbers.map(number => number.to_fixed(places))
-  texts.map(text => if text == "-{zero}" { zero } else { text }).join(", ")
+  text = number.to_fixed(places)
+  if text == "-{zero}" { zero } else { text }
 }
 
 fn describe_run(experiment: Experiment, counts: Tally) -> Text {

@@ -1,5 +1,5 @@
 import ./model { Outcome, Table }
-import ./samples { Sample }
+import ./samples { Sample, solid_of }
 
 fn report_of(sample: Sample, outcomes: [Outcome]) -> Text {
   solid = sample.solid()
@@ -13,7 +13,7 @@ test "a whole report" {
   expect report_of(:leaning, outcomes) == """
     A die with 8 corners and 6 faces
     Volume: 1920
-    Center of mass: 12.000, 6.000, 8.000
+    Center of mass: 12.00, 6.00, 8.00
     Principal moments of inertia, per unit of mass: 16.26, 46.00, 53.74
 
     1,600 throws, with bounce 0.25, friction 0.5 and seed 7
@@ -41,5 +41,12 @@ test "a report always warns about real materials, and gives advice if a throw wa
   expect text.contains("--max-steps") == (outcome is :unsettled)
 }
 
-expect measurements([0.016, -1e-9], 0.016) == "0.016000, 0.000000"
-expect measurements([123_456.7], 1e6) == "123457"
+test "a needle's small moment isn't rounded away" {
+  corners = List.filled_by(8, i => "c{i} {i % 2 * 150} {i / 2 % 2} {i / 4}")
+  needle = solid_of(corners.join("\n"))
+  expect describe_die(needle, Mass.of(needle)).ends_with("mass: 0.1667, 1875, 1875")
+}
+
+expect measurement(0.016, 0.016) == "0.01600"
+expect measurement(-1e-9, 0.016) == "0.00000"
+expect measurement(123_456.7, 1e6) == "123457"
