@@ -2,7 +2,7 @@
 //
 // The points are rounded to a grid, so that which side of a triangle a point lies on is decided
 // exactly. Dice have many corners in one plane, where floats could give contradictory answers.
-import vectors { Vec3 }
+import vectors { Vec3, vec3 }
 import extra/space { Bounds }
 
 // Indexes of points, which run counterclockwise when they're seen from outside.
@@ -16,9 +16,19 @@ const grid_size = 1 << 20
 type GridCoordinate = Int where 0 <= it <= grid_size
 data GridPoint { x: GridCoordinate, y: GridCoordinate, z: GridCoordinate }
 
+pub type Hull {
+  pub readonly triangles: List<Triangle>,
+  grid: List<GridPoint>,
+  span: F64,  // the length of the grid's side
+}
+
 // Returns none if the points all lie in one plane.
-pub fn triangulate(points: [Vec3<F64>]) -> List<Triangle>? {
-  grid = try round_to_grid(points)
+pub fn Hull.of(points: [Vec3<F64>]) -> Hull? {
+  bounds = Bounds.from_points(points)
+  span = bounds.size().max_abs_component()
+  if points.is_empty() or span == 0.0 { return none }
+
+  grid = points.map(point => round_to_grid((point - bounds.low) / span))
   var triangles = try first_tetrahedron(grid)
   for index, point in grid {
     facing = triangles.filter(triangle => side(grid, triangle, point) > 0)
@@ -26,7 +36,15 @@ pub fn triangulate(points: [Vec3<F64>]) -> List<Triangle>? {
     for (a, b) in outline(facing) { triangles.push(Triangle { a, b, c: index }) }
   }
 
-  triangles
+  Hull { triangles, grid, span }
+}
+
+// Points out of the hull, and is as long as the triangle's area. It comes from the grid, because a
+// sliver's points may face any way, or none, before they're rounded.
+pub fn Hull.area_vector(self, triangle: Triangle) -> Vec3<F64> {
+  (x, y, z) = normal(@grid[triangle.a], @grid[triangle.b], @grid[triangle.c])
+  cell = @span / F64(grid_size)
+  vec3(F64(x), F64(y), F64(z)) * (cell * cell / 2.0)
 }
 
 // Returns the edges that run around a patch of triangles.
@@ -36,15 +54,8 @@ pub fn outline(patch: [Triangle]) -> List<(Int, Int)> {
   edges.keys().filter(((from, to)) => not edges.has((to, from)))
 }
 
-fn round_to_grid(points: [Vec3<F64>]) -> List<GridPoint>? {
-  bounds = Bounds.from_points(points)
-  span = bounds.size().max_abs_component()
-  if points.is_empty() or span == 0.0 { return none }
-
-  points.map(point => {
-    share = (point - bounds.low) / span
-    GridPoint { x: to_grid(share.x), y: to_grid(share.y), z: to_grid(share.z) }
-  })
+fn round_to_grid(share: Vec3<F64>) -> GridPoint {
+  GridPoint { x: to_grid(share.x), y: to_grid(share.y), z: to_grid(share.z) }
 }
 
 fn to_grid(share: F64) -> GridCoordinate {

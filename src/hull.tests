@@ -1,5 +1,3 @@
-import vectors { vec3 }
-
 // With so few values, many points are repeated, or share a line or a plane. Floats hold every
 // product of them exactly, and any span of them divides the grid.
 type Small = Int where 0 <= it <= 2
@@ -14,7 +12,7 @@ fn is_flat(points: [Vec3<F64>]) -> Bool {
 
 test "a hull is closed, and has every point inside it" (cells: List<(Small, Small, Small)>) {
   points = cells.first_items(30).map(((x, y, z)) => vec3(F64(x), F64(y), F64(z)))
-  triangles = triangulate(points) else {
+  triangles = Hull.of(points)?.triangles else {
     expect is_flat(points)
     return
   }
@@ -32,7 +30,7 @@ test "a hull is closed, and has every point inside it" (cells: List<(Small, Smal
 test "a cube has twelve triangles, at any size" {
   side = each(1e-300, 16.0, 1e30)
   points = List.filled_by(8, i => vec3(F64(i % 2), F64(i / 2 % 2), F64(i / 4)) * side)
-  expect triangulate(points)?.size == 12
+  expect Hull.of(points)?.triangles.size == 12
 }
 
 test "two triangles that share an edge have an outline of four" {

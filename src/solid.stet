@@ -1,7 +1,7 @@
 // Works out a convex solid's faces from its corners.
 import vectors { Vec3 }
 import extra/space { Bounds }
-import ./hull { Triangle }
+import ./hull { Hull, Triangle }
 import ./shape_file { Corner }
 
 // Coordinates are typed with few digits, so a corner counts as part of a face if it's this close to
@@ -14,7 +14,6 @@ pub data Face {
   edges: List<(Int, Int)>,
   normal: Vec3<F64>,  // points out of the solid, and has a length of 1
   center: Vec3<F64>,
-  area: F64,
 }
 
 pub type Solid {
@@ -44,14 +43,15 @@ pub fn Solid.new(corners: [Corner]) -> Solid {
   length = Bounds.from_points(points).size().max_abs_component()
   if length < 1e-30 { fail NotSolid.too_small }  // Its inertia would be too small for a float.
 
-  triangles = hull.triangulate(points) else fail NotSolid.too_thin
-  faces = find_faces(points, triangles, length)
+  surface = Hull.of(points) else fail NotSolid.too_thin
+  faces = find_faces(points, surface, length)
   on_surface = Set.of(faces.flat_map(face => face.corners))
   for index, corner in corners {
     if not on_surface.has(index) { fail NotSolid.dented(corner.name) }
   }
 
-  Solid { names: corners.map(corner => corner.name), points, triangles, faces, length }
+  names = corners.map(corner => corner.name)
+  Solid { names, points, triangles: surface.triangles, faces, length }
 }
 
 pub fn Solid.face_name(self, face: Face) -> Text {
@@ -60,18 +60,18 @@ pub fn Solid.face_name(self, face: Face) -> Text {
 
 // Joins the triangles that share a plane. Each face starts from the largest triangle that's left,
 // since rounded coordinates tilt its plane the least.
-fn find_faces(points: [Vec3<F64>], triangles: [Triangle], length: F64) -> List<Face> {
-  var remaining = triangles.sorted_by(triangle => area_vector(points, triangle).length())
+fn find_faces(points: [Vec3<F64>], surface: Hull, length: F64) -> List<Face> {
+  var remaining = surface.triangles.sorted_by(triangle => surface.area_vector(triangle).length())
   var faces = List<Face>()
   while remaining.last() is some(largest) {
-    outward = area_vector(points, largest).normalize() else fail NotSolid.too_thin
+    outward = surface.area_vector(largest).normalize() else panic("a triangle has an area")
     depths = points.map(point => outward.dot(points[largest.a] - point))
     if depths.all(depth => depth < min_thickness * length) { fail NotSolid.too_thin }
 
     is_in_plane = depths.map(depth => depth.abs() <= flatness_tolerance * length)
     patch = remaining.filter(triangle => has_only(triangle, is_in_plane))
     remaining.retain(triangle => not has_only(triangle, is_in_plane))
-    faces.push(face_of(points, patch, is_in_plane))
+    faces.push(face_of(points, surface, patch, is_in_plane))
   }
 
   faces.sort_by(face => face.corners[..])
@@ -82,7 +82,7 @@ fn has_only(triangle: Triangle, is_in_plane: [Bool]) -> Bool {
   is_in_plane[triangle.a] and is_in_plane[triangle.b] and is_in_plane[triangle.c]
 }
 
-fn face_of(points: [Vec3<F64>], patch: [Triangle], is_in_plane: [Bool]) -> Face {
+fn face_of(points: [Vec3<F64>], surface: Hull, patch: [Triangle], is_in_plane: [Bool]) -> Face {
   var corners = List<Int>()
   for index, is_on_face in is_in_plane {
     if is_on_face { corners.push(index) }
@@ -90,7 +90,7 @@ fn face_of(points: [Vec3<F64>], patch: [Triangle], is_in_plane: [Bool]) -> Face 
 
   var outward = Vec3.zero<F64>(), weighted_center = Vec3.zero<F64>(), area = 0.0
   for triangle in patch {
-    part = area_vector(points, triangle)
+    part = surface.area_vector(triangle)
     middle = (points[triangle.a] + points[triangle.b] + points[triangle.c]) / 3
     outward += part
     weighted_center += middle * part.length()
@@ -98,11 +98,5 @@ fn face_of(points: [Vec3<F64>], patch: [Triangle], is_in_plane: [Bool]) -> Face 
   }
 
   normal = outward.normalize() else fail NotSolid.too_thin
-  Face { corners, edges: hull.outline(patch), normal, center: weighted_center / area, area }
-}
-
-// Points out of the solid, and is as long as the triangle's area.
-fn area_vector(points: [Vec3<F64>], triangle: Triangle) -> Vec3<F64> {
-  origin = points[triangle.a]
-  (points[triangle.b] - origin).cross(points[triangle.c] - origin) / 2
+  Face { corners, edges: hull.outline(patch), normal, center: weighted_center / area }
 }

@@ -6,7 +6,6 @@ fn face_names(solid: Solid) -> List<Text> { solid.faces.map(face => solid.face_n
 test "a wedge has five faces" {
   wedge = Sample.wedge.solid()
   expect face_names(wedge) == ["A B C D", "A B E", "A D E F", "B C E F", "C D F"]
-  expect wedge.faces[0].area == 24.0 * 16.0
   expect wedge.faces[0].normal == vec3(0.0, 0.0, -1.0)
   expect wedge.faces[0].center == vec3(12.0, 8.0, 0.0)
 }
@@ -25,6 +24,21 @@ test "a corner that's repeated, or is on an edge or a face, adds no face" {
   extra = each("X 0 0 0", "X 8 0 0", "X 8 -0.001 -0.001", "X 8 8 0", "X 8 8 0.01", "X 8 8 -0.004")
   expect solid_of(Sample.cube.file() + extra).faces.size == 6
   expect solid_of(extra + "\n" + Sample.cube.file()).faces.size == 6
+}
+
+test "a sliver between corners that are nearly in line faces outward" {
+  solid = solid_of("""
+    A 2.003 1.9979 2.0012
+    B 1 1 0
+    C 2.002 1.9986 2.0008
+    D 0.001 1.9993 2.0004
+    E 2.001 1.9993 2.0004
+    F 2 2 2
+    G 0.001 -0.0007 0.0004
+    """)
+  for face in solid.faces {
+    for point in solid.points { expect face.normal.dot(point - face.center) < 0.01 }
+  }
 }
 
 test "a low point on a face splits it" {
