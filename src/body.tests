@@ -1,4 +1,5 @@
 import ./samples { Sample, body_of }
+import ./shape_file { Corner }
 
 fn lying_on(die: Body, face: Int) -> Motion {
   pole = die.footings[face].pole
@@ -41,4 +42,31 @@ test "the file's unit of length makes no difference" {
   expected = body_of("A 0 0 0\nB 1 0 0\nC 0 2 0\nD 0 0 3")
   expect (die.inertia - expected.inertia).length() < 1e-6
   for index, corner in die.corners { expect (corner - expected.corners[index]).length() < 1e-6 }
+}
+
+// Corners near a coarse grid give slivers, and faces that are only just flat or only just bent.
+type Cell = Int where 0 <= it <= 2
+type Nudge = Int where -3 <= it <= 3
+
+test "any shape is either refused or has its center inside every face" (
+  points: List<(Cell, Cell, Cell, Nudge)>,
+) {
+  corners = List.filled_by(min(points.size, 30), index => {
+    (x, y, z, nudge) = points[index]
+    position = vec3(F64(x), F64(y), F64(z)) + vec3(0.001, -0.0007, 0.0004) * F64(nudge)
+    Corner { name: "c{index}", position }
+  })
+
+  solid = Solid.new(corners) catch _ { return }
+  mass = Mass.of(solid)
+  for face in solid.faces { expect face.normal.dot(face.center - mass.center) > 0.0 }
+
+  die = Body.new(solid, mass)
+  expect die.time_step > 0.0
+  expect die.footings.any(footing => footing.rest_energy is not none)
+}
+
+test "a thin die with a shallow ridge below its center has a face to rest on" {
+  die = body_of("A 2 2 2\nB 2.002 1.9986 1.0008\nC 2.002 1.9986 0.0008\nD 0 1 1\nE 2 2 1\nF 1 1 1")
+  expect die.footings.any(footing => footing.rest_energy is not none)
 }

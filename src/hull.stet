@@ -8,6 +8,7 @@ import extra/space { Bounds }
 // Indexes of points, which run counterclockwise when they're seen from outside.
 pub data Triangle { a: Int, b: Int, c: Int }
 
+pub fn Triangle.corners(self) -> [Int; 3] { [@a, @b, @c] }
 pub fn Triangle.edges(self) -> [(Int, Int); 3] { [(@a, @b), (@b, @c), (@c, @a)] }
 
 // On a grid of this size, a product of three differences, taken six times, fits in an Int.
@@ -42,9 +43,13 @@ pub fn Hull.of(points: [Vec3<F64>]) -> Hull? {
 // Points out of the hull, and is as long as the triangle's area. It comes from the grid, because a
 // sliver's points may face any way, or none, before they're rounded.
 pub fn Hull.area_vector(self, triangle: Triangle) -> Vec3<F64> {
-  (x, y, z) = normal(@grid[triangle.a], @grid[triangle.b], @grid[triangle.c])
+  (x, y, z) = cross_sides(@grid[triangle.a], @grid[triangle.b], @grid[triangle.c])
   cell = @span / F64(grid_size)
   vec3(F64(x), F64(y), F64(z)) * (cell * cell / 2.0)
+}
+
+pub fn Hull.normal(self, triangle: Triangle) -> Vec3<F64> {
+  @area_vector(triangle).normalize() else panic("a hull's triangle has an area")
 }
 
 // Returns the edges that run around a patch of triangles.
@@ -65,7 +70,7 @@ fn to_grid(share: F64) -> GridCoordinate {
 fn first_tetrahedron(grid: [GridPoint]) -> List<Triangle>? {
   a = 0
   b = try grid.find_where(point => point != grid[a])
-  c = try grid.find_where(point => normal(grid[a], grid[b], point) != (0, 0, 0))
+  c = try grid.find_where(point => cross_sides(grid[a], grid[b], point) != (0, 0, 0))
   d = try grid.find_where(point => side(grid, Triangle { a, b, c }, point) != 0)
   is_above = side(grid, Triangle { a, b, c }, grid[d]) > 0
   base = if is_above { Triangle { a, b: c, c: b } } else { Triangle { a, b, c } }
@@ -78,11 +83,11 @@ fn first_tetrahedron(grid: [GridPoint]) -> List<Triangle>? {
 // The result is positive if the point is outside the triangle's plane, and 0 if it's in it.
 fn side(grid: [GridPoint], triangle: Triangle, point: GridPoint) -> Int {
   origin = grid[triangle.a]
-  (x, y, z) = normal(origin, grid[triangle.b], grid[triangle.c])
+  (x, y, z) = cross_sides(origin, grid[triangle.b], grid[triangle.c])
   x * (point.x - origin.x) + y * (point.y - origin.y) + z * (point.z - origin.z)
 }
 
-fn normal(a: GridPoint, b: GridPoint, c: GridPoint) -> (Int, Int, Int) {
+fn cross_sides(a: GridPoint, b: GridPoint, c: GridPoint) -> (Int, Int, Int) {
   (ux, uy, uz) = (b.x - a.x, b.y - a.y, b.z - a.z)
   (vx, vy, vz) = (c.x - a.x, c.y - a.y, c.z - a.z)
   (uy * vz - uz * vy, uz * vx - ux * vz, ux * vy - uy * vx)

@@ -1,3 +1,5 @@
+import ./body { Body }
+import ./mass { Mass }
 import ./model { Table }
 import ./plain
 import ./samples { Sample }
@@ -18,6 +20,14 @@ test "each throw ends as it does in the plain version" (
   table = Table { bounce: F32(bounce) / 10.0, friction: F32(friction) / 5.0 }
   experiment = Experiment { body: sample.body(), table, seed, max_rounds }
   expect roll(experiment, first, count) == plain.roll(experiment, first, count)
+}
+
+test "that holds for dice of any shape" (seed: Int) {
+  set_time_limit(120s)
+  solid = samples.random_solid(seed) else return
+  table = Table { bounce: 0.4, friction: 0.4 }
+  experiment = Experiment { body: Body.new(solid, Mass.of(solid)), table, seed, max_rounds: 100 }
+  expect roll(experiment, 0, 20) == plain.roll(experiment, 0, 20)
 }
 
 test "that holds when the throws just fill the lanes, or just fail to" {

@@ -1,3 +1,4 @@
+import ./mass { Mass }
 import ./samples { Sample }
 
 type Tenths = Int where 0 <= it <= 10
@@ -118,6 +119,29 @@ test "a die goes on to lie flat on the face that it was counted for" (
 
   heights = body.corners.map(corner => die.motion.height + corner.dot(die.motion.up))
   for corner in sample.solid().faces[face].corners { expect heights[corner].abs() < 0.005 }
+}
+
+test "a die of any shape stays on the face that it was counted for" (
+  seed: Int,
+  bounce: Tenths,
+  friction: Tenths,
+) {
+  solid = samples.random_solid(seed) else return
+  body = Body.new(solid, Mass.of(solid))
+  table = table_of(bounce, friction)
+  var die = Die { motion: model.launch(seed, 0) }, counted: Size? = none
+  for _ in 0..1000 {
+    die.tumble(body, table)
+    counted = counted else body.resting_face(die.motion)
+    if counted is some(face) { expect body.face_below(die.motion.up) == face }
+  }
+}
+
+test "a die settles even if the ridge of a bent face is right below its center" {
+  height = each("16.02", "16.05", "16.15", "16.21", "16.5")
+  body = samples.body_of(Sample.cube.file().replace("G 16 16 16", "G 16 16 {height}"))
+  expect not roll(Experiment { body, table: table_of(4, 2), seed: 1, max_rounds: 2000 }, 0, 30)
+    .has(:unsettled)
 }
 
 test "a die is unsettled if it slides for ever, or its time runs out" {

@@ -1,7 +1,9 @@
 // The sample dice, for the tests of other modules.
+import random
+import vectors { vec3 }
 import ./body { Body }
 import ./mass { Mass }
-import ./shape_file
+import ./shape_file { Corner }
 import ./solid { Solid }
 
 const files = embed "../dice/"
@@ -22,4 +24,17 @@ pub fn Sample.body(self) -> Body { body_of(@file()) }
 pub fn body_of(text: Str) -> Body {
   solid = solid_of(text)
   Body.new(solid, Mass.of(solid))
+}
+
+// Makes a lopsided die, with its corners on a ball that's stretched differently along each axis.
+// Returns none if they happen to lie nearly in one plane.
+pub fn random_solid(seed: Int) -> Solid? {
+  var rng = random.new(seed)
+  stretch = vec3(1.0, 1.0 + rng.float(), 1.0 + 2.0 * rng.float())
+  corners = List.filled_by(rng.between(4, 16), index => {
+    direction = vec3(rng.normal(), rng.normal(), rng.normal()).normalize_or_zero()
+    Corner { name: "c{index}", position: direction * stretch }
+  })
+
+  Solid.new(corners) catch :too_thin { return none }
 }

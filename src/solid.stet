@@ -9,6 +9,10 @@ import ./shape_file { Corner }
 const flatness_tolerance = 0.001
 const min_thickness = 0.005
 
+// A face that's bent by less than this many degrees is still one face. Otherwise a slightly wrong
+// corner would split it by a ridge, on which the die could balance without resting on either half.
+const max_bend = 1.0
+
 pub data Face {
   corners: List<Int>,  // indexes of the solid's points, in the order of the shape file
   edges: List<(Int, Int)>,
@@ -45,9 +49,13 @@ pub fn Solid.new(corners: [Corner]) -> Solid {
 
   surface = Hull.of(points) else fail NotSolid.too_thin
   faces = find_faces(points, surface, length)
-  on_surface = Set.of(faces.flat_map(face => face.corners))
-  for index, corner in corners {
-    if not on_surface.has(index) { fail NotSolid.dented(corner.name) }
+  for corner in corners {
+    is_inside = surface.triangles.all(triangle => {
+      surface.normal(triangle).dot(points[triangle.a] - corner.position)
+        > flatness_tolerance * length
+    })
+
+    if is_inside { fail NotSolid.dented(corner.name) }
   }
 
   names = corners.map(corner => corner.name)
@@ -63,40 +71,45 @@ pub fn Solid.face_name(self, face: Face) -> Text {
 fn find_faces(points: [Vec3<F64>], surface: Hull, length: F64) -> List<Face> {
   var remaining = surface.triangles.sorted_by(triangle => surface.area_vector(triangle).length())
   var faces = List<Face>()
+  min_cosine = max_bend.to_radians().cos()
   while remaining.last() is some(largest) {
-    outward = surface.area_vector(largest).normalize() else panic("a triangle has an area")
+    outward = surface.normal(largest)
     depths = points.map(point => outward.dot(points[largest.a] - point))
     if depths.all(depth => depth < min_thickness * length) { fail NotSolid.too_thin }
 
     is_in_plane = depths.map(depth => depth.abs() <= flatness_tolerance * length)
-    patch = remaining.filter(triangle => has_only(triangle, is_in_plane))
-    remaining.retain(triangle => not has_only(triangle, is_in_plane))
-    faces.push(face_of(points, surface, patch, is_in_plane))
+    var patch = List<Triangle>(), others = List<Triangle>()
+    for triangle in remaining {
+      is_part = triangle.corners().all(corner => is_in_plane[corner])
+        or surface.normal(triangle).dot(outward) > min_cosine
+      if is_part { patch.push(triangle) } else { others.push(triangle) }
+    }
+
+    faces.push(face_of(points, surface, patch))
+    remaining = others
   }
 
   faces.sort_by(face => face.corners[..])
   faces
 }
 
-fn has_only(triangle: Triangle, is_in_plane: [Bool]) -> Bool {
-  is_in_plane[triangle.a] and is_in_plane[triangle.b] and is_in_plane[triangle.c]
-}
-
-fn face_of(points: [Vec3<F64>], surface: Hull, patch: [Triangle], is_in_plane: [Bool]) -> Face {
-  var corners = List<Int>()
-  for index, is_on_face in is_in_plane {
-    if is_on_face { corners.push(index) }
-  }
-
+fn face_of(points: [Vec3<F64>], surface: Hull, patch: [Triangle]) -> Face {
+  var corners = Set<Int>()
   var outward = Vec3.zero<F64>(), weighted_center = Vec3.zero<F64>(), area = 0.0
   for triangle in patch {
     part = surface.area_vector(triangle)
     middle = (points[triangle.a] + points[triangle.b] + points[triangle.c]) / 3
+    corners.extend(triangle.corners())
     outward += part
     weighted_center += middle * part.length()
     area += part.length()
   }
 
   normal = outward.normalize() else fail NotSolid.too_thin
-  Face { corners, edges: hull.outline(patch), normal, center: weighted_center / area }
+  Face {
+    corners: corners.keys().sorted(),
+    edges: hull.outline(patch),
+    normal,
+    center: weighted_center / area,
+  }
 }

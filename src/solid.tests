@@ -41,6 +41,11 @@ test "a sliver between corners that are nearly in line faces outward" {
   }
 }
 
+test "a face that's slightly bent is still one face" {
+  bent = Sample.cube.file().replace("G 16 16 16", each("G 16 16 16.05", "G 16 16 15.85"))
+  expect face_names(solid_of(bent)) == face_names(Sample.cube.solid())
+}
+
 test "a low point on a face splits it" {
   expect solid_of(Sample.cube.file() + "X 8 8 -0.1").faces.size == 9
 }

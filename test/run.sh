@@ -13,6 +13,9 @@ for die in "$dice"/*.die; do
   grep -q 'Real materials may behave differently' report
   test "$(counts report | awk '{ total += $1 } END { print total }')" = 10000
   test "$(counts report | tail -n 1)" = 0
+
+  # Only the built program has real vector instructions to compare with the plain version.
+  "$PROGRAM" "$die" --plain | diff report -
 done
 
 # A fair die's counts pass a chi-squared test, whose limit is exceeded once in a thousand times.
@@ -25,3 +28,8 @@ expect_fair() {
 
 expect_fair cube.die 6 20.5
 expect_fair d12.die 12 31.3
+
+"$PROGRAM" "$dice/crystal.die" -n 3000 --seed 9 --bounce 0.9 --friction 0.1 --max-steps 2000 > report
+"$PROGRAM" "$dice/crystal.die" -n 3000 --seed 9 --bounce 0.9 --friction 0.1 --max-steps 2000 --plain |
+  diff report -
+test "$(counts report | tail -n 1)" -gt 0
