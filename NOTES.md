@@ -12,3 +12,18 @@
 5. A fair die comes out fair, and a share's margin of error is honest.
 6. A shape that isn't a convex solid is refused, and not thrown as some other shape.
 7. Every report says that real materials may behave differently.
+
+## Other rules
+- A corner's name has only ASCII letters, digits and underscores, and no two are the same.
+- A coordinate is from -1e30 to 1e30, and a die is at least 1e-30 long, so that floats can hold its
+  inertia. Its length is the longest side of the box around its coordinates.
+- A die is refused if it's less than 1/200 as thick as it is long, or if a corner is inside it by
+  more than 1/1000 of its length. A corner that's repeated, or is on an edge or a face, is accepted.
+- A face may be out of flat by 1/1000 of the die's length, or bent by one degree. Beyond that it's
+  reported as several faces.
+- A face on which the die is too finely balanced to simulate, within about a quarter of a degree of
+  tipping, is also marked "tips over". A throw that stays there is unsettled.
+- Shares are out of all the throws, including the unsettled ones.
+- With no friction a die slides for ever, so every throw is unsettled.
+- `--max-steps` is rounded up to a multiple of 32.
+- A slender or finely balanced die gets shorter time steps, so it takes longer to simulate.

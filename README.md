@@ -1,3 +1,98 @@
 # Odds for Odd Dice
 
-Estimates how often an oddly shaped die lands on each face, by simulating throws onto a table.
+Estimates how often an oddly shaped die lands on each face. It takes the corners of a solid convex
+die, works out its center of mass and inertia, and simulates thousands of throws onto a table.
+Real materials may behave differently, so use it to compare shapes, and then roll a prototype.
+
+## Running it
+```
+stet build -o tmp/odds
+tmp/odds dice/wedge.die
+```
+```
+A die with 6 corners and 5 faces
+Volume: 2688
+Center of mass: 8.00, 8.00, 4.67
+Principal moments of inertia, per unit of mass: 28.69, 42.89, 56.87
+
+10,000 throws, with bounce 0.4, friction 0.4 and seed 1
+
+Throws   Share  Std. error      95% interval  Face down
+ 3,804  38.04%       0.49%  37.09% to 39.00%  A B C D
+   615   6.15%       0.24%   5.70% to  6.64%  A B E
+   629   6.29%       0.24%   5.83% to  6.78%  A D E F
+ 4,319  43.19%       0.50%  42.22% to 44.16%  B C E F
+   633   6.33%       0.24%   5.87% to  6.82%  C D F
+     0   0.00%       0.00%   0.00% to  0.04%  (unsettled)
+
+Real materials may behave differently. These are the odds of a rigid die of even density, with
+sharp corners, on a simulated table. The errors above are only those of sampling, and leave out
+the model's own, so roll a prototype before you pay for a mold.
+```
+A face is named by its corners, and it's the one that's **down**. One that the die can't stand on
+is marked "tips over". The 95% interval is Wilson's.
+
+```
+tmp/odds dice/crystal.die --throws 100000 --bounce 0.6 --friction 0.3 --seed 7
+```
+
+| Option | Default | Meaning |
+|-|-|-|
+| `-n`, `--throws` | 10000 | How many times to throw the die |
+| `--bounce` | 0.4 | The share of its speed that a corner keeps in a bounce, from 0 to 1 |
+| `--friction` | 0.4 | The coefficient of friction, 0 or more |
+| `--seed` | 1 | The same seed gives the same throws |
+| `--max-steps` | 300000 | A throw is unsettled after this many moves and impulses |
+| `--plain` | | Roll one die at a time, which is slower and gives the same counts |
+
+It exits with 1 for a bad shape, with 2 for a bad option or a file that can't be read, and with 3
+if the report can't be written.
+
+## Describing a die
+Write a line for each corner, with a name and three coordinates in any unit of length. The faces
+are worked out from the corners. `#` starts a comment, and `-` as the file reads standard input.
+There are more samples in dice/.
+```
+# A wedge, like a doorstop: 24 mm long, 16 mm wide, and 14 mm high at its thick end.
+A  0  0  0
+B 24  0  0
+C 24 16  0
+D  0 16  0
+E  0  0 14
+F  0 16 14
+```
+
+## The model
+- **A throw** starts in a uniformly random orientation, with a random spin. For a die that's 20 mm
+  across, it's 5 to 10 cm up, moving sideways at 0.3 to 0.9 m/s and turning 2.5 to 15 times a
+  second. The throw scales with the die, so only its shape matters.
+- **Contact.** When a corner is about to enter the table, it gets an upward impulse, and then one
+  for Coulomb friction. Otherwise the die flies freely for a time step of about a millisecond.
+  There's no air, and the table has no walls. src/plain.stet is the definition.
+- **Rest.** A die has come to rest once it has less than half of the energy that it would need to
+  tip off the face below it.
+- **Speed.** Sixteen throws tumble side by side, one in each vector lane, and a mask applies
+  impulses only in the lanes that touch the table (src/vector_dice.stet). On four cores with
+  AVX-512, 10,000 throws of the twelve-cornered crystal take 0.03 s, and 0.2 s with `--plain`.
+  Twenty million take 44 s and 14 MB.
+
+The time step has an error of its own, which the report's errors leave out. In trials, steps a
+quarter as long moved the samples' shares by up to 0.7 of a percentage point.
+
+## What's proved and what's tested
+**Proved:**
+- The vector lanes give each throw of a batch exactly one outcome.
+- A batch's count for a face is the number of its outcomes that name that face, and likewise for
+  the unsettled ones. Adding two batches adds each of their counts.
+- A run's counts, with the unsettled ones, add up to the number of throws that was asked for.
+
+**Only tested:**
+- The lanes match the plain version bit for bit, and so give its counts. Batches cover each throw's
+  number once, and the report prints the counts as they are.
+- A die stays on the face that it was counted for. The table only pushes a die that touches it, and
+  adds no energy beyond a time step's error. Flight, bounce and friction match textbook cases.
+- The faces, center of mass and inertia match known solids, and flat or dented shapes are refused.
+- A cube and a dodecahedron come out fair, and the intervals match published ones.
+- Every report has the warning about real materials.
+
+Indexes and integer overflow that aren't proved safe are checked as it runs.
