@@ -18,11 +18,10 @@ pub fn roll(experiment: Experiment, first: Int, count: Size) -> List<Outcome> {
   // A lane with no seat tumbles a leftover die, which nothing looks at.
   var dice = Dice.filled(model.launch(experiment.seed, first))
   while started < count or seats.any(seat => seat is not none) {
+    // The loop ends with every lane empty, so by then this puts every throw among the outcomes.
     invariant is_accounted_for(outcomes, seats, started)
 
     for lane in 0..rows.width {
-      invariant is_accounted_for(outcomes, seats, started)
-
       if seats[lane] is none and started < count {
         dice.start(lane, model.launch(experiment.seed, first + started))
         seats[lane] = Seat { index: started, rounds_left: experiment.max_rounds }

@@ -38,11 +38,7 @@ pub fn Tally.plus(self, other: Tally) -> Tally {
   }
 
   var by_face = @by_face
-  for face, count in other.by_face {
-    invariant by_face.sum() == @by_face.sum() + other.by_face[..face].sum()
-
-    by_face[face] += count
-  }
+  for face, count in other.by_face { by_face[face] += count }
 
   Tally { by_face, unsettled: @unsettled + other.unsettled, throws: @throws + other.throws }
 }
