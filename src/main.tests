@@ -1,5 +1,6 @@
 // These tests run the real main on a simulated machine.
 import server/scenarios { CommandResult, run_command }
+import ./samples { Awkward, leaning_block }
 
 const cube: Str = embed "../dice/cube.die"
 
@@ -66,5 +67,87 @@ test "a setting that's out of range is refused" with scenarios {
     refused = run_command("cube.die {setting}")
     expect refused.exit_code == 2 and refused.stdout == ""
     expect refused.stderr.starts_with("odds: {setting.cut(' ').0}")
+  })
+}
+
+// Returns the last column of a report's table, for a run in which no throw has settled.
+fn labels(report: Str) -> Text {
+  rows = report.lines()
+    .filter(line => line.starts_with("     0    0.00%       0.00%    0.00% to 16.11%  "))
+  rows.map(row => row.cut_text("16.11%  ").1 else panic("the row has no label")).join(", ")
+}
+
+fn unsettled_report(die: Str, options: Str = "--max-steps 32") -> Text {
+  report = run_command("- -n 20 {options}", input: die).stdout
+  expect report.contains("\n    20  100.00%       0.00%  83.89% to 100.00%  (unsettled)\n")
+  expect report.contains("a face that barely stands") == report.contains("(barely stands)")
+  report
+}
+
+test "a face only tips over if the die can't stand on it, even if it's bent" with scenarios {
+  with_tool(() => {
+    expect labels(unsettled_report(Awkward.shard.file()))
+      == "A B C, A B E, A C D (tips over), A D G, A E G, B C F, B E F, C D G (tips over), "
+        + "C F G (tips over), E F G (tips over)"
+    expect labels(unsettled_report(Awkward.chip.file(), "--friction 0"))
+      == "A B C, A B D, A C F (tips over), A D G, A F G, B C G, B D E (tips over), "
+        + "B E G (tips over), C F G (tips over), D E G (tips over)"
+    expect labels(unsettled_report(Awkward.blade.file(), "--max-steps 32 --plain"))
+      == "A B C, A B G H, A C F (tips over), A D F (tips over), A D H (tips over), "
+        + "B C E (tips over), B E G (tips over), C E I (tips over), C F I (tips over), "
+        + "D F J (tips over), D H J (tips over), E G K (tips over), E I K (tips over), "
+        + "F I J (tips over), G H K (tips over), H J K (tips over), I J K"
+  })
+}
+
+test "a block stands on its ends, then barely stands, then tips over as it leans" with scenarios {
+  (lean, mark) = each((9.9, ""), (9.96, " (barely stands)"), (10.1, " (tips over)"))
+  with_tool(() => {
+    expect labels(unsettled_report(leaning_block(lean)))
+      == "A B C D{mark}, A B E F, A D E H, B C F G, C D G H, E F G H{mark}"
+  })
+}
+
+test "the report says that unsettled throws may be on a face that barely stands" with scenarios {
+  with_tool(() => {
+    expect unsettled_report(Awkward.gem.file()) == """
+      A die with 12 corners and 19 faces
+      Volume: 3308
+      Center of mass: -0.22, -1.59, 0.77
+      Principal moments of inertia, per unit of mass: 29.50, 43.23, 50.11
+
+      20 throws, with bounce 0.4, friction 0.4 and seed 1
+
+      Throws    Share  Std. error       95% interval  Face down
+           0    0.00%       0.00%    0.00% to 16.11%  A B D L
+           0    0.00%       0.00%    0.00% to 16.11%  A B I (tips over)
+           0    0.00%       0.00%    0.00% to 16.11%  A E H
+           0    0.00%       0.00%    0.00% to 16.11%  A E I
+           0    0.00%       0.00%    0.00% to 16.11%  A H L
+           0    0.00%       0.00%    0.00% to 16.11%  B D K (tips over)
+           0    0.00%       0.00%    0.00% to 16.11%  B I K
+           0    0.00%       0.00%    0.00% to 16.11%  C E I
+           0    0.00%       0.00%    0.00% to 16.11%  C E J
+           0    0.00%       0.00%    0.00% to 16.11%  C I K
+           0    0.00%       0.00%    0.00% to 16.11%  C J K
+           0    0.00%       0.00%    0.00% to 16.11%  D G J (tips over)
+           0    0.00%       0.00%    0.00% to 16.11%  D G L (tips over)
+           0    0.00%       0.00%    0.00% to 16.11%  D J K (tips over)
+           0    0.00%       0.00%    0.00% to 16.11%  E F H (tips over)
+           0    0.00%       0.00%    0.00% to 16.11%  E F J
+           0    0.00%       0.00%    0.00% to 16.11%  F G H
+           0    0.00%       0.00%    0.00% to 16.11%  F G J
+           0    0.00%       0.00%    0.00% to 16.11%  G H L (barely stands)
+          20  100.00%       0.00%  83.89% to 100.00%  (unsettled)
+
+      Some throws didn't come to rest in time, so the faces' shares may be too low. Try more friction,
+      less bounce or a higher --max-steps.
+      They may also be lying on a face that barely stands, where more steps won't help.
+
+      Real materials may behave differently. These are the odds of a rigid die of even density, with
+      sharp corners, on a simulated table. The errors above are only those of sampling, and leave out
+      the model's own, so roll a prototype before you pay for a mold.
+
+      """
   })
 }

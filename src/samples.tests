@@ -15,6 +15,23 @@ pub fn Sample.file(self) -> Text {
   bytes.utf8_lossy()
 }
 
+const awkward_files = embed "../dice/awkward/"
+
+// Each of these dice often lands on a face from which it's easily tipped.
+pub type Awkward = blade | chip | gem | shard
+
+pub fn Awkward.file(self) -> Text {
+  (_, bytes) =
+    awkward_files.first_where(((name, _)) => name == "{@name}.die") else panic("no such die")
+  bytes.utf8_lossy()
+}
+
+// A block 10 wide and 16 high, whose top is `lean` to one side. At 10, it's balanced on an edge.
+pub fn leaning_block(lean: F64) -> Text {
+  far = (lean + 10.0).to_fixed(4)
+  "A 0 0 0\nB 10 0 0\nC 10 12 0\nD 0 12 0\nE {lean} 0 16\nF {far} 0 16\nG {far} 12 16\nH {lean} 12 16"
+}
+
 pub fn Sample.solid(self) -> Solid { solid_of(@file()) }
 
 pub fn solid_of(text: Str) -> Solid { Solid.new(shape_file.parse(text)) }
