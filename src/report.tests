@@ -1,16 +1,16 @@
+import ./body { Body }
 import ./model { Outcome, Table }
 import ./samples { Sample, solid_of }
 
-fn report_of(sample: Sample, outcomes: [Outcome]) -> Text {
-  solid = sample.solid()
+fn report_of(solid: Solid, outcomes: [Outcome]) -> Text {
   table = Table { bounce: 0.25, friction: 0.5 }
-  experiment = Experiment { body: sample.body(), table, seed: 7, max_rounds: 1 }
+  experiment = Experiment { body: Body.new(solid, Mass.of(solid)), table, seed: 7, max_rounds: 1 }
   write(solid, Mass.of(solid), experiment, Tally.of(outcomes, solid.faces.size))
 }
 
 test "a whole report" {
   outcomes = List<Outcome>.filled(1200, :face(2)) + List<Outcome>.filled(400, :face(4))
-  expect report_of(:leaning, outcomes) == """
+  expect report_of(Sample.leaning.solid(), outcomes) == """
     A die with 8 corners and 6 faces
     Volume: 1920
     Center of mass: 12.00, 6.00, 8.00
@@ -36,9 +36,57 @@ test "a whole report" {
 
 test "a report always warns about real materials, and gives advice if a throw was unsettled" {
   outcome: Outcome = each(:face(0), :unsettled)
-  text = report_of(each(Sample.all), [outcome])
+  text = report_of(each(Sample.all).solid(), [outcome])
   expect text.contains("Real materials may behave differently.")
   expect text.contains("--max-steps") == (outcome is :unsettled)
+}
+
+// The tilt that would take a die over the edge between two corners, in degrees.
+data Tilt { degrees: F64, from: Int, to: Int }
+
+// Sets a die down on three corners. Returns none if another corner is in the way, or it falls over.
+fn tilts_on(solid: Solid, a: Int, b: Int, c: Int) -> List<Tilt>? {
+  center = Mass.of(solid).center
+  points = solid.points.map(point => point - center)
+  down = try (points[b] - points[a]).cross(points[c] - points[a]).normalize()
+  height = points[a].dot(down)
+  if points.any(point => point.dot(down) > height + 1e-9) { return none }
+
+  tilts = [(a, b), (b, c), (c, a)].map(((from, to)) => {
+    outward = (points[to] - points[from]).cross(down).normalize_or_zero()
+    Tilt { degrees: points[from].dot(outward).atan2(height).to_degrees(), from, to }
+  })
+
+  if tilts.all(tilt => tilt.degrees > 0.0) { tilts } else { none }
+}
+
+test "a face's mark agrees with setting the die down on each three of its corners" (
+  seed: Int,
+  is_block: Bool,
+) {
+  solid = if is_block { samples.random_block(seed) } else { samples.random_solid(seed) else return }
+  lines = report_of(solid, [:unsettled]).lines()
+  for face in solid.faces {
+    var tilts = List<Tilt>()
+    for a in face.corners {
+      for b in face.corners {
+        for c in face.corners { tilts.append(tilts_on(solid, a, b, c) else []) }
+      }
+    }
+
+    slight = tilts.filter(tilt => tilt.degrees < 0.25)
+    leaves_face = slight.any(tilt => {
+      solid.faces.count(other => other.corners.has(tilt.from) and other.corners.has(tilt.to)) > 1
+    })
+
+    label = "%  {solid.face_name(face)}"
+    expect lines.any(line => line.ends_with("{label} (tips over)")) == tilts.is_empty()
+
+    // Past the ridge of a bent face, the die may stop or roll on, which this model doesn't follow.
+    if leaves_face or slight.is_empty() {
+      expect lines.any(line => line.ends_with("{label} (barely stands)")) == leaves_face
+    }
+  }
 }
 
 test "a needle's small moment isn't rounded away" {

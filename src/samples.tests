@@ -55,3 +55,14 @@ pub fn random_solid(seed: Int) -> Solid? {
 
   Solid.new(corners) catch :too_thin { return none }
 }
+
+// Makes a block that leans to within a degree or two of its balance, with slightly bent faces.
+pub fn random_block(seed: Int) -> Solid {
+  var rng = random.new(seed)
+  corners = shape_file.parse(leaning_block(9.6 + 0.6 * rng.float()))
+  error = 0.04 * rng.float()
+  Solid.new(corners.map(corner => {
+    nudge = vec3(rng.normal(), rng.normal(), rng.normal()) * error
+    Corner { ..corner, position: corner.position + nudge }
+  }))
+}
