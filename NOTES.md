@@ -1,8 +1,7 @@
 # Notes
 
 ## Open questions
-- SPEC.md says that a die "lands on" a face. That's taken to mean the face that's down, against the
-  table, since a wedge or a crystal may have no face on top.
+None.
 
 ## Rules that must always hold
 1. Every throw is counted once, either for the face that it rests on or as unsettled.
@@ -12,6 +11,7 @@
 5. A fair die comes out fair, and a share's margin of error is honest.
 6. A shape that isn't a convex solid is refused, and not thrown as some other shape.
 7. Every report says that real materials may behave differently.
+8. A face is only marked "tips over" if the die can't stand on it.
 
 ## Other rules
 - A corner's name has only ASCII letters, digits and underscores, and no two are the same.
@@ -21,8 +21,8 @@
   more than 1/1000 of its length. A corner that's repeated, or is on an edge or a face, is accepted.
 - A face may be out of flat by 1/1000 of the die's length, or bent by one degree. Beyond that it's
   reported as several faces.
-- A face on which the die is too finely balanced to simulate, within about a quarter of a degree of
-  tipping, is also marked "tips over". A throw that stays there is unsettled.
+- A die may have several ways to lie on a bent face. The face barely stands if the die barely stands
+  in any of them. Rocking over a ridge to another of them isn't tipping off the face.
 - Shares are out of all the throws, including the unsettled ones.
 - With no friction a die slides for ever, so every throw is unsettled.
 - `--max-steps` is rounded up to a multiple of 32.

@@ -32,6 +32,10 @@ the model's own, so roll a prototype before you pay for a mold.
 A face is named by its corners, and it's the one that's **down**. One that the die can't stand on
 is marked "tips over". The 95% interval is Wilson's.
 
+**A known limit.** If the die stands on a face, but a tilt of less than a quarter of a degree would
+tip it off, the face is marked "barely stands". Throws that lie there may be left unsettled, however
+many steps you allow, so its share may be too low.
+
 ```
 tmp/odds dice/crystal.die --throws 100000 --bounce 0.6 --friction 0.3 --seed 7
 ```

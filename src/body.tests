@@ -1,15 +1,16 @@
 import ./samples { Sample, body_of }
 import ./shape_file { Corner }
 
-fn lying_on(die: Body, face: Int) -> Motion {
-  pole = die.footings[face].pole
+fn lying_on(sample: Sample, face: Int) -> Motion {
+  pole = samples.poles(sample.solid())[face]
   still = Vec3.zero<F32>()
   Motion { height: 1.0 / pole.length(), up: -pole / pole.length(), velocity: still, spin: still }
 }
 
 test "a die that lies still on a face rests there" {
-  die = each(Sample.barrel, Sample.cube, Sample.d12, Sample.wedge).body()
-  for face in 0..die.footings.size { expect die.resting_face(lying_on(die, face)) == face }
+  sample = each(Sample.barrel, Sample.cube, Sample.d12, Sample.wedge)
+  die = sample.body()
+  for face in 0..die.stances.size { expect die.resting_face(lying_on(sample, face)) == face }
 }
 
 test "a leaning block doesn't rest on either end" {
@@ -17,17 +18,17 @@ test "a leaning block doesn't rest on either end" {
   die = Sample.leaning.body()
   for index, face in solid.faces {
     is_end = solid.face_name(face) is "A B C D" | "E F G H"
-    expect die.resting_face(lying_on(die, index)) == if is_end { none } else { index }
+    expect die.resting_face(lying_on(:leaning, index)) == if is_end { none } else { index }
   }
 }
 
 test "a cube isn't at rest in the air, on an edge, or with the energy to tip over" {
   die = Sample.cube.body()
-  flat = lying_on(die, 0)
+  flat = lying_on(:cube, 0)
   edge_height = F32(2.0 / 3.0).sqrt()
-  on_edge = (flat.up + lying_on(die, 1).up).normalize_or_zero()
+  on_edge = (flat.up + lying_on(:cube, 1).up).normalize_or_zero()
   tipping_speed = (2.0 * (edge_height - flat.height)).sqrt()
-  sideways = lying_on(die, 1).up
+  sideways = lying_on(:cube, 1).up
 
   expect die.resting_face(Motion { ..flat, height: 3.0 }) is none
   expect die.resting_face(Motion { ..flat, height: edge_height, up: on_edge }) is none
@@ -63,10 +64,10 @@ test "any shape is either refused or has its center inside every face" (
 
   die = Body.new(solid, mass)
   expect die.time_step > 0.0
-  expect die.footings.any(footing => footing.rest_energy is not none)
+  expect die.stances.has(:stands)
 }
 
 test "a thin die with a shallow ridge below its center has a face to rest on" {
   die = body_of("A 2 2 2\nB 2.002 1.9986 1.0008\nC 2.002 1.9986 0.0008\nD 0 1 1\nE 2 2 1\nF 1 1 1")
-  expect die.footings.any(footing => footing.rest_energy is not none)
+  expect die.stances.has(:stands)
 }

@@ -63,8 +63,9 @@ test "a die that's dropped squarely on a corner rebounds by the square of the bo
 test "a sliding die slows by the friction times gravity" {
   table = table_of(5, each(0, 1, 2))
   body = Sample.cube.body()
-  down = body.footings[0].pole
-  forward = body.footings[1].pole.normalize_or_zero()
+  poles = samples.poles(Sample.cube.solid())
+  down = poles[0]
+  forward = poles[1].normalize_or_zero()
   height = 1.0 / down.length()
   var die = Die {
     motion: Motion { height, up: -down * height, velocity: forward * 3.0, spin: still },
@@ -128,12 +129,15 @@ test "a die of any shape stays on the face that it was counted for" (
 ) {
   solid = samples.random_solid(seed) else return
   body = Body.new(solid, Mass.of(solid))
+  poles = samples.poles(solid)
   table = table_of(bounce, friction)
   var die = Die { motion: model.launch(seed, 0) }, counted: Size? = none
   for _ in 0..1000 {
     die.tumble(body, table)
     counted = counted else body.resting_face(die.motion)
-    if counted is some(face) { expect body.face_below(die.motion.up) == face }
+    if counted is some(face) {
+      expect poles.find_min_by(pole => pole.dot(die.motion.up)) == face
+    }
   }
 }
 

@@ -2,6 +2,7 @@
 import unicode
 import ./mass { Mass }
 import ./model { Experiment }
+import ./pose { Stance }
 import ./solid { Solid }
 import ./tally { Count, Tally }
 
@@ -16,6 +17,9 @@ const unsettled_advice = """
   less bounce or a higher --max-steps.
   """
 
+const barely_stands_advice =
+  "They may also be lying on a face that barely stands, where more steps won't help."
+
 pub fn write(solid: Solid, mass: Mass, experiment: Experiment, counts: Tally) -> Text {
   require counts.throws > 0
 
@@ -24,8 +28,13 @@ pub fn write(solid: Solid, mass: Mass, experiment: Experiment, counts: Tally) ->
     describe_run(experiment, counts),
     shares_table(solid, experiment, counts),
   ]
-  if counts.unsettled > 0 { sections.push(unsettled_advice) }
+  if counts.unsettled > 0 { sections.push(advise(experiment.body.stances)) }
   sections.join("\n\n") + "\n\n{caveat}\n"
+}
+
+fn advise(stances: [Stance]) -> Text {
+  if not stances.has(:barely_stands) { return unsettled_advice }
+  "{unsettled_advice}\n{barely_stands_advice}"
 }
 
 fn describe_die(solid: Solid, mass: Mass) -> Text {
@@ -60,13 +69,18 @@ fn shares_table(solid: Solid, experiment: Experiment, counts: Tally) -> Text {
 
   var rows: List<List<Text>> = [["Throws", "Share", "Std. error", "95% interval", "Face down"]]
   for index, face in solid.faces {
-    can_rest = experiment.body.footings[index].rest_energy is not none
-    label = solid.face_name(face) + if can_rest { "" } else { " (tips over)" }
+    label = solid.face_name(face) + mark(experiment.body.stances[index])
     rows.push(share_row(label, counts.by_face[index], counts.throws))
   }
 
   rows.push(share_row("(unsettled)", counts.unsettled, counts.throws))
   unicode.format_table(rows, [:right, :right, :right, :right, :left]).trim_end()
+}
+
+table mark(stance: Stance) -> Str {
+  :stands        => ""
+  :barely_stands => " (barely stands)"
+  :tips_over     => " (tips over)"
 }
 
 fn share_row(label: Str, count: Count, throws: Count) -> List<Text> {

@@ -34,6 +34,12 @@ test "a whole report" {
     """
 }
 
+test "a face that barely stands is marked even if it has throws, with no advice if all settled" {
+  text = report_of(solid_of(samples.leaning_block(9.96)), [:face(0)])
+  expect text.contains("to 100.00%  A B C D (barely stands)\n")
+  expect not text.contains("They may also")
+}
+
 test "a report always warns about real materials, and gives advice if a throw was unsettled" {
   outcome: Outcome = each(:face(0), :unsettled)
   text = report_of(each(Sample.all).solid(), [outcome])

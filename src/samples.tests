@@ -1,7 +1,7 @@
 // The sample dice, for the tests of other modules.
 import random
 import vectors { vec3 }
-import ./body { Body }
+import ./body { Body, Vector }
 import ./mass { Mass }
 import ./shape_file { Corner }
 import ./solid { Solid }
@@ -37,6 +37,17 @@ pub fn Sample.solid(self) -> Solid { solid_of(@file()) }
 pub fn solid_of(text: Str) -> Solid { Solid.new(shape_file.parse(text)) }
 
 pub fn Sample.body(self) -> Body { body_of(@file()) }
+
+// Returns each face's normal, divided by its distance from the center, in the body's axes and
+// units. A ray from the center leaves through the face whose pole has the largest dot product with
+// it.
+pub fn poles(solid: Solid) -> List<Vector> {
+  mass = Mass.of(solid)
+  radius = solid.points.map(point => (point - mass.center).length()).max() else panic("no corners")
+  solid.faces.map(face => {
+    (mass.along_axes(face.normal) * (radius / face.normal.dot(face.center - mass.center))).to_f32()
+  })
+}
 
 pub fn body_of(text: Str) -> Body {
   solid = solid_of(text)

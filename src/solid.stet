@@ -14,9 +14,9 @@ const min_thickness = 0.005
 const max_bend = 1.0
 
 pub data Face {
-  corners: List<Int>,  // indexes of the solid's points, in the order of the shape file
-  edges: List<(Int, Int)>,
-  normal: Vec3<F64>,  // points out of the solid, and has a length of 1
+  corners: List<Int>,         // indexes of the solid's points, in the order of the shape file
+  triangles: List<Triangle>,  // which may not be quite in one plane
+  normal: Vec3<F64>,          // points out of the solid, and has a length of 1
   center: Vec3<F64>,
 }
 
@@ -108,7 +108,7 @@ fn face_of(points: [Vec3<F64>], surface: Hull, patch: [Triangle]) -> Face {
   normal = outward.normalize() else fail NotSolid.too_thin
   Face {
     corners: corners.keys().sorted(),
-    edges: hull.outline(patch),
+    triangles: patch,
     normal,
     center: weighted_center / area,
   }

@@ -16,7 +16,7 @@ test "a dodecahedron with rounded coordinates has twelve pentagons" {
 
 test "each sample obeys Euler's formula" {
   solid = each(Sample.all).solid()
-  edges = solid.faces.sum(face => face.edges.size) / 2
+  edges = solid.faces.sum(face => hull.outline(face.triangles).size) / 2
   expect solid.points.size - edges + solid.faces.size == 2
 }
 

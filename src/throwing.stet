@@ -14,7 +14,7 @@ const max_batch = 1024
 pub fn count_throws(experiment: Experiment, method: Method, first: Int, count: Int) -> Tally {
   require count >= 0
   claim result.throws == count
-  claim result.by_face.size == experiment.body.footings.size
+  claim result.by_face.size == experiment.body.stances.size
 
   if count <= max_batch {
     outcomes = match method {
@@ -22,7 +22,7 @@ pub fn count_throws(experiment: Experiment, method: Method, first: Int, count: I
       :one_at_a_time => plain.roll(experiment, first, count)
     }
 
-    return Tally.of(outcomes, experiment.body.footings.size)
+    return Tally.of(outcomes, experiment.body.stances.size)
   }
 
   half = count / 2

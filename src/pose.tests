@@ -1,0 +1,50 @@
+import ./mass { Mass }
+import ./samples { Sample, solid_of }
+
+fn stance_on(die: Str, name: Str) -> Stance {
+  solid = solid_of(die)
+  center = Mass.of(solid).center
+  face = solid.faces.first_where(face => solid.face_name(face) == name) else panic("no such face")
+  stance(find_all(solid.points.map(point => point - center), face.triangles))
+}
+
+test "a block barely stands from a quarter of a degree short of its balance" {
+  // The center is 8 high, and half of what the lean lacks of 10 from the edge.
+  (degrees, expected) = each(
+    (0.251, Stance.stands),
+    (0.249, Stance.barely_stands),
+    (0.001, Stance.barely_stands),
+    (-0.001, Stance.tips_over),
+  )
+  lean = (10.0 - 16.0 * F64.to_radians(degrees).tan()).to_fixed(4).to_float() else panic("a number")
+  expect stance_on(samples.leaning_block(lean), "A B C D") == expected
+}
+
+test "rocking over a ridge in the middle of a face isn't tipping off it" {
+  corners = each(
+    "G 16 16 16",
+    "G 16 16 16.00001",
+    "G 16 16 16.05",
+    "G 16 16 15.85",
+    "G 16 16 16\nX 8 8 16",
+    "G 16 16 16\nX 8 0 16",
+    "G 16 16 16.05\nX 8 8 16.03",
+  )
+  die = Sample.cube.file().replace("G 16 16 16", corners)
+  solid = solid_of(die)
+  for face in solid.faces { expect stance_on(die, solid.face_name(face)) == :stands }
+}
+
+test "rocking over a ridge that parts two faces is tipping off" {
+  // The ridge from F to X is 0.215 degrees away.
+  die = Sample.cube.file().replace("G 16 16 16", "G 16 16 15.85") + "X 8 8 16.03"
+  expect stance_on(die, "E F H X") == :barely_stands
+}
+
+test "a ridge is as good as the face's edge if the die rolls on from it" {
+  // X and Y make a ridge across the base, and B and C are raised beyond it, by half a degree.
+  block = "A 0 0 0\nX 9.97 0 0\nY 9.97 12 0\nD 0 12 0\nB 10 0 0.0003\nC 10 12 0.0003\n"
+  top = "E 9.92 0 16\nF 19.92 0 16\nG 19.92 12 16\nH 9.92 12 16"
+  expect stance_on(block + top, "A X Y D B C") == :barely_stands
+  expect stance_on(samples.leaning_block(9.92), "A B C D") == :stands
+}
