@@ -1,5 +1,5 @@
 import ./mass { Mass }
-import ./samples { Sample }
+import ./samples { Awkward, Sample }
 
 type Tenths = Int where 0 <= it <= 10
 type SomeTenths = Int where 1 <= it <= 10
@@ -145,6 +145,12 @@ test "a die settles even if the ridge of a bent face is right below its center" 
   height = each("16.02", "16.05", "16.15", "16.21", "16.5")
   body = samples.body_of(Sample.cube.file().replace("G 16 16 16", "G 16 16 {height}"))
   expect not roll(Experiment { body, table: table_of(4, 2), seed: 1, max_rounds: 2000 }, 0, 30)
+    .has(:unsettled)
+}
+
+test "a die that stops on a face that it's easily tipped off is counted" {
+  body = samples.body_of(each(Awkward.blade, Awkward.chip, Awkward.shard).file())
+  expect not roll(Experiment { body, table: table_of(4, 2), seed: 1, max_rounds: 2000 }, 0, 40)
     .has(:unsettled)
 }
 

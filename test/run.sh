@@ -33,3 +33,19 @@ expect_fair d12.die 12 31.3
 "$PROGRAM" "$dice/crystal.die" -n 3000 --seed 9 --bounce 0.9 --friction 0.1 --max-steps 2000 --plain |
   diff report -
 test "$(counts report | tail -n 1)" -gt 0
+
+# A face that's easily tipped off gets its share, and at most 10 throws in 10,000 are unsettled.
+expect_share() {
+  "$PROGRAM" "$dice/awkward/$1" > report
+  count=$(grep "%  $2\$" report | counts -)
+  if [ "$count" -lt "$3" ] || [ "$count" -gt "$4" ] || [ "$(counts report | tail -n 1)" -gt 10 ]; then
+    cat report
+    exit 1
+  fi
+
+  "$PROGRAM" "$dice/awkward/$1" --plain | diff report -
+}
+
+expect_share shard.die 'A D G' 1400 1900
+expect_share chip.die 'A F G' 1100 1500
+expect_share blade.die 'A B G H' 400 800
