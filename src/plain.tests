@@ -1,5 +1,5 @@
 import ./mass { Mass }
-import ./samples { Awkward, Sample }
+import ./samples { Awkward, Build, Sample }
 
 type Tenths = Int where 0 <= it <= 10
 type SomeTenths = Int where 1 <= it <= 10
@@ -152,6 +152,21 @@ test "a die that stops on a face that it's easily tipped off is counted" {
   body = samples.body_of(each(Awkward.blade, Awkward.chip, Awkward.shard).file())
   expect not roll(Experiment { body, table: table_of(4, 2), seed: 1, max_rounds: 2000 }, 0, 40)
     .has(:unsettled)
+}
+
+test "every throw of a finely balanced die is counted, unless a face barely stands" (
+  seed: Int,
+  build: Build,
+  bounce: Tenths,
+  friction: SomeTenths,
+) {
+  set_time_limit(120s)
+  solid = samples.finely_balanced_solid(seed, build)
+  body = Body.new(solid, Mass.of(solid))
+  experiment = Experiment { body, table: table_of(bounce, friction), seed, max_rounds: 9375 }
+  for outcome in roll(experiment, 0, 8) {
+    expect outcome is :face(face) and body.stances[face] == :stands
+  }
 }
 
 test "a die is unsettled if it slides for ever, or its time runs out" {

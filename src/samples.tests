@@ -1,6 +1,6 @@
 // The sample dice, for the tests of other modules.
-import random
-import vectors { vec3 }
+import random { Rng }
+import vectors { Vec3, vec3 }
 import ./body { Body, Vector }
 import ./mass { Mass }
 import ./shape_file { Corner }
@@ -59,12 +59,40 @@ pub fn body_of(text: Str) -> Body {
 pub fn random_solid(seed: Int) -> Solid? {
   var rng = random.new(seed)
   stretch = vec3(1.0, 1.0 + rng.float(), 1.0 + 2.0 * rng.float())
-  corners = List.filled_by(rng.between(4, 16), index => {
+  stretched_solid(edit rng, stretch, 16)
+}
+
+fn stretched_solid(edit rng: Rng, stretch: Vec3<F64>, max_corners: Int) -> Solid? {
+  corners = List.filled_by(rng.between(4, max_corners), index => {
     direction = vec3(rng.normal(), rng.normal(), rng.normal()).normalize_or_zero()
     Corner { name: "c{index}", position: direction * stretch }
   })
 
   Solid.new(corners) catch :too_thin { return none }
+}
+
+pub type Build = chunky | flat | long
+
+// Makes a lopsided die that a tilt of about a degree or less would tip off one of its lower faces,
+// which are those that it often lands on. None of its faces barely stands.
+pub fn finely_balanced_solid(seed: Int, build: Build) -> Solid {
+  var rng = random.new(seed)
+  loop {
+    stretch = match build {
+      :chunky => vec3(1.0, 1.5, 2.0)
+      :flat => vec3(1.0, 10.0, 10.0) * vec3(0.1 + rng.float(), 1.0, 1.0)
+      :long => vec3(1.0, 1.0 + rng.float(), 10.0)
+    }
+
+    solid = stretched_solid(edit rng, stretch, 20) else continue
+    body = Body.new(solid, Mass.of(solid))
+    lowest = body.footings.map(footing => footing.height).min() else panic("a die can lie somehow")
+    is_fine = body.footings.any(footing => {
+      footing.height < 1.3 * lowest and footing.lift < 2e-4 * footing.height
+    })
+
+    if is_fine and not body.stances.has(:barely_stands) { return solid }
+  }
 }
 
 // Makes a block that leans to within a degree or two of its balance, with slightly bent faces.
