@@ -24,6 +24,7 @@ pub data Body {
   inertia: Vector,
   inverse_inertia: Vector,
   time_step: F32,
+  slow_step: F32,         // the time step once the die is nearly still
   stances: List<Stance>,  // one for each of the solid's faces
   footings: List<Footing>,
 } where @footings.all(footing => footing.face < @stances.size)
@@ -36,6 +37,10 @@ pub data Footing {
   lift: F32,    // how much higher the center has to go for the die to tip off the face
 }
 
+// A lift that's a smaller share of the height than this is lost in rounding, so a die can't be seen
+// to rest there. It's a tilt of 0.06 degrees, well within those at which a face barely stands.
+const min_lift = 4.0 * F32.epsilon()
+
 pub fn Body.new(solid: Solid, mass: Mass) -> Body {
   points = solid.points.map(point => mass.along_axes(point - mass.center))
   radius = points.map(point => point.length()).max() else panic("a solid has corners")
@@ -47,13 +52,15 @@ pub fn Body.new(solid: Solid, mass: Mass) -> Body {
     for found in on_face { footings.push(Footing.of(face, found)) }
   }
 
+  longest = longest_step(inertia)
   Body {
     corners: corners.map(corner => corner.to_f32()),
     inertia: inertia.to_f32(),
     inverse_inertia: (vec3(1.0, 1.0, 1.0) / inertia).to_f32(),
-    time_step: F32(choose_time_step(inertia, footings)),
+    time_step: F32(choose_time_step(longest, footings)),
+    slow_step: F32(choose_slow_step(longest, footings)),
     stances: poses.map(on_face => pose.stance(on_face)),
-    footings,
+    footings: footings.filter(footing => footing.lift > min_lift * footing.height),
   }
 }
 
@@ -62,20 +69,37 @@ fn Footing.of(face: Size, found: Pose) -> Footing {
   Footing { face, down: found.down.to_f32(), height: F32(found.height), lift: F32(lift) }
 }
 
-// A slender die can spin faster, and needs shorter steps to turn by as little in each. A finely
-// balanced face needs them too, or their errors would tip the die off it.
-fn choose_time_step(inertia: Vec3<F64>, footings: [Footing]) -> F64 {
-  longest = min(inertia.x, min(inertia.y, inertia.z)).sqrt() / 16.0
+// A slender die can spin faster, and needs shorter steps to turn by as little in each.
+fn longest_step(inertia: Vec3<F64>) -> F64 {
+  min(inertia.x, min(inertia.y, inertia.z)).sqrt() / 16.0
+}
+
+// A finely balanced face needs shorter steps too, or their errors would tip the die off it.
+fn choose_time_step(longest: F64, footings: [Footing]) -> F64 {
   var time_step = longest
   for footing in footings { time_step = min(time_step, F64(footing.lift).sqrt()) }
   max(time_step, longest / 8.0)
 }
 
+// A die that's nearly still needs neither precaution, and a slender one can rock for a long time.
+// The step only has to be short beside the time that it takes to topple.
+fn choose_slow_step(longest: F64, footings: [Footing]) -> F64 {
+  lowest = footings.map(footing => footing.height).min() else panic("a die can lie somehow")
+  max(longest, F64(lowest).sqrt() / 32.0)
+}
+
+pub fn Body.kinetic_energy(self, velocity: Vector, spin: Vector) -> F32 {
+  (velocity.length_squared() + spin.dot(@inertia * spin)) / 2.0
+}
+
 // The velocity belongs to the middle of the next time step, so the height is taken there too.
 pub fn Body.energy(self, motion: Motion) -> F32 {
   height = motion.height + motion.velocity.dot(motion.up) * @time_step / 2.0
-  height + (motion.velocity.length_squared() + motion.spin.dot(@inertia * motion.spin)) / 2.0
+  height + @kinetic_energy(motion.velocity, motion.spin)
 }
+
+// Tumbling leaves a lying die with errors in its energy that are well below this.
+fn Body.tremor(self) -> F32 { 8.0 * @slow_step * @slow_step }
 
 // Tells whether a die has less than `spare` energy above this pose's, and is tilted so little that
 // it's on this side of any edge that would take as much to cross.
@@ -86,15 +110,36 @@ fn Footing.is_near(self, up: Vector, energy: F32, spare: F32) -> Bool {
 
 // A die has come to rest once it lacks the energy to leave the face that's below it. It may still
 // rock or slide a little, but the table only takes energy away, so that can't change the result.
+// Half of the lift is kept as a margin, which has to cover the `error` in the energy.
+fn Body.face_that_holds(self, up: Vector, energy: F32, error: F32) -> Size? {
+  if energy > 1.0 { return none }  // This saves the search, since no edge is farther than 1.
+
+  @footings.first_where(footing => {
+    footing.is_near(up, energy, footing.lift / 2.0) and error < footing.lift / 2.0
+  })?.face
+}
+
+// The test for rest, for a die that's tumbling.
 pub fn Body.resting_face(self, motion: Motion) -> Size? {
   claim if result is some(face) { face < @stances.size }
 
-  energy = @energy(motion)
-  if energy > 1.0 { return none }  // This saves the search, since no edge is farther than 1.
+  @face_that_holds(motion.up, @energy(motion), @tremor())
+}
 
-  // The margin allows for errors that grow with the die's speed, and for those of a lying die.
-  @footings.first_where(footing => {
-    margin = max(footing.lift / 2.0, @time_step * @time_step / 4.0)
-    margin < footing.lift and footing.is_near(motion.up, energy, footing.lift - margin)
-  })?.face
+// The test for rest, for a die that the settling module holds up, and so has no tremor. It takes
+// the center's height at whichever is higher, the start of the next step or its middle.
+pub fn Body.settled_face(self, motion: Motion) -> Size? {
+  claim if result is some(face) { face < @stances.size }
+
+  height = motion.height + max(motion.velocity.dot(motion.up), 0.0) * @slow_step / 2.0
+  @face_that_holds(motion.up, height + @kinetic_energy(motion.velocity, motion.spin), 0.0)
+}
+
+// Tells whether a die is so nearly lying still that tumbling's tremor could hide what it does next.
+// It may be turning on the spot, which a slender die can keep up for too many of its short steps.
+pub fn Body.is_nearly_still(self, motion: Motion) -> Bool {
+  rocking = motion.spin - motion.up * motion.spin.dot(motion.up)
+  energy = @energy(Motion { ..motion, spin: rocking })
+  energy <= 1.0 + @tremor()
+    and @footings.any(footing => footing.is_near(motion.up, energy, @tremor()))
 }

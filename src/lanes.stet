@@ -2,6 +2,7 @@
 // so a die that's slow to settle doesn't hold up the others.
 import ./body { Motion }
 import ./model { Experiment, Outcome }
+import ./plain
 import ./rows
 import ./vector_dice { Dice }
 
@@ -51,6 +52,12 @@ pub fn roll(experiment: Experiment, first: Int, count: Size) -> List<Outcome> {
 // Returns none if the throw isn't over yet.
 fn judge(experiment: Experiment, motion: Motion, rounds_left: Int) -> Outcome? {
   if experiment.body.resting_face(motion) is some(face) { return :face(face) }
+
+  // What's left is brief and unlike tumbling, so it isn't worth holding up the other lanes for.
+  if experiment.body.is_nearly_still(motion) {
+    return plain.finish(experiment, motion, rounds_left)
+  }
+
   if rounds_left == 0 { :unsettled } else { none }
 }
 

@@ -2,7 +2,7 @@ import ./body { Body }
 import ./mass { Mass }
 import ./model { Table }
 import ./plain
-import ./samples { Sample }
+import ./samples { Awkward, Sample }
 
 type Tenths = Int where 0 <= it <= 10
 type FewThrows = Int where 0 <= it <= 70
@@ -27,6 +27,19 @@ test "that holds for dice of any shape" (seed: Int) {
   solid = samples.random_solid(seed) else return
   table = Table { bounce: 0.4, friction: 0.4 }
   experiment = Experiment { body: Body.new(solid, Mass.of(solid)), table, seed, max_rounds: 100 }
+  expect roll(experiment, 0, 20) == plain.roll(experiment, 0, 20)
+}
+
+type SomeRounds = Int where 60 <= it <= 300  // Some throws run out of these as they settle.
+
+test "that holds for dice that have to settle before they're counted" (
+  awkward: Awkward,
+  seed: Int,
+  max_rounds: SomeRounds,
+) {
+  set_time_limit(120s)
+  table = Table { bounce: 0.4, friction: 0.4 }
+  experiment = Experiment { body: samples.body_of(awkward.file()), table, seed, max_rounds }
   expect roll(experiment, 0, 20) == plain.roll(experiment, 0, 20)
 }
 

@@ -2,6 +2,7 @@
 import vectors { vec3 }
 import ./body { Body, Motion, Vector }
 import ./model { Experiment, Outcome, Table }
+import ./settling { Support }
 
 // Returns the outcomes of `count` throws, starting with the one numbered `first`.
 pub fn roll(experiment: Experiment, first: Int, count: Size) -> List<Outcome> {
@@ -9,10 +10,14 @@ pub fn roll(experiment: Experiment, first: Int, count: Size) -> List<Outcome> {
 }
 
 fn roll_one(experiment: Experiment, throw: Int) -> Outcome {
-  var die = Die { motion: model.launch(experiment.seed, throw) }
-  for _ in 0..experiment.max_rounds {
-    die.tumble(experiment.body, experiment.table)
-    if experiment.body.resting_face(die.motion) is some(face) { return :face(face) }
+  finish(experiment, model.launch(experiment.seed, throw), experiment.max_rounds)
+}
+
+// Follows a throw to its end, from its launch or from when it's nearly still.
+pub fn finish(experiment: Experiment, motion: Motion, rounds_left: Int) -> Outcome {
+  var die = Die { motion }
+  for _ in 0..rounds_left {
+    if die.run_round(experiment.body, experiment.table) is some(face) { return :face(face) }
   }
 
   :unsettled
@@ -20,10 +25,25 @@ fn roll_one(experiment: Experiment, throw: Int) -> Outcome {
 
 pub data Die {
   motion: Motion,
-  impulses: Int = 0,  // how many it has taken since it last moved
+  impulses: Int = 0,         // how many it has taken since it last moved
+  support: Support? = none,  // for as long as it's nearly still
 }
 
-// Runs one round.
+// Returns the face that the die has come to rest on, if any.
+pub fn Die.run_round(edit self, body: Body, table: Table) -> Size? {
+  if not body.is_nearly_still(@motion) {
+    @support = none
+    @tumble(body, table)
+    return body.resting_face(@motion)
+  }
+
+  var support = @support.take() else Support.start(edit @motion, body, table)
+  face = support.settle(edit @motion, body, table)
+  self = Die { motion: @motion, support }
+  face
+}
+
+// Runs one round of ticks.
 pub fn Die.tumble(edit self, body: Body, table: Table) {
   for _ in 0..model.ticks_per_round { @tick(body, table) }
 }
@@ -34,7 +54,7 @@ fn Die.tick(edit self, body: Body, table: Table) {
     rub(edit @motion, body, table.friction * push, corner)
     @impulses += 1
   } else {
-    fly(edit @motion, body)
+    fly(edit @motion, body, body.time_step)
     @impulses = 0
   }
 }
@@ -92,8 +112,8 @@ fn rub(edit motion: Motion, body: Body, grip: F32, corner: Vector) {
 
 // Moves the die for one time step. Seen from the die, it's the world that turns, and with it the
 // upward direction, the velocity and the angular momentum.
-fn fly(edit motion: Motion, body: Body) {
-  half_step = body.time_step / 2.0
+pub fn fly(edit motion: Motion, body: Body, time_step: F32) {
+  half_step = time_step / 2.0
   momentum = body.inertia * motion.spin
   midway_momentum = add_scaled(momentum, cross(momentum, motion.spin), half_step)
   half_turn = body.inverse_inertia * midway_momentum * half_step
@@ -102,9 +122,9 @@ fn fly(edit motion: Motion, body: Body) {
   turned_up = rotate(motion.up, half_turn, scale)
   up = turned_up * (1.5 - dot(turned_up, turned_up) * 0.5)  // This keeps its length at 1.
   motion = Motion {
-    height: dot(motion.velocity, motion.up).mul_add(body.time_step, motion.height),
+    height: dot(motion.velocity, motion.up).mul_add(time_step, motion.height),
     up,
-    velocity: add_scaled(rotate(motion.velocity, half_turn, scale), up, -body.time_step),
+    velocity: add_scaled(rotate(motion.velocity, half_turn, scale), up, -time_step),
     spin: body.inverse_inertia * rotate(momentum, half_turn, scale),
   }
 }

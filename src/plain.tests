@@ -33,7 +33,7 @@ test "a corner rises as fast as the die's velocity and spin say" (sample: Sample
   body = Body { ..sample.body(), time_step: 0.002 }
   start = model.launch(seed, 0)
   var motion = copy start
-  fly(edit motion, body)
+  fly(edit motion, body, body.time_step)
   for corner in body.corners {
     rise = motion.height - start.height + corner.dot(motion.up - start.up)
     expected = (start.velocity + start.spin.cross(corner)).dot(start.up)
@@ -116,7 +116,7 @@ test "a die goes on to lie flat on the face that it was counted for" (
   :face(face) = outcome else panic("the die didn't settle")
 
   var die = Die { motion: model.launch(seed, 0) }
-  for _ in 0..500 { die.tumble(body, table) }
+  for _ in 0..500 { _ = die.run_round(body, table) }
 
   heights = body.corners.map(corner => die.motion.height + corner.dot(die.motion.up))
   for corner in sample.solid().faces[face].corners { expect heights[corner].abs() < 0.005 }
@@ -133,11 +133,31 @@ test "a die of any shape stays on the face that it was counted for" (
   table = table_of(bounce, friction)
   var die = Die { motion: model.launch(seed, 0) }, counted: Size? = none
   for _ in 0..1000 {
-    die.tumble(body, table)
-    counted = counted else body.resting_face(die.motion)
+    resting = die.run_round(body, table)
+    counted = counted else resting
     if counted is some(face) {
       expect poles.find_min_by(pole => pole.dot(die.motion.up)) == face
     }
+  }
+}
+
+test "so does a finely balanced die, as it settles" (seed: Int, build: Build) {
+  set_time_limit(120s)
+  solid = samples.finely_balanced_solid(seed, build)
+  body = Body.new(solid, Mass.of(solid))
+  for throw in 0..4 {
+    var die = Die { motion: model.launch(seed, throw) }
+    var counted: Size? = none
+    for _ in 0..9375 {
+      counted = die.run_round(body, table_of(4, 2))
+      if counted is not none { break }
+    }
+
+    face = counted else panic("the die didn't settle")
+    for _ in 0..300 { _ = die.run_round(body, table_of(4, 2)) }
+
+    heights = body.corners.map(corner => die.motion.height + corner.dot(die.motion.up))
+    expect solid.faces[face].corners.count(corner => heights[corner].abs() < 1e-5) >= 3
   }
 }
 

@@ -1,0 +1,100 @@
+// Follows a die that's nearly still, until it comes to rest or tips away.
+//
+// Tumbling gives one corner an impulse at a time and never takes any of it back, which leaves a
+// lying die with a tremor. That can be more energy than it takes to tip off a finely balanced face.
+// Here the impulses at all the corners are adjusted until they agree, so a die really does stop.
+// It's too slow by now to bounce.
+import vectors { Vec3 }
+import ./body { Body, Motion, Vector }
+import ./model { Table }
+import ./plain
+
+// A slow step is charged as four ticks, which is about what a lying die uses in a tumbling step.
+const steps_per_round = model.ticks_per_round / 4
+
+// The impulses agree once a pass over the corners changes the die's speed by less than this share
+// of what gravity adds in a step. Those on a narrow face may need the next step's passes as well.
+const tolerance: F32 = 1e-4
+const max_passes = 32
+
+// The table's impulse on one corner, in the latest step.
+data Contact { push: F32, rub: Vector }
+
+pub type Support { contacts: List<Contact> }
+
+// Takes over from tumbling, whose last step may have left the die falling into the table.
+pub fn Support.start(edit motion: Motion, body: Body, table: Table) -> Support {
+  untouched = Contact { push: 0.0, rub: Vec3.zero() }
+  var support = Support { contacts: List.filled(body.corners.size, untouched) }
+  support.hold_up(edit motion, body, table)
+  support
+}
+
+// Runs one round, and returns the face that the die has come to rest on, if any.
+pub fn Support.settle(edit self, edit motion: Motion, body: Body, table: Table) -> Size? {
+  for _ in 0..steps_per_round {
+    plain.fly(edit motion, body, body.slow_step)
+    @hold_up(edit motion, body, table)
+    if body.settled_face(motion) is some(face) { return face }
+  }
+
+  none
+}
+
+// Applies the table's impulses for a step, starting from those of the step before.
+fn Support.hold_up(edit self, edit motion: Motion, body: Body, table: Table) {
+  for index, corner in body.corners {
+    motion.height = max(motion.height, -corner.dot(motion.up))  // This lifts a sunken corner.
+    edit contact = @contacts[index]
+    if contact.push > 0.0 {
+      contact.rub = along_table(contact.rub, motion.up)
+      strike(edit motion, body, corner, motion.up * contact.push + contact.rub)
+    }
+  }
+
+  for _ in 0..max_passes {
+    before = motion
+    for index, corner in body.corners { @contacts[index].adjust(edit motion, body, table, corner) }
+
+    change = body.kinetic_energy(motion.velocity - before.velocity, motion.spin - before.spin)
+    if (2.0 * change).sqrt() < tolerance * body.slow_step { return }
+  }
+}
+
+// Makes the push just enough to keep the corner out of the table, and brings the friction nearer to
+// stopping its slide, as far as that push allows.
+fn Contact.adjust(edit self, edit motion: Motion, body: Body, table: Table, corner: Vector) {
+  up = motion.up
+  gap = motion.height + corner.dot(up)
+  sinking = -velocity_at(motion, corner).dot(up) - gap / body.slow_step
+  if @push == 0.0 and sinking <= 0.0 { return }
+
+  push = max(@push + sinking / mobility(body, corner, up), 0.0)
+  strike(edit motion, body, corner, up * (push - @push))
+
+  // A corner gives way more easily in some directions. The sum for two can't overshoot in any.
+  across = up.unit_perpendicular() else panic("up has a length of 1")
+  sideways_mobility = mobility(body, corner, across) + mobility(body, corner, up.cross(across))
+  wanted = @rub - along_table(velocity_at(motion, corner), up) / sideways_mobility
+  grip = table.friction * push
+  rub = if wanted.length() > grip { wanted * (grip / wanted.length()) } else { wanted }
+  strike(edit motion, body, corner, rub - @rub)
+  self = Contact { push, rub }
+}
+
+fn strike(edit motion: Motion, body: Body, corner: Vector, impulse: Vector) {
+  motion.velocity += impulse
+  motion.spin += body.inverse_inertia * corner.cross(impulse)
+}
+
+// Returns the speed that an impulse of 1 gives a corner, in the impulse's direction.
+fn mobility(body: Body, corner: Vector, direction: Vector) -> F32 {
+  lever = corner.cross(direction)
+  1.0 + lever.dot(body.inverse_inertia * lever)
+}
+
+fn velocity_at(motion: Motion, corner: Vector) -> Vector {
+  motion.velocity + motion.spin.cross(corner)
+}
+
+fn along_table(v: Vector, up: Vector) -> Vector { v - up * v.dot(up) }

@@ -1,0 +1,69 @@
+import ./mass { Mass }
+import ./model { Experiment }
+import ./samples { Awkward, Build }
+
+const table = Table { bounce: 0.4, friction: 0.4 }
+
+fn lying_still(footing: body.Footing) -> Motion {
+  Motion { height: footing.height, up: -footing.down, velocity: Vec3.zero(), spin: Vec3.zero() }
+}
+
+test "a die that's set down on a face is counted for it, and doesn't stir" (
+  seed: Int,
+  build: Build,
+) {
+  set_time_limit(120s)
+  solid = samples.finely_balanced_solid(seed, build)
+  die = Body.new(solid, Mass.of(solid))
+  for footing in die.footings {
+    var motion = lying_still(footing)
+    var support = Support.start(edit motion, die, table)
+    for _ in 0..50 { _ = support.settle(edit motion, die, table) }
+    expect support.settle(edit motion, die, table) == footing.face
+    expect motion.height - footing.height < footing.lift / 2.0
+  }
+}
+
+// The block's center is 8 high and 0.05 inside the edge from B to C, which is a tilt of 0.358°.
+test "a die that's tilted and let go falls back, unless it's past its balance" {
+  (degrees, face_name) = each((0.1, "A B C D"), (0.34, "A B C D"), (0.38, "B C F G"))
+  solid = samples.solid_of(samples.leaning_block(9.9))
+  mass = Mass.of(solid)
+  die = Body.new(solid, mass)
+  tilt = F64.to_radians(degrees)
+  up = mass.along_axes(vectors.vec3(-tilt.sin(), 0.0, tilt.cos())).to_f32()
+  height = die.corners.map(corner => -corner.dot(up)).max() else panic("no corners")
+  start = Motion { height, up, velocity: Vec3.zero(), spin: Vec3.zero() }
+  outcome = plain.finish(Experiment { body: die, table, seed: 0, max_rounds: 1 }, start, 1000)
+  expect outcome is :face(face) and solid.face_name(solid.faces[face]) == face_name
+}
+
+test "the table only pushes, within its friction, and never makes a settling die livelier" (
+  seed: Int,
+  awkward: Awkward,
+) {
+  die = samples.body_of(awkward.file())
+  footing = die.footings.min_by(footing => footing.lift) else panic("no footings")
+  launch = model.launch(seed, 0)
+  var motion = Motion {
+    ..lying_still(footing),
+    velocity: launch.velocity * 0.01,
+    spin: launch.spin * 0.02,
+  }
+
+  start_energy = motion.height + die.kinetic_energy(motion.velocity, motion.spin)
+  var support = Support.start(edit motion, die, table)
+  for _ in 0..30 {
+    if not die.is_nearly_still(motion) { return }
+    _ = support.settle(edit motion, die, table)
+    expect Body { ..die, time_step: die.slow_step }.energy(motion) < start_energy + 1e-5
+    for index, contact in support.contacts {
+      expect contact.push >= 0.0 and contact.rub.length() <= table.friction * contact.push * 1.0001
+
+      corner = die.corners[index]
+      next_gap =
+        motion.height + (corner + velocity_at(motion, corner) * die.slow_step).dot(motion.up)
+      if contact.push > 0.0 { expect next_gap.abs() < 1e-5 }
+    }
+  }
+}
