@@ -18,7 +18,7 @@ pub fn Sample.file(self) -> Text {
 const awkward_files = embed "../dice/awkward/"
 
 // Each of these dice often lands on a face from which it's easily tipped.
-pub type Awkward = blade | chip | gem | shard
+pub type Awkward = blade | chip | gem | lens | shard
 
 pub fn Awkward.file(self) -> Text {
   (_, bytes) =

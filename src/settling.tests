@@ -38,6 +38,17 @@ test "a die that's tilted and let go falls back, unless it's past its balance" {
   expect outcome is :face(face) and solid.face_name(solid.faces[face]) == face_name
 }
 
+test "a die that spins on a blunt point comes to rest, unless there's no friction" {
+  friction: F32 = each(0.4, 0.0)
+  solid = samples.solid_of(Awkward.lens.file())
+  mass = Mass.of(solid)
+  die = Body.new(solid, mass)
+  up = mass.along_axes(vectors.vec3(0.0, 0.0, 1.0)).to_f32()
+  start = Motion { height: -die.corners[7].dot(up), up, velocity: Vec3.zero(), spin: up }
+  experiment = Experiment { body: die, table: Table { ..table, friction }, seed: 0, max_rounds: 1 }
+  expect (plain.finish(experiment, start, 3000) is :unsettled) == (friction == 0.0)
+}
+
 test "the table only pushes, within its friction, and never makes a settling die livelier" (
   seed: Int,
   awkward: Awkward,
