@@ -49,6 +49,33 @@ test "a die that spins on a blunt point comes to rest, unless there's no frictio
   expect (plain.finish(experiment, start, 3000) is :unsettled) == (friction == 0.0)
 }
 
+type Sides = Int where 3 <= it <= 18
+type Depth = Int where 2 <= it <= 10
+type Spin = Int where 1 <= it <= 30
+
+test "any blunt top comes to rest, unless a face barely stands" (
+  sides: Sides,
+  depth: Depth,
+  tenths: Spin,
+) {
+  set_time_limit(120s)
+  rim = List.filled_by(sides, index => {
+    angle = F64.to_radians(360.0 * F64(index) / F64(sides))
+    "c{index} {100.0 * angle.cos()} {100.0 * angle.sin()} 0\n"
+  })
+
+  solid = samples.solid_of("point 0 0 -{depth}\ntop 0 0 {depth}\n" + rim.join(""))
+  mass = Mass.of(solid)
+  die = Body.new(solid, mass)
+  if die.stances.has(:barely_stands) { return }
+
+  up = mass.along_axes(vectors.vec3(0.001, 0.002, 1.0).normalize_or_zero()).to_f32()
+  spin = up * (F32(tenths) / 10.0)
+  start = Motion { height: -die.corners[0].dot(up), up, velocity: Vec3.zero(), spin }
+  experiment = Experiment { body: die, table, seed: 0, max_rounds: 9375 }
+  expect plain.finish(experiment, start, experiment.max_rounds) is :face(_)
+}
+
 test "the table only pushes, within its friction, and never makes a settling die livelier" (
   seed: Int,
   awkward: Awkward,
