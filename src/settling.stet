@@ -17,6 +17,10 @@ const steps_per_round = model.ticks_per_round / 4
 const tolerance: F32 = 1e-4
 const max_passes = 32
 
+// A real corner touches a small patch, of about this radius, which rubs as the die turns on it.
+// Without that, a die could spin on a blunt point for ever.
+const patch_radius: F32 = 0.01
+
 // The table's impulse on one corner, in the latest step.
 data Contact { push: F32, rub: Vector }
 
@@ -34,11 +38,20 @@ pub fn Support.start(edit motion: Motion, body: Body, table: Table) -> Support {
 pub fn Support.settle(edit self, edit motion: Motion, body: Body, table: Table) -> Size? {
   for _ in 0..steps_per_round {
     plain.fly(edit motion, body, body.slow_step)
+    @resist_turning(edit motion, body, table)
     @hold_up(edit motion, body, table)
     if body.settled_face(motion) is some(face) { return face }
   }
 
   none
+}
+
+// Slows the die's spin about the vertical, as far as the latest pushes allow.
+fn Support.resist_turning(self, edit motion: Motion, body: Body, table: Table) {
+  grip = table.friction * patch_radius * @contacts.sum(contact => contact.push)
+  turn = body.inverse_inertia * motion.up
+  stopping = motion.spin.dot(motion.up) / turn.dot(motion.up)
+  motion.spin -= turn * stopping.clamp(-grip, grip)
 }
 
 // Applies the table's impulses for a step, starting from those of the step before.
