@@ -99,7 +99,7 @@ pub fn Body.energy(self, motion: Motion) -> F32 {
 }
 
 // Tumbling leaves a lying die with errors in its energy that are well below this.
-fn Body.tremor(self) -> F32 { 8.0 * @slow_step * @slow_step }
+pub fn Body.tremor(self) -> F32 { 8.0 * @slow_step * @slow_step }
 
 // Tells whether a die has less than `spare` energy above this pose's, and is tilted so little that
 // it's on this side of any edge that would take as much to cross.

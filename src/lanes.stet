@@ -1,9 +1,8 @@
 // Feeds throws through the vector lanes. A lane starts the next throw as soon as its own is over,
 // so a die that's slow to settle doesn't hold up the others.
-import ./body { Motion }
 import ./model { Experiment, Outcome }
 import ./plain
-import ./rows
+import ./rows { Lane, Mask }
 import ./vector_dice { Dice }
 
 // The throw that a lane is working on.
@@ -31,11 +30,12 @@ pub fn roll(experiment: Experiment, first: Int, count: Size) -> List<Outcome> {
     }
 
     dice.tumble(experiment.body, experiment.table)
+    near_rest = dice.near_rest(experiment.body)
     for lane in 0..rows.width {
       invariant is_accounted_for(outcomes, seats, started)
 
       Seat { index, rounds_left } = seats[lane] else continue
-      if judge(experiment, dice.motion(lane), rounds_left - 1) is some(outcome) {
+      if judge(experiment, dice, near_rest, lane, rounds_left - 1) is some(outcome) {
         prove outcomes[index] is none  // No throw gets a second outcome.
         outcomes[index] = outcome
         seats[lane] = none
@@ -50,12 +50,21 @@ pub fn roll(experiment: Experiment, first: Int, count: Size) -> List<Outcome> {
 }
 
 // Returns none if the throw isn't over yet.
-fn judge(experiment: Experiment, motion: Motion, rounds_left: Int) -> Outcome? {
-  if experiment.body.resting_face(motion) is some(face) { return :face(face) }
+fn judge(
+  experiment: Experiment,
+  dice: Dice,
+  near_rest: Mask,
+  lane: Lane,
+  rounds_left: Int,
+) -> Outcome? {
+  if near_rest.has(lane) {
+    motion = dice.motion(lane)
+    if experiment.body.resting_face(motion) is some(face) { return :face(face) }
 
-  // What's left is brief and unlike tumbling, so it isn't worth holding up the other lanes for.
-  if experiment.body.is_nearly_still(motion) {
-    return plain.finish(experiment, motion, rounds_left)
+    // What's left is brief and unlike tumbling, so it isn't worth a lane.
+    if experiment.body.is_nearly_still(motion) {
+      return plain.finish(experiment, motion, rounds_left)
+    }
   }
 
   if rounds_left == 0 { :unsettled } else { none }

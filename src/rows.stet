@@ -38,6 +38,10 @@ pub inline fn Row.at_least_zero(self) -> Row {
 // A yes or a no for each lane. Each is as wide as a number, as a vector comparison's results are.
 pub type Mask { lanes: [i32; width] }
 
+pub inline fn Mask.empty() -> Mask { Mask { lanes: [0; width] } }
+
+pub fn Mask.has(self, lane: Lane) -> Bool { @lanes[lane] < 0 }
+
 pub inline fn Row.is_below(self, b: Row) -> Mask {
   var lanes = [i32(0); width]
   for k in 0..width {
@@ -50,6 +54,12 @@ pub inline fn Row.is_below(self, b: Row) -> Mask {
 pub inline fn Mask.both(self, b: Mask) -> Mask {
   var lanes = [i32(0); width]
   for k in 0..width { lanes[k] = @lanes[k] & b.lanes[k] }
+  Mask { lanes }
+}
+
+pub inline fn Mask.either(self, b: Mask) -> Mask {
+  var lanes = [i32(0); width]
+  for k in 0..width { lanes[k] = @lanes[k] | b.lanes[k] }
   Mask { lanes }
 }
 

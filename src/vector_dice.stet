@@ -59,6 +59,21 @@ pub simd fn Dice.tumble(edit self, body: Body, table: Table) {
   self = Dice { motions, impulses }
 }
 
+// Picks out the dice that may be at rest or nearly still, which spares the others those two tests.
+// It's Footing.is_near with the spin left out and energy to spare, so it needn't match in rounding.
+pub simd fn Dice.near_rest(self, body: Body) -> Mask {
+  Motions { height, up, velocity, .. } = @motions
+  energy = height + (velocity.dot(up) * body.time_step + velocity.dot(velocity)) * 0.5
+  var is_near = Mask.empty()
+  for footing in body.footings {
+    limit = footing.height + footing.lift / 2.0 + 2.0 * body.tremor()
+    is_level = Row3.of(footing.down).dot(up).is_below(Row.of(-footing.height / limit))
+    is_near = is_near.either(is_level.both(energy.is_below(Row.of(limit))))
+  }
+
+  is_near
+}
+
 inline fn choose(mask: Mask, yes: Motions, no: Motions) -> Motions {
   Motions {
     height: mask.choose(yes.height, no.height),

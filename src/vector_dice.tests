@@ -1,5 +1,6 @@
+import ./mass { Mass }
 import ./plain { Die }
-import ./samples { Sample }
+import ./samples { Build, Sample }
 
 type Tenths = Int where 0 <= it <= 10
 
@@ -31,6 +32,19 @@ test "each lane matches a plain die bit for bit, whatever the other lanes are do
     for lane in 0..rows.width {
       expected[lane].tumble(body, table)
       expect bits(dice.motion(lane)) == bits(expected[lane].motion)
+    }
+  }
+}
+
+test "every die that's at rest or nearly still is picked out" (seed: Int, build: Build) {
+  set_time_limit(120s)
+  solid = samples.finely_balanced_solid(seed, build)
+  body = Body.new(solid, Mass.of(solid))
+  var die = Die { motion: model.launch(seed, 0) }
+  for _ in 0..1000 {
+    die.tumble(body, Table { bounce: 0.4, friction: 0.4 })
+    if body.resting_face(die.motion) is not none or body.is_nearly_still(die.motion) {
+      expect Dice.filled(die.motion).near_rest(body).has(0)
     }
   }
 }
