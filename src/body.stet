@@ -41,6 +41,10 @@ pub data Footing {
 // to rest there. It's a tilt of 0.06 degrees, well within those at which a face barely stands.
 const min_lift = 4.0 * F32.epsilon()
 
+// A slender die can rock for a long time, and doesn't need its short steps once it's nearly still.
+// The thinnest that's accepted takes about six of these to start toppling.
+const min_slow_step = 0.005
+
 pub fn Body.new(solid: Solid, mass: Mass) -> Body {
   points = solid.points.map(point => mass.along_axes(point - mass.center))
   radius = points.map(point => point.length()).max() else panic("a solid has corners")
@@ -58,7 +62,7 @@ pub fn Body.new(solid: Solid, mass: Mass) -> Body {
     inertia: inertia.to_f32(),
     inverse_inertia: (vec3(1.0, 1.0, 1.0) / inertia).to_f32(),
     time_step: F32(choose_time_step(longest, footings)),
-    slow_step: F32(choose_slow_step(longest, footings)),
+    slow_step: F32(max(longest, min_slow_step)),
     stances: poses.map(on_face => pose.stance(on_face)),
     footings: footings.filter(footing => footing.lift > min_lift * footing.height),
   }
@@ -79,13 +83,6 @@ fn choose_time_step(longest: F64, footings: [Footing]) -> F64 {
   var time_step = longest
   for footing in footings { time_step = min(time_step, F64(footing.lift).sqrt()) }
   max(time_step, longest / 8.0)
-}
-
-// A die that's nearly still needs neither precaution, and a slender one can rock for a long time.
-// The step only has to be short beside the time that it takes to topple.
-fn choose_slow_step(longest: F64, footings: [Footing]) -> F64 {
-  lowest = footings.map(footing => footing.height).min() else panic("a die can lie somehow")
-  max(longest, F64(lowest).sqrt() / 32.0)
 }
 
 pub fn Body.kinetic_energy(self, velocity: Vector, spin: Vector) -> F32 {

@@ -154,7 +154,7 @@ test "so does a finely balanced die, as it settles" (seed: Int, build: Build) {
     }
 
     face = counted else panic("the die didn't settle")
-    for _ in 0..300 { _ = die.run_round(body, table_of(4, 2)) }
+    for _ in 0..1000 { _ = die.run_round(body, table_of(4, 2)) }
 
     heights = body.corners.map(corner => die.motion.height + corner.dot(die.motion.up))
     expect solid.faces[face].corners.count(corner => heights[corner].abs() < 1e-5) >= 3

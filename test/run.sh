@@ -50,5 +50,7 @@ expect_share shard.die 'A D G' 1400 1900
 expect_share chip.die 'A F G' 1100 1500
 expect_share blade.die 'A B G H' 400 800
 
-"$PROGRAM" "$dice/awkward/lens.die" > report
-test "$(counts report | tail -n 1)" -le 10
+for die in lens.die spindle.die; do
+  "$PROGRAM" "$dice/awkward/$die" > report
+  test "$(counts report | tail -n 1)" -le 10
+done
