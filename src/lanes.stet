@@ -1,8 +1,8 @@
 // Feeds throws through the vector lanes. A lane starts the next throw as soon as its own is over,
 // so a die that's slow to settle doesn't hold up the others.
 import ./model { Experiment, Outcome }
-import ./plain
-import ./rows { Lane, Mask }
+import ./plain { Die }
+import ./rows { Lane }
 import ./vector_dice { Dice }
 
 // The throw that a lane is working on.
@@ -35,12 +35,14 @@ pub fn roll(experiment: Experiment, first: Int, count: Size) -> List<Outcome> {
       invariant is_accounted_for(outcomes, seats, started)
 
       Seat { index, rounds_left } = seats[lane] else continue
-      if judge(experiment, dice, near_rest, lane, rounds_left - 1) is some(outcome) {
+      var left = rounds_left - 1
+      face = if near_rest.has(lane) { settle(experiment, edit dice, lane, edit left) } else { none }
+      if face is not none or left == 0 {
         prove outcomes[index] is none  // No throw gets a second outcome.
-        outcomes[index] = outcome
+        outcomes[index] = if face is some(down) { :face(down) } else { :unsettled }
         seats[lane] = none
       } else {
-        seats[lane] = Seat { index, rounds_left: rounds_left - 1 }
+        seats[lane] = Seat { index, rounds_left: left }
       }
     }
   }
@@ -49,25 +51,22 @@ pub fn roll(experiment: Experiment, first: Int, count: Size) -> List<Outcome> {
   outcomes.map(outcome => outcome else panic("every throw has an outcome"))
 }
 
-// Returns none if the throw isn't over yet.
-fn judge(
-  experiment: Experiment,
-  dice: Dice,
-  near_rest: Mask,
-  lane: Lane,
-  rounds_left: Int,
-) -> Outcome? {
-  if near_rest.has(lane) {
-    motion = dice.motion(lane)
-    if experiment.body.resting_face(motion) is some(face) { return :face(face) }
+// Returns the face that a lane's die has come to rest on, if any. A die that's nearly still is
+// taken out of its lane for as long as it stays so, since settling is too unlike tumbling to share
+// a mask.
+fn settle(experiment: Experiment, edit dice: Dice, lane: Lane, edit rounds_left: Int) -> Size? {
+  Experiment { body, table, .. } = experiment
+  var die = Die { motion: dice.motion(lane) }
+  if body.resting_face(die.motion) is some(face) { return face }
+  if not body.is_nearly_still(die.motion) { return none }
 
-    // What's left is brief and unlike tumbling, so it isn't worth a lane.
-    if experiment.body.is_nearly_still(motion) {
-      return plain.finish(experiment, motion, rounds_left)
-    }
+  while rounds_left > 0 and body.is_nearly_still(die.motion) {
+    rounds_left -= 1
+    if die.run_round(body, table) is some(face) { return face }
   }
 
-  if rounds_left == 0 { :unsettled } else { none }
+  dice.start(lane, die.motion)
+  none
 }
 
 // Each throw that has started is in just one place: either in one lane, or among the outcomes.

@@ -10,13 +10,13 @@ pub fn roll(experiment: Experiment, first: Int, count: Size) -> List<Outcome> {
 }
 
 fn roll_one(experiment: Experiment, throw: Int) -> Outcome {
-  finish(experiment, model.launch(experiment.seed, throw), experiment.max_rounds)
+  roll_from(experiment, model.launch(experiment.seed, throw))
 }
 
-// Follows a throw to its end, from its launch or from when it's nearly still.
-pub fn finish(experiment: Experiment, motion: Motion, rounds_left: Int) -> Outcome {
+// Follows a die from a given start, until it's at rest or its rounds run out.
+pub fn roll_from(experiment: Experiment, motion: Motion) -> Outcome {
   var die = Die { motion }
-  for _ in 0..rounds_left {
+  for _ in 0..experiment.max_rounds {
     if die.run_round(experiment.body, experiment.table) is some(face) { return :face(face) }
   }
 
@@ -49,7 +49,9 @@ pub fn Die.tumble(edit self, body: Body, table: Table) {
 }
 
 fn Die.tick(edit self, body: Body, table: Table) {
-  if @impulses < model.max_impulses and touching_corner(@motion, body) is some(corner) {
+  if @impulses < model.max_impulses
+      and touching_corner(@motion, body, body.time_step, model.contact_slack(body))
+        is some(corner) {
     push = push_up(edit @motion, body, table.bounce, corner)
     rub(edit @motion, body, table.friction * push, corner)
     @impulses += 1
@@ -59,17 +61,18 @@ fn Die.tick(edit self, body: Body, table: Table) {
   }
 }
 
-// Returns the corner that the next time step would take deepest into the table, if any.
-fn touching_corner(motion: Motion, body: Body) -> Vector? {
-  next_up = add_scaled(motion.up, cross(motion.up, motion.spin), body.time_step)
+// Returns the corner that the next time step would take deepest into the table, if that's by more
+// than the slack.
+pub fn touching_corner(motion: Motion, body: Body, time_step: F32, slack: F32) -> Vector? {
+  next_up = add_scaled(motion.up, cross(motion.up, motion.spin), time_step)
   var lowest = vec3<F32>(0.0, 0.0, 0.0), lowest_offset = F32.infinity()
   for corner in body.corners {
     offset = dot(corner, next_up)
     if offset < lowest_offset { (lowest, lowest_offset) = (corner, offset) }
   }
 
-  next_height = dot(motion.velocity, motion.up).mul_add(body.time_step, motion.height)
-  if next_height + lowest_offset < -model.contact_slack(body) { lowest } else { none }
+  next_height = dot(motion.velocity, motion.up).mul_add(time_step, motion.height)
+  if next_height + lowest_offset < -slack { lowest } else { none }
 }
 
 // Applies the table's upward impulse to a corner, and returns its size. A fast corner bounces, and

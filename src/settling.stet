@@ -22,14 +22,13 @@ const max_passes = 32
 const patch_radius: F32 = 0.01
 
 // The table's impulse on one corner, in the latest step.
-data Contact { push: F32, rub: Vector }
+data Contact { corner: Vector, push: F32, rub: Vector }
 
 pub type Support { contacts: List<Contact> }
 
 // Takes over from tumbling, whose last step may have left the die falling into the table.
 pub fn Support.start(edit motion: Motion, body: Body, table: Table) -> Support {
-  untouched = Contact { push: 0.0, rub: Vec3.zero() }
-  var support = Support { contacts: List.filled(body.corners.size, untouched) }
+  var support = Support { contacts: [] }
   support.hold_up(edit motion, body, table)
   support
 }
@@ -56,18 +55,28 @@ fn Support.resist_turning(self, edit motion: Motion, body: Body, table: Table) {
 
 // Applies the table's impulses for a step, starting from those of the step before.
 fn Support.hold_up(edit self, edit motion: Motion, body: Body, table: Table) {
-  for index, corner in body.corners {
-    motion.height = max(motion.height, -corner.dot(motion.up))  // This lifts a sunken corner.
-    edit contact = @contacts[index]
-    if contact.push > 0.0 {
-      contact.rub = along_table(contact.rub, motion.up)
-      strike(edit motion, body, corner, motion.up * contact.push + contact.rub)
-    }
+  // This lifts a corner that has sunk into the table.
+  for corner in body.corners { motion.height = max(motion.height, -corner.dot(motion.up)) }
+
+  @contacts.retain(contact => contact.push > 0.0)
+  for edit contact in @contacts {
+    contact.rub = along_table(contact.rub, motion.up)
+    strike(edit motion, body, contact.corner, motion.up * contact.push + contact.rub)
   }
 
+  // A corner joins the contacts once the others can't keep it out of the table.
+  loop {
+    @bring_to_agree(edit motion, body, table)
+    corner = plain.touching_corner(motion, body, body.slow_step, 0.0) else return
+    if @contacts.any(contact => contact.corner == corner) { return }
+    @contacts.push(Contact { corner, push: 0.0, rub: Vec3.zero() })
+  }
+}
+
+fn Support.bring_to_agree(edit self, edit motion: Motion, body: Body, table: Table) {
   for _ in 0..max_passes {
     before = motion
-    for index, corner in body.corners { @contacts[index].adjust(edit motion, body, table, corner) }
+    for edit contact in @contacts { contact.adjust(edit motion, body, table) }
 
     change = body.kinetic_energy(motion.velocity - before.velocity, motion.spin - before.spin)
     if (2.0 * change).sqrt() < tolerance * body.slow_step { return }
@@ -76,12 +85,10 @@ fn Support.hold_up(edit self, edit motion: Motion, body: Body, table: Table) {
 
 // Makes the push just enough to keep the corner out of the table, and brings the friction nearer to
 // stopping its slide, as far as that push allows.
-fn Contact.adjust(edit self, edit motion: Motion, body: Body, table: Table, corner: Vector) {
-  up = motion.up
+fn Contact.adjust(edit self, edit motion: Motion, body: Body, table: Table) {
+  (corner, up) = (@corner, motion.up)
   gap = motion.height + corner.dot(up)
   sinking = -velocity_at(motion, corner).dot(up) - gap / body.slow_step
-  if @push == 0.0 and sinking <= 0.0 { return }
-
   push = max(@push + sinking / mobility(body, corner, up), 0.0)
   strike(edit motion, body, corner, up * (push - @push))
 
@@ -92,7 +99,7 @@ fn Contact.adjust(edit self, edit motion: Motion, body: Body, table: Table, corn
   grip = table.friction * push
   rub = if wanted.length() > grip { wanted * (grip / wanted.length()) } else { wanted }
   strike(edit motion, body, corner, rub - @rub)
-  self = Contact { push, rub }
+  self = Contact { corner, push, rub }
 }
 
 fn strike(edit motion: Motion, body: Body, corner: Vector, impulse: Vector) {

@@ -34,7 +34,7 @@ test "a die that's tilted and let go falls back, unless it's past its balance" {
   up = mass.along_axes(vectors.vec3(-tilt.sin(), 0.0, tilt.cos())).to_f32()
   height = die.corners.map(corner => -corner.dot(up)).max() else panic("no corners")
   start = Motion { height, up, velocity: Vec3.zero(), spin: Vec3.zero() }
-  outcome = plain.finish(Experiment { body: die, table, seed: 0, max_rounds: 1 }, start, 1000)
+  outcome = plain.roll_from(Experiment { body: die, table, seed: 0, max_rounds: 1000 }, start)
   expect outcome is :face(face) and solid.face_name(solid.faces[face]) == face_name
 }
 
@@ -45,8 +45,14 @@ test "a die that spins on a blunt point comes to rest, unless there's no frictio
   die = Body.new(solid, mass)
   up = mass.along_axes(vectors.vec3(0.0, 0.0, 1.0)).to_f32()
   start = Motion { height: -die.corners[7].dot(up), up, velocity: Vec3.zero(), spin: up }
-  experiment = Experiment { body: die, table: Table { ..table, friction }, seed: 0, max_rounds: 1 }
-  expect (plain.finish(experiment, start, 3000) is :unsettled) == (friction == 0.0)
+  experiment = Experiment {
+    body: die,
+    table: Table { ..table, friction },
+    seed: 0,
+    max_rounds: 3000,
+  }
+
+  expect (plain.roll_from(experiment, start) is :unsettled) == (friction == 0.0)
 }
 
 type Sides = Int where 3 <= it <= 18
@@ -73,7 +79,7 @@ test "any blunt top comes to rest, unless a face barely stands" (
   spin = up * (F32(tenths) / 10.0)
   start = Motion { height: -die.corners[0].dot(up), up, velocity: Vec3.zero(), spin }
   experiment = Experiment { body: die, table, seed: 0, max_rounds: 9375 }
-  expect plain.finish(experiment, start, experiment.max_rounds) is :face(_)
+  expect plain.roll_from(experiment, start) is :face(_)
 }
 
 test "the table only pushes, within its friction, and never makes a settling die livelier" (
@@ -95,10 +101,10 @@ test "the table only pushes, within its friction, and never makes a settling die
     if not die.is_nearly_still(motion) { return }
     _ = support.settle(edit motion, die, table)
     expect Body { ..die, time_step: die.slow_step }.energy(motion) < start_energy + 1e-5
-    for index, contact in support.contacts {
+    for contact in support.contacts {
       expect contact.push >= 0.0 and contact.rub.length() <= table.friction * contact.push * 1.0001
 
-      corner = die.corners[index]
+      corner = contact.corner
       next_gap =
         motion.height + (corner + velocity_at(motion, corner) * die.slow_step).dot(motion.up)
       if contact.push > 0.0 { expect next_gap.abs() < 1e-5 }
