@@ -18,13 +18,21 @@ pub type Stance = stands | barely_stands | tips_over
 // A die barely stands if a tilt of fewer degrees than this would tip it off.
 const min_tilt = 0.25
 
+// The poses on a bent face are within this many degrees of each other. Any other is on a tiny bevel
+// or tip that was joined to the face, and says nothing of how firmly the die lies on the face
+// itself.
+const max_spread = 2.0
+
 // Distances that differ by less than this are the same, but for rounding.
 const rounding = 1e-12
 
 pub fn stance(poses: [Pose]) -> Stance {
-  if poses.is_empty() { return :tips_over }
+  lowest = poses.min_by(pose => pose.height) else return :tips_over
+  is_barely = poses.any(pose => {
+    pose.down.dot(lowest.down) > max_spread.to_radians().cos()
+      and pose.height > pose.tipping_height * min_tilt.to_radians().cos()
+  })
 
-  is_barely = poses.any(pose => pose.height > pose.tipping_height * min_tilt.to_radians().cos())
   if is_barely { :barely_stands } else { :stands }
 }
 

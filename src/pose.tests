@@ -48,3 +48,15 @@ test "a ridge is as good as the face's edge if the die rolls on from it" {
   expect stance_on(block + top, "A X Y D B C") == :barely_stands
   expect stance_on(samples.leaning_block(9.92), "A B C D") == :stands
 }
+
+test "a side is still firm if a tiny tip, on which the die barely stands, is joined to it" {
+  nail = """
+    A 0.5 0 0
+    B -0.25 0.433 0
+    C -0.25 -0.433 0
+    D 0.05 0 100
+    E -0.025 0.0433 100
+    F -0.025 -0.0433 100
+    """
+  expect stance_on(nail, "B C D E F") == :stands
+}
