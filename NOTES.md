@@ -12,6 +12,7 @@ None.
 6. A shape that isn't a convex solid is refused, and not thrown as some other shape.
 7. Every report says that real materials may behave differently.
 8. A face is only marked "tips over" if the die can't stand on it.
+9. A die that has stopped on a face is counted for it, unless the report says that it barely stands.
 
 ## Other rules
 - A corner's name has only ASCII letters, digits and underscores, and no two are the same.
@@ -22,8 +23,13 @@ None.
 - A face may be out of flat by 1/1000 of the die's length, or bent by one degree. Beyond that it's
   reported as several faces.
 - A die may have several ways to lie on a bent face. The face barely stands if the die barely stands
-  in any of them. Rocking over a ridge to another of them isn't tipping off the face.
+  in any of them. Rocking over a ridge to another of them isn't tipping off the face, and balancing
+  on a tiny bevel or tip that's part of the face doesn't count.
+- On the default table, a die with up to twenty corners leaves at most 10 throws in 10,000
+  unsettled, unless a face barely stands.
+- Throws on a face that barely stands are still counted, down to a tilt of about 0.06 degrees.
 - Shares are out of all the throws, including the unsettled ones.
 - With no friction a die slides for ever, so every throw is unsettled.
-- `--max-steps` is rounded up to a multiple of 32.
+- `--max-steps` is rounded up to a multiple of 32. A time step of a die that's nearly still uses
+  four of them.
 - A slender or finely balanced die gets shorter time steps, so it takes longer to simulate.

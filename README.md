@@ -55,7 +55,7 @@ if the report can't be written.
 ## Describing a die
 Write a line for each corner, with a name and three coordinates in any unit of length. The faces
 are worked out from the corners. `#` starts a comment, and `-` as the file reads standard input.
-There are more samples in dice/.
+There are more samples in dice/, and some that are hard to settle in dice/awkward/.
 ```
 # A wedge, like a doorstop: 24 mm long, 16 mm wide, and 14 mm high at its thick end.
 A  0  0  0
@@ -74,11 +74,15 @@ F  0 16 14
   for Coulomb friction. Otherwise the die flies freely for a time step of about a millisecond.
   There's no air, and the table has no walls. src/plain.stet is the definition.
 - **Rest.** A die has come to rest once it has less than half of the energy that it would need to
-  tip off the face below it.
+  tip off the face below it. On a slightly bent face, that goes by the corners that it lies on.
+- **Settling.** Impulses at one corner at a time leave a lying die with a tremor, which is too much
+  for a finely balanced face. So once a die is nearly still, the impulses at all its corners are
+  solved together, until it stops or tips away (src/settling.stet). Friction then also slows a die
+  that spins on the spot, as if a corner touched a patch a hundredth of the die's radius in size.
 - **Speed.** Sixteen throws tumble side by side, one in each vector lane, and a mask applies
-  impulses only in the lanes that touch the table (src/vector_dice.stet). On four cores with
-  AVX-512, 10,000 throws of the twelve-cornered crystal take 0.03 s, and 0.2 s with `--plain`.
-  Twenty million take 44 s and 14 MB.
+  impulses only in the lanes that touch the table (src/vector_dice.stet). A die leaves its lane to
+  settle. On four cores with AVX-512, 10,000 throws of the twelve-cornered crystal take 0.03 s, and
+  0.2 s with `--plain`. Twenty million take 44 s and 14 MB.
 
 The time step has an error of its own, which the report's errors leave out. In trials, steps a
 quarter as long moved the samples' shares by up to 0.7 of a percentage point.
@@ -95,6 +99,8 @@ quarter as long moved the samples' shares by up to 0.7 of a percentage point.
   number once, and the report prints the counts as they are.
 - A die stays on the face that it was counted for. The table only pushes a die that touches it, and
   adds no energy beyond a time step's error. Flight, bounce and friction match textbook cases.
+- A die that has stopped on a face is counted for it, unless the face barely stands. The marks
+  "tips over" and "barely stands" agree with setting the die down on each three of a face's corners.
 - The faces, center of mass and inertia match known solids, and flat or dented shapes are refused.
 - A cube and a dodecahedron come out fair, and the intervals match published ones.
 - Every report has the warning about real materials.

@@ -20,7 +20,7 @@ pub data Experiment {
 pub type Outcome = face(Size) | unsettled
 
 // In a tick, a die either takes one impulse from the table or moves for one time step. It's tested
-// for rest after each round of ticks.
+// for rest after each round of ticks. A die that's nearly still spends its round settling instead.
 pub const ticks_per_round = 32
 
 // A die moves on after this many impulses in a row. What they left undone is mended by the next.

@@ -1,4 +1,4 @@
-// Rolls one die at a time. This is the definition of the contact model.
+// Rolls one die at a time. With the settling module, this is the definition of the contact model.
 import vectors { vec3 }
 import ./body { Body, Motion, Vector }
 import ./model { Experiment, Outcome, Table }
