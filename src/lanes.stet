@@ -2,7 +2,7 @@
 // so a die that's slow to settle doesn't hold up the others.
 import ./model { Experiment, Outcome }
 import ./plain { Die }
-import ./rows { Lane }
+import ./rows { Lane, Mask }
 import ./vector_dice { Dice }
 
 // The throw that a lane is working on.
@@ -36,10 +36,9 @@ pub fn roll(experiment: Experiment, first: Int, count: Size) -> List<Outcome> {
 
       Seat { index, rounds_left } = seats[lane] else continue
       var left = rounds_left - 1
-      face = if near_rest.has(lane) { settle(experiment, edit dice, lane, edit left) } else { none }
-      if face is not none or left == 0 {
+      if judge(experiment, edit dice, near_rest, lane, edit left) is some(outcome) {
         prove outcomes[index] is none  // No throw gets a second outcome.
-        outcomes[index] = if face is some(down) { :face(down) } else { :unsettled }
+        outcomes[index] = outcome
         seats[lane] = none
       } else {
         seats[lane] = Seat { index, rounds_left: left }
@@ -49,6 +48,21 @@ pub fn roll(experiment: Experiment, first: Int, count: Size) -> List<Outcome> {
 
   prove every outcome in outcomes { outcome is not none }  // No throw is left without one.
   outcomes.map(outcome => outcome else panic("every throw has an outcome"))
+}
+
+// Returns none if the throw isn't over yet.
+fn judge(
+  experiment: Experiment,
+  edit dice: Dice,
+  near_rest: Mask,
+  lane: Lane,
+  edit rounds_left: Int,
+) -> Outcome? {
+  if near_rest.has(lane) and settle(experiment, edit dice, lane, edit rounds_left) is some(face) {
+    return :face(face)
+  }
+
+  if rounds_left == 0 { :unsettled } else { none }
 }
 
 // Returns the face that a lane's die has come to rest on, if any. A die that's nearly still is
