@@ -82,7 +82,7 @@ F  0 16 14
 - **Speed.** Sixteen throws tumble side by side, one in each vector lane, and a mask applies
   impulses only in the lanes that touch the table (src/vector_dice.stet). A die leaves its lane to
   settle. On four cores with AVX-512, 10,000 throws of the twelve-cornered crystal take 0.03 s, and
-  0.2 s with `--plain`. Twenty million take 44 s and 14 MB.
+  0.2 s with `--plain`. Twenty million take about 50 s and 14 MB.
 
 The time step has an error of its own, which the report's errors leave out. In trials, steps a
 quarter as long moved the samples' shares by up to 0.7 of a percentage point.

@@ -2,6 +2,7 @@
 //
 // A face may be slightly bent, so this goes by the triangles that it's made of. Corners are given
 // from the center of mass, which is always at least as high as the surface below it is far.
+import arrays
 import vectors { Vec3 }
 import extra/space/shapes
 import ./hull { Triangle }
@@ -11,6 +12,7 @@ pub data Pose {
   down: Vec3<F64>,      // has a length of 1
   height: F64,          // of the center
   tipping_height: F64,  // how high the center has to rise for the die to leave the face
+  area: F64,            // of the triangle that it lies on
 }
 
 pub type Stance = stands | barely_stands | tips_over
@@ -18,18 +20,17 @@ pub type Stance = stands | barely_stands | tips_over
 // A die barely stands if a tilt of fewer degrees than this would tip it off.
 const min_tilt = 0.25
 
-// The poses on a bent face are within this many degrees of each other. Any other is on a tiny bevel
-// or tip that was joined to the face, and says nothing of how firmly the die lies on the face
-// itself.
-const max_spread = 2.0
+// A pose with less than this share of another's area is on a tiny bevel or tip that was joined to
+// the face, and says nothing of how firmly the die lies on the face itself.
+const min_area_share = 0.01
 
 // Distances that differ by less than this are the same, but for rounding.
 const rounding = 1e-12
 
 pub fn stance(poses: [Pose]) -> Stance {
-  lowest = poses.min_by(pose => pose.height) else return :tips_over
+  widest = poses.max_by(pose => pose.area) else return :tips_over
   is_barely = poses.any(pose => {
-    pose.down.dot(lowest.down) > max_spread.to_radians().cos()
+    pose.area >= min_area_share * widest.area
       and pose.height > pose.tipping_height * min_tilt.to_radians().cos()
   })
 
@@ -51,7 +52,9 @@ pub fn find_all(corners: [Vec3<F64>], face: [Triangle]) -> List<Pose> {
     // The hull is rounded to a grid, so a corner may be a hair lower than the foot.
     down = foot / foot.length()
     height = corners.map(corner => corner.dot(down)).max() else panic("a solid has corners")
-    pose = Pose { down, height, tipping_height: tipping_height(corners, face, triangle) }
+    [a, b, c] = arrays.map(triangle.corners(), corner => corners[corner])
+    area = (b - a).cross(c - a).length() / 2.0
+    pose = Pose { down, height, area, tipping_height: tipping_height(corners, face, triangle) }
     if height < pose.tipping_height - rounding { pose } else { none }
   })
 }

@@ -60,3 +60,28 @@ test "a side is still firm if a tiny tip, on which the die barely stands, is joi
     """
   expect stance_on(nail, "B C D E F") == :stands
 }
+
+// On a needle, triangles that are many degrees apart can be flat enough to make one face.
+test "a face that's firm on one of its triangles barely stands if it does so on another" {
+  needle = """
+    A -63.983 -0.357 0.583
+    B 90.303 -0.25 0.25
+    C 33.43 0.312 -0.833
+    D -10.297 0.511 0.692
+    E 32.36 0.591 0.463
+    F -79.841 -0.432 -0.012
+    G 75.792 0.217 0.576
+    H -40.439 -0.013 -0.911
+    I -93.093 -0.059 -0.354
+    J 5.881 0.169 -0.967
+    K -39.131 -0.597 -0.391
+    L -94.736 -0.202 -0.151
+    M -42.019 -0.514 0.554
+    N 49.322 0.386 0.68
+    O 91.458 0.039 0.399
+    P 46.733 0.166 0.85
+    Q 39.441 0.433 -0.69
+    R -87.574 0.332 0.137
+    """
+  expect samples.body_of(needle).stances.has(:barely_stands)
+}
