@@ -2,7 +2,6 @@
 //
 // A face may be slightly bent, so this goes by the triangles that it's made of. Corners are given
 // from the center of mass, which is always at least as high as the surface below it is far.
-import arrays
 import vectors { Vec3 }
 import extra/space/shapes
 import ./hull { Triangle }
@@ -52,7 +51,7 @@ pub fn find_all(corners: [Vec3<F64>], face: [Triangle]) -> List<Pose> {
     // The hull is rounded to a grid, so a corner may be a hair lower than the foot.
     down = foot / foot.length()
     height = corners.map(corner => corner.dot(down)).max() else panic("a solid has corners")
-    [a, b, c] = arrays.map(triangle.corners(), corner => corners[corner])
+    (a, b, c) = (corners[triangle.a], corners[triangle.b], corners[triangle.c])
     area = (b - a).cross(c - a).length() / 2.0
     pose = Pose { down, height, area, tipping_height: tipping_height(corners, face, triangle) }
     if height < pose.tipping_height - rounding { pose } else { none }
