@@ -1,5 +1,6 @@
 // Feeds throws through the vector lanes. A lane starts the next throw as soon as its own is over,
 // so a die that's slow to settle doesn't hold up the others.
+import ./corners { Corners }
 import ./model { Experiment, Outcome }
 import ./plain { Die }
 import ./rows { Lane, Mask }
@@ -10,33 +11,34 @@ data Seat { index: Size, rounds_left: Int }
 
 // Returns the outcomes of `count` throws, starting with the one numbered `first`.
 pub fn roll(experiment: Experiment, first: Int, count: Size) -> List<Outcome> {
-  claim result.size == count
+  tested claim result.size == count
 
   var outcomes = List<Outcome?>.filled(count, none), started: Size = 0
   var seats = List<Seat?>.filled(rows.width, none)
 
   // A lane with no seat tumbles a leftover die, which nothing looks at.
-  var dice = Dice.filled(model.launch(experiment.seed, first))
+  var dice: List<Dice> = [Dice.filled(model.launch(experiment.seed, first))]
+  corners = Corners.of(experiment.body)
   while started < count or seats.any(seat => seat is not none) {
     // The loop ends with every lane empty, so by then this puts every throw among the outcomes.
     invariant is_accounted_for(outcomes, seats, started)
 
     for lane in 0..rows.width {
       if seats[lane] is none and started < count {
-        dice.start(lane, model.launch(experiment.seed, first + started))
+        dice[0].start(lane, model.launch(experiment.seed, first + started))
         seats[lane] = Seat { index: started, rounds_left: experiment.max_rounds }
         started += 1
       }
     }
 
-    dice.tumble(experiment.body, experiment.table)
-    near_rest = dice.near_rest(experiment.body)
+    vector_dice.tumble(edit dice, experiment.body, experiment.table, corners)
+    near_rest = dice[0].near_rest(experiment.body)
     for lane in 0..rows.width {
       invariant is_accounted_for(outcomes, seats, started)
 
       Seat { index, rounds_left } = seats[lane] else continue
       var left = rounds_left - 1
-      if judge(experiment, edit dice, near_rest, lane, edit left) is some(outcome) {
+      if judge(experiment, edit dice[0], near_rest, lane, edit left) is some(outcome) {
         prove outcomes[index] is none  // No throw gets a second outcome.
         outcomes[index] = outcome
         seats[lane] = none

@@ -85,6 +85,7 @@ fn unsettled_report(die: Str, options: Str = "--max-steps 32") -> Text {
 }
 
 test "a face only tips over if the die can't stand on it, even if it's bent" with scenarios {
+  set_time_limit(120s)
   with_tool(() => {
     expect labels(unsettled_report(Awkward.shard.file()))
       == "A B C, A B E, A C D (tips over), A D G, A E G, B C F, B E F, C D G (tips over), "

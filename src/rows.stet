@@ -3,7 +3,9 @@
 import vectors { vec3 }
 import ./body { Vector }
 
-pub const width = 16
+// With AVX-512 that's two vectors, so the processor has one to work on while it waits for the
+// other.
+pub const width = 32
 
 pub type Lane = Int where 0 <= it < width
 
@@ -13,10 +15,15 @@ pub Row is vector
 
 pub inline fn Row.of(number: F32) -> Row { Row { lanes: [number; width] } }
 
-inline fn Row.from_lanes(number: fn(Lane) -> F32) -> Row {
+pub inline fn Row.from_lanes(number: fn(Lane) -> F32) -> Row {
   var lanes = [F32(0); width]
   for lane in 0..width { lanes[lane] = number(lane) }
   Row { lanes }
+}
+
+// Stores a row in memory. An assignment would do the same, but by way of the stack.
+pub inline fn Row.put(edit self, b: Row) {
+  for k in 0..width { @lanes[k] = b.lanes[k] }
 }
 
 pub inline fn Row.times(self, b: Row) -> Row { Row.from_lanes(k => @lanes[k] * b.lanes[k]) }
@@ -67,6 +74,35 @@ pub inline fn Mask.choose(self, yes: Row, no: Row) -> Row {
   Row.from_lanes(k => if @lanes[k] < 0 { yes.lanes[k] } else { no.lanes[k] })
 }
 
+// A position in a list, for each lane.
+pub data Indexes { lanes: [u32; width] }
+
+pub inline fn Indexes.of(index: u32) -> Indexes { Indexes { lanes: [index; width] } }
+
+pub inline fn Indexes.next(self) -> Indexes {
+  var lanes = [u32(0); width]
+  for k in 0..width { lanes[k] = @lanes[k] +% 1 }
+  Indexes { lanes }
+}
+
+pub inline fn Indexes.is_at_least(self, index: u32) -> Mask {
+  var lanes = [i32(0); width]
+  for k in 0..width {
+    lanes[k] = if @lanes[k] >= index { -1 } else { 0 }
+  }
+
+  Mask { lanes }
+}
+
+pub inline fn Mask.choose_indexes(self, yes: Indexes, no: Indexes) -> Indexes {
+  var lanes = [u32(0); width]
+  for k in 0..width {
+    lanes[k] = if @lanes[k] < 0 { yes.lanes[k] } else { no.lanes[k] }
+  }
+
+  Indexes { lanes }
+}
+
 // A three-dimensional vector for each lane.
 pub data Row3 { x: Row, y: Row, z: Row }
 
@@ -80,6 +116,12 @@ pub fn Row3.set(edit self, lane: Lane, v: Vector) {
   @x.lanes[lane] = v.x
   @y.lanes[lane] = v.y
   @z.lanes[lane] = v.z
+}
+
+pub inline fn Row3.put(edit self, b: Row3) {
+  @x.put(b.x)
+  @y.put(b.y)
+  @z.put(b.z)
 }
 
 pub inline fn Row3.times(self, b: Row3) -> Row3 { Row3 { x: @x * b.x, y: @y * b.y, z: @z * b.z } }

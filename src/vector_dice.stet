@@ -1,15 +1,22 @@
 // Tumbles a die in each vector lane.
 //
 // A lane has to match the plain module bit for bit, since the last digit of one bounce can decide
-// a throw. So this does the same operations in the same order, and that module explains them.
-// Where it branches, this works out both sides, and a mask chooses between them for each lane.
+// a throw. So this does the same operations, or ones that are sure to round alike, and that module
+// explains them. Where it branches, this works out both sides, and a mask chooses between them for
+// each lane. Only the sign of a zero may differ, and nothing depends on that.
 import ./body { Body, Motion }
+import ./corners { Corners }
 import ./model { Table }
 import ./rows { Lane, Mask, Row, Row3 }
 
 pub type Dice {
   motions: Motions,
   impulses: Row,  // how many each die has taken since it last moved
+
+  // Each stage of a tick leaves these for the later ones.
+  corner: Row3,  // the one that the next time step would take lowest
+  rise: Row,     // the center's upward speed
+  grip: Row,     // the most that friction can do
 }
 
 data Motions { height: Row, up: Row3, velocity: Row3, spin: Row3 }
@@ -22,7 +29,8 @@ pub fn Dice.filled(motion: Motion) -> Dice {
     spin: Row3.of(motion.spin),
   }
 
-  Dice { motions, impulses: Row.of(0.0) }
+  zero = Row.of(0.0)
+  Dice { motions, impulses: zero, corner: motions.up, rise: zero, grip: zero }
 }
 
 // Replaces a lane's die with a new one.
@@ -45,18 +53,16 @@ pub fn Dice.motion(self, lane: Lane) -> Motion {
 
 // Runs one round. In each tick, the dice that touch the table take an impulse and the others move,
 // so no lane waits while another works through its contacts.
-pub simd fn Dice.tumble(edit self, body: Body, table: Table) {
-  var motions = @motions, impulses = @impulses
+//
+// A tick is one long chain of results, so it's cut into stages that fit in the registers, and the
+// groups take turns at each. The processor can then start on one group before the last has ended.
+pub fn tumble(edit groups: [Dice], body: Body, table: Table, corners: Corners) {
   for _ in 0..model.ticks_per_round {
-    (corner, is_touching) = lowest_corner(motions, body)
-    is_struck = is_touching.both(impulses.is_below(Row.of(F32(model.max_impulses))))
-    (pushed, push) = push_up(motions, body, table.bounce, corner)
-    struck = rub(pushed, body, push * table.friction, corner)
-    motions = choose(is_struck, struck, fly(motions, body))
-    impulses = is_struck.choose(impulses + 1.0, Row.of(0.0))
+    for edit dice in groups { dice.find_contacts(body, corners) }
+    for edit dice in groups { dice.push_struck(body, table) }
+    for edit dice in groups { dice.rub(body) }
+    for edit dice in groups { dice.fly_unstruck(body) }
   }
-
-  self = Dice { motions, impulses }
 }
 
 // Picks out the dice that may be at rest or nearly still, which spares the others those two tests.
@@ -74,91 +80,83 @@ pub simd fn Dice.near_rest(self, body: Body) -> Mask {
   is_near
 }
 
-inline fn choose(mask: Mask, yes: Motions, no: Motions) -> Motions {
-  Motions {
-    height: mask.choose(yes.height, no.height),
-    up: mask.choose3(yes.up, no.up),
-    velocity: mask.choose3(yes.velocity, no.velocity),
-    spin: mask.choose3(yes.spin, no.spin),
-  }
-}
-
-// Returns the corner that the next time step would take lowest, and where that's into the table.
-inline fn lowest_corner(motions: Motions, body: Body) -> (Row3, Mask) {
+// Decides which dice take an impulse in this tick, and counts it.
+simd fn Dice.find_contacts(edit self, body: Body, corners: Corners) {
   time_step = Row.of(body.time_step)
-  next_up = motions.up.add_scaled(motions.up.cross(motions.spin), time_step)
-  var lowest = Row3 { x: Row.of(0.0), y: Row.of(0.0), z: Row.of(0.0) }
-  var lowest_offset = Row.of(F32.infinity())
-  for corner in body.corners {
-    offset = Row3.of(corner).dot(next_up)
-    lowest = offset.is_below(lowest_offset).choose3(Row3.of(corner), lowest)
-    lowest_offset = offset.min(lowest_offset)
-  }
-
-  next_height = motions.velocity.dot(motions.up).mul_add(time_step, motions.height)
-  (lowest, (next_height + lowest_offset).is_below(Row.of(-model.contact_slack(body))))
+  next_up = @motions.up.add_scaled(@motions.up.cross(@motions.spin), time_step)
+  (corner, offset) = corners.lowest(next_up)
+  rise = @motions.velocity.dot(@motions.up)
+  next_gap = rise.mul_add(time_step, @motions.height) + offset
+  is_touching = next_gap.is_below(Row.of(-model.contact_slack(body)))
+  is_struck = is_touching.both(@impulses.is_below(Row.of(F32(model.max_impulses))))
+  @impulses.put(is_struck.choose(@impulses + 1.0, Row.of(0.0)))
+  @corner.put(corner)
+  @rise.put(rise)
 }
 
-// Returns the motions after the table's upward impulse, and the size of that impulse.
-inline fn push_up(motions: Motions, body: Body, bounce: F32, corner: Row3) -> (Motions, Row) {
-  Motions { height, up, velocity, spin } = motions
-  lever = corner.cross(up)
+inline fn Dice.is_struck(self) -> Mask { Row.of(0.0).is_below(@impulses) }
+
+// Applies the table's upward impulse. That's 0 in the other lanes, which so get no friction either.
+simd fn Dice.push_struck(edit self, body: Body, table: Table) {
+  is_struck = @is_struck()
+  lever = @corner.cross(@motions.up)
+  gap = @motions.height + @corner.dot(@motions.up)
   turn = Row3.of(body.inverse_inertia) * lever
-  falling = -(velocity.dot(up) + lever.dot(spin))
-  gap = height + corner.dot(up)
+  corner_rise = @rise + lever.dot(@motions.spin)
+  mobility = lever.dot(turn) + 1.0
   clearance = gap.at_least_zero()
+  @motions.height.put(is_struck.choose(@motions.height + (clearance - gap), @motions.height))
 
   half_step = Row.of(body.time_step / 2.0)
-  rebound = (falling - half_step) * bounce - half_step
+  rebound = (-half_step - corner_rise) * table.bounce - half_step
   landing = clearance * (-1.0 / body.time_step)
-  rising = Row.of(model.min_bounce_speed).is_below(falling).choose(rebound, landing)
-  push = (rising + falling).at_least_zero() / (lever.dot(turn) + 1.0)
-  pushed = Motions {
-    height: height + (clearance - gap),
-    up,
-    velocity: velocity.add_scaled(up, push),
-    spin: spin.add_scaled(turn, push),
-  }
-
-  (pushed, push)
+  rising = corner_rise.is_below(Row.of(-model.min_bounce_speed)).choose(rebound, landing)
+  push = is_struck.choose(rising - corner_rise, Row.of(0.0)).at_least_zero() / mobility
+  @motions.spin.put(@motions.spin.add_scaled(turn, push))
+  @motions.velocity.put(@motions.velocity.add_scaled(@motions.up, push))
+  @grip.put(push * table.friction)
 }
 
-inline fn rub(motions: Motions, body: Body, grip: Row, corner: Row3) -> Motions {
-  Motions { height, up, velocity, spin } = motions
-  corner_velocity = velocity + spin.cross(corner)
-  slip = corner_velocity.add_scaled(up, -corner_velocity.dot(up))
+simd fn Dice.rub(edit self, body: Body) {
+  corner_velocity = @motions.velocity + @motions.spin.cross(@corner)
+  slip = corner_velocity.add_scaled(@motions.up, -corner_velocity.dot(@motions.up))
   slip_squared = slip.dot(slip)
-  is_sliding = Row.of(model.min_slip_squared).is_below(slip_squared)
-
-  lever = corner.cross(slip)
+  speed = slip_squared.sqrt()
+  lever = @corner.cross(slip)
+  sliding = @grip / speed
   turn = Row3.of(body.inverse_inertia) * lever
   stopping = slip_squared / (slip_squared + lever.dot(turn))
-  share = (grip / slip_squared.sqrt()).min(stopping)
-  Motions {
-    height,
-    up,
-    velocity: is_sliding.choose3(velocity.add_scaled(slip, -share), velocity),
-    spin: is_sliding.choose3(spin.add_scaled(turn, -share), spin),
-  }
+  is_sliding = Row.of(model.min_slip_squared).is_below(slip_squared)
+  share = is_sliding.choose(sliding.min(stopping), Row.of(0.0))
+  @motions.spin.put(@motions.spin.add_scaled(turn, -share))
+  @motions.velocity.put(@motions.velocity.add_scaled(slip, -share))
 }
 
-inline fn fly(motions: Motions, body: Body) -> Motions {
-  time_step = Row.of(body.time_step)
-  half_step = Row.of(body.time_step / 2.0)
-  inverse_inertia = Row3.of(body.inverse_inertia)
-  momentum = Row3.of(body.inertia) * motions.spin
-  midway_momentum = momentum.add_scaled(momentum.cross(motions.spin), half_step)
-  half_turn = (inverse_inertia * midway_momentum).scale(half_step)
-  scale = Row.of(2.0) / (half_turn.dot(half_turn) + 1.0)
+simd fn Dice.fly_unstruck(edit self, body: Body) {
+  is_struck = @is_struck()
+  @motions.fly(body, body.time_step, @rise, is_struck)
+}
 
-  turned_up = rotate(motions.up, half_turn, scale)
-  up = turned_up.scale(1.5 - turned_up.dot(turned_up) * 0.5)
-  Motions {
-    height: motions.velocity.dot(motions.up).mul_add(time_step, motions.height),
-    up,
-    velocity: rotate(motions.velocity, half_turn, scale).add_scaled(up, -time_step),
-    spin: inverse_inertia * rotate(momentum, half_turn, scale),
-  }
+// Moves the dice for one time step, apart from those that are held.
+inline fn Motions.fly(edit self, body: Body, step: F32, rise: Row, is_held: Mask) {
+  time_step = Row.of(step)
+  half_step = Row.of(step / 2.0)
+  momentum = Row3.of(body.inertia) * @spin
+  midway_momentum = momentum.add_scaled(momentum.cross(@spin), half_step)
+  half_turn = (Row3.of(body.inverse_inertia) * midway_momentum).scale(half_step)
+  scale = Row.of(2.0) / (half_turn.dot(half_turn) + 1.0)
+  @height.put(is_held.choose(@height, rise.mul_add(time_step, @height)))
+
+  spin = Row3.of(body.inverse_inertia) * rotate(momentum, half_turn, scale)
+  @spin.put(is_held.choose3(@spin, spin))
+
+  // Halving is exact, so fusing it doesn't change the rounding.
+  turned_up = rotate(@up, half_turn, scale)
+  up = turned_up.scale(turned_up.dot(turned_up).mul_add(Row.of(-0.5), Row.of(1.5)))
+  @up.put(is_held.choose3(@up, up))
+
+  velocity = rotate(@velocity, half_turn, scale).add_scaled(@up, -time_step)
+  @velocity.put(is_held.choose3(@velocity, velocity))
 }
 
 inline fn rotate(v: Row3, half_turn: Row3, scale: Row) -> Row3 {

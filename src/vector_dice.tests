@@ -19,19 +19,19 @@ test "each lane matches a plain die bit for bit, whatever the other lanes are do
 ) {
   body = sample.body()
   table = Table { bounce: F32(bounce) / 10.0, friction: F32(friction) / 5.0 }
-  var dice = Dice.filled(model.launch(seed, 0))
+  var groups = [Dice.filled(model.launch(seed, 0))]
   var expected = List.filled(rows.width, Die { motion: model.launch(seed, 0) })
   for round in 0..40 {
     restarted = round % rows.width
     if round < 24 {
-      dice.start(restarted, model.launch(seed, round))
+      groups[0].start(restarted, model.launch(seed, round))
       expected[restarted] = Die { motion: model.launch(seed, round) }
     }
 
-    dice.tumble(body, table)
+    tumble(edit groups, body, table, Corners.of(body))
     for lane in 0..rows.width {
       expected[lane].tumble(body, table)
-      expect bits(dice.motion(lane)) == bits(expected[lane].motion)
+      expect bits(groups[0].motion(lane)) == bits(expected[lane].motion)
     }
   }
 }
