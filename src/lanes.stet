@@ -1,95 +1,138 @@
-// Feeds throws through the vector lanes. A lane starts the next throw as soon as its own is over,
-// so a die that's slow to settle doesn't hold up the others.
+// Feeds throws through the vector lanes.
+//
+// A lane has to do whatever work its neighbors need, so dice that are doing the same thing share a
+// rack, which does no more than they need. After each round, a die that has started to do something
+// else leaves its lane, and waits for one in another rack. Every rack gives the plain version's
+// results, so it doesn't matter which throws meet there, or in what order they finish.
 import ./corners { Corners }
 import ./model { Experiment, Outcome }
 import ./plain { Die }
-import ./rows { Lane, Mask }
-import ./vector_dice { Dice }
+import ./rack { Rack, Throw }
+import ./rows { LaneSet }
+import ./vector_dice
 
-// The throw that a lane is working on.
-data Seat { index: Size, rounds_left: Int }
+// An experiment, with the tables that the lanes make from it.
+pub type Setup { experiment: Experiment, corners: Corners }
+
+pub fn Setup.of(experiment: Experiment) -> Setup {
+  Setup { experiment, corners: Corners.of(experiment.body) }
+}
+
+pub data Finish { number: Int, outcome: Outcome }
+
+type Phase =
+  | airborne  // too high to touch the table in this round
+  | tumbling  // doing anything at all
+
+// The throws that have started, each of which is in one rack or one list.
+pub type Lanes {
+  airborne: Rack,
+  tumbling: Rack,
+  waiting_to_fly: List<Throw> = [],
+  waiting_to_tumble: List<Throw> = [],
+  finished: List<Finish> = [],
+}
+
+pub fn Lanes.new(setup: Setup) -> Lanes {
+  leftover = model.launch(setup.experiment.seed, 0)
+  Lanes { airborne: Rack.new(leftover), tumbling: Rack.new(leftover) }
+}
 
 // Returns the outcomes of `count` throws, starting with the one numbered `first`.
 pub fn roll(experiment: Experiment, first: Int, count: Size) -> List<Outcome> {
-  tested claim result.size == count
+  setup = Setup.of(experiment)
+  var lanes = Lanes.new(setup)
+  lanes.start(setup, first, count)
+  lanes.finish_all(setup)
+  lanes.finished.sorted_by(finish => finish.number).map(finish => finish.outcome)
+}
 
-  var outcomes = List<Outcome?>.filled(count, none), started: Size = 0
-  var seats = List<Seat?>.filled(rows.width, none)
-
-  // A lane with no seat tumbles a leftover die, which nothing looks at.
-  var dice: List<Dice> = [Dice.filled(model.launch(experiment.seed, first))]
-  corners = Corners.of(experiment.body)
-  while started < count or seats.any(seat => seat is not none) {
-    // The loop ends with every lane empty, so by then this puts every throw among the outcomes.
-    invariant is_accounted_for(outcomes, seats, started)
-
-    for lane in 0..rows.width {
-      if seats[lane] is none and started < count {
-        dice[0].start(lane, model.launch(experiment.seed, first + started))
-        seats[lane] = Seat { index: started, rounds_left: experiment.max_rounds }
-        started += 1
-      }
+// Starts more throws, and runs rounds for as long as there's a rack with no lane to spare.
+pub fn Lanes.start(edit self, setup: Setup, first: Int, count: Size) {
+  Experiment { seed, max_rounds, .. } = setup.experiment
+  for number in first..first + count {
+    motion = model.launch(seed, number)
+    throw = Throw { number, rounds_left: max_rounds, motion }
+    if vector_dice.is_airborne(motion, setup.experiment.body) {
+      @waiting_to_fly.push(throw)
+    } else {
+      @waiting_to_tumble.push(throw)
     }
 
-    vector_dice.tumble(edit dice, experiment.body, experiment.table, corners)
-    near_rest = dice[0].near_rest(experiment.body)
-    for lane in 0..rows.width {
-      invariant is_accounted_for(outcomes, seats, started)
+    @run_while_crowded(setup, rack.capacity)
+  }
+}
 
-      Seat { index, rounds_left } = seats[lane] else continue
-      var left = rounds_left - 1
-      if judge(experiment, edit dice[0], near_rest, lane, edit left) is some(outcome) {
-        prove outcomes[index] is none  // No throw gets a second outcome.
-        outcomes[index] = outcome
-        seats[lane] = none
+pub fn Lanes.finish_all(edit self, setup: Setup) { @run_while_crowded(setup, 1) }
+
+// Keeps running a round of the phase that has the most throws, while that's at least `crowd`.
+fn Lanes.run_while_crowded(edit self, setup: Setup, crowd: Int) {
+  loop {
+    phase = Phase.all.max_by(phase => @throws_in(phase)) else panic("there are phases")
+    if @throws_in(phase) < crowd { return }
+
+    match phase {
+      :airborne => @fly(setup)
+      :tumbling => @tumble(setup)
+    }
+  }
+}
+
+fn Lanes.throws_in(self, phase: Phase) -> Int {
+  match phase {
+    :airborne => @airborne.size() + @waiting_to_fly.size
+    :tumbling => @tumbling.size() + @waiting_to_tumble.size
+  }
+}
+
+fn Lanes.fly(edit self, setup: Setup) {
+  body = setup.experiment.body
+  used = @airborne.fill(edit @waiting_to_fly)
+  vector_dice.fly(edit @airborne.groups[..used], body)
+  for group in 0..used {
+    landing = LaneSet.all().without(@airborne.groups[group].airborne(body))
+    for lane in @airborne.end_round(group, landing) {
+      @send_to_tumble(@airborne.remove(group, lane))
+    }
+  }
+}
+
+fn Lanes.tumble(edit self, setup: Setup) {
+  Experiment { body, table, .. } = setup.experiment
+  used = @tumbling.fill(edit @waiting_to_tumble)
+  vector_dice.tumble(edit @tumbling.groups[..used], body, table, setup.corners)
+  for group in 0..used {
+    near_rest = @tumbling.groups[group].near_rest(body)
+    airborne = @tumbling.groups[group].airborne(body)
+    for lane in @tumbling.end_round(group, near_rest.either(airborne)) {
+      throw = @tumbling.remove(group, lane)
+      if airborne.has(lane) and throw.rounds_left > 0 {
+        @waiting_to_fly.push(throw)
       } else {
-        seats[lane] = Seat { index, rounds_left: left }
+        @judge(setup, throw)
       }
     }
   }
-
-  prove every outcome in outcomes { outcome is not none }  // No throw is left without one.
-  outcomes.map(outcome => outcome else panic("every throw has an outcome"))
 }
 
-// Returns none if the throw isn't over yet.
-fn judge(
-  experiment: Experiment,
-  edit dice: Dice,
-  near_rest: Mask,
-  lane: Lane,
-  edit rounds_left: Int,
-) -> Outcome? {
-  if near_rest.has(lane) and settle(experiment, edit dice, lane, edit rounds_left) is some(face) {
-    return :face(face)
-  }
+// Tests a die for rest after a round of ticks, and settles it for as long as it's nearly still.
+fn Lanes.judge(edit self, setup: Setup, throw: Throw) {
+  Experiment { body, table, .. } = setup.experiment
+  if body.resting_face(throw.motion) is some(face) { return @finish(throw, :face(face)) }
 
-  if rounds_left == 0 { :unsettled } else { none }
-}
-
-// Returns the face that a lane's die has come to rest on, if any. A die that's nearly still is
-// taken out of its lane for as long as it stays so, since settling is too unlike tumbling to share
-// a mask.
-fn settle(experiment: Experiment, edit dice: Dice, lane: Lane, edit rounds_left: Int) -> Size? {
-  Experiment { body, table, .. } = experiment
-  var die = Die { motion: dice.motion(lane) }
-  if body.resting_face(die.motion) is some(face) { return face }
-  if not body.is_nearly_still(die.motion) { return none }
-
+  var die = Die { motion: throw.motion, impulses: throw.impulses }, rounds_left = throw.rounds_left
   while rounds_left > 0 and body.is_nearly_still(die.motion) {
     rounds_left -= 1
-    if die.run_round(body, table) is some(face) { return face }
+    if die.run_round(body, table) is some(face) { return @finish(throw, :face(face)) }
   }
 
-  dice.start(lane, die.motion)
-  none
+  @send_to_tumble(Throw { ..throw, rounds_left, motion: die.motion, impulses: die.impulses })
 }
 
-// Each throw that has started is in just one place: either in one lane, or among the outcomes.
-spec fn is_accounted_for(outcomes: [Outcome?], seats: [Seat?], started: Int) -> Bool {
-  every index in 0..outcomes.size {
-    seats.count(seat => seat is some(held) and held.index == index)
-        + Int(outcomes[index] is not none)
-      == Int(index < started)
-  }
+fn Lanes.send_to_tumble(edit self, throw: Throw) {
+  if throw.rounds_left == 0 { @finish(throw, :unsettled) } else { @waiting_to_tumble.push(throw) }
+}
+
+fn Lanes.finish(edit self, throw: Throw, outcome: Outcome) {
+  @finished.push(Finish { number: throw.number, outcome })
 }

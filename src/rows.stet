@@ -1,5 +1,6 @@
 // Arithmetic on rows, which hold a number for each lane. Inside a `simd fn`, each of these
 // operations becomes vector instructions, and rounds exactly as it would for a single number.
+import masks
 import vectors { vec3 }
 import ./body { Vector }
 
@@ -47,7 +48,9 @@ pub type Mask { lanes: [i32; width] }
 
 pub inline fn Mask.empty() -> Mask { Mask { lanes: [0; width] } }
 
-pub fn Mask.has(self, lane: Lane) -> Bool { @lanes[lane] < 0 }
+pub inline fn Mask.to_set(self) -> LaneSet {
+  LaneSet { bits: masks.bitmask_x32(k => @lanes[k] < 0) }
+}
 
 pub inline fn Row.is_below(self, b: Row) -> Mask {
   var lanes = [i32(0); width]
@@ -72,6 +75,27 @@ pub inline fn Mask.either(self, b: Mask) -> Mask {
 
 pub inline fn Mask.choose(self, yes: Row, no: Row) -> Row {
   Row.from_lanes(k => if @lanes[k] < 0 { yes.lanes[k] } else { no.lanes[k] })
+}
+
+// A bit for each lane, for code that visits lanes one at a time.
+pub data LaneSet { bits: u32 }
+
+pub fn LaneSet.empty() -> LaneSet { LaneSet { bits: 0 } }
+pub fn LaneSet.all() -> LaneSet { LaneSet { bits: ~u32(0) } }
+pub fn LaneSet.only(lane: Lane) -> LaneSet { LaneSet { bits: u32(1) << lane } }
+pub fn LaneSet.both(self, b: LaneSet) -> LaneSet { LaneSet { bits: @bits & b.bits } }
+pub fn LaneSet.either(self, b: LaneSet) -> LaneSet { LaneSet { bits: @bits | b.bits } }
+pub fn LaneSet.without(self, b: LaneSet) -> LaneSet { LaneSet { bits: @bits & ~b.bits } }
+pub fn LaneSet.has(self, lane: Lane) -> Bool { (@bits >> lane) & 1 == 1 }
+pub fn LaneSet.is_empty(self) -> Bool { @bits == 0 }
+pub fn LaneSet.size(self) -> Int { @bits.count_ones() }
+
+pub LaneSet is Iterator {
+  fn next(edit self) -> Lane? {
+    lane = try Lane.of(@bits.trailing_zeros())
+    @bits &= @bits -% 1
+    lane
+  }
 }
 
 // A position in a list, for each lane.

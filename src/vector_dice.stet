@@ -7,7 +7,7 @@
 import ./body { Body, Motion }
 import ./corners { Corners }
 import ./model { Table }
-import ./rows { Lane, Mask, Row, Row3 }
+import ./rows { Lane, LaneSet, Mask, Row, Row3 }
 
 pub type Dice {
   motions: Motions,
@@ -34,12 +34,12 @@ pub fn Dice.filled(motion: Motion) -> Dice {
 }
 
 // Replaces a lane's die with a new one.
-pub fn Dice.start(edit self, lane: Lane, motion: Motion) {
+pub fn Dice.start(edit self, lane: Lane, motion: Motion, impulses: Int) {
   @motions.height.lanes[lane] = motion.height
   @motions.up.set(lane, motion.up)
   @motions.velocity.set(lane, motion.velocity)
   @motions.spin.set(lane, motion.spin)
-  @impulses.lanes[lane] = 0.0
+  @impulses.lanes[lane] = F32(impulses)
 }
 
 pub fn Dice.motion(self, lane: Lane) -> Motion {
@@ -49,6 +49,10 @@ pub fn Dice.motion(self, lane: Lane) -> Motion {
     velocity: @motions.velocity.get(lane),
     spin: @motions.spin.get(lane),
   }
+}
+
+pub fn Dice.impulses_taken(self, lane: Lane) -> Int {
+  @impulses.lanes[lane].to_int() else panic("a count is a whole number")
 }
 
 // Runs one round. In each tick, the dice that touch the table take an impulse and the others move,
@@ -65,9 +69,47 @@ pub fn tumble(edit groups: [Dice], body: Body, table: Table, corners: Corners) {
   }
 }
 
+// Runs one round for dice that are airborne, which is the same as tumbling them.
+pub fn fly(edit groups: [Dice], body: Body) {
+  for _ in 0..model.ticks_per_round {
+    for edit dice in groups { dice.fly_freely(body) }
+  }
+
+  for edit dice in groups { dice.impulses = Row.of(0.0) }
+}
+
+// No corner is farther than 1 from the center. The rest is to spare, for rounding, and it also
+// gives a die too much energy to be at rest or nearly still.
+const clear_height: F32 = 1.05
+
+// Picks out the dice that are sure to stay clear of the table for the whole of the next round.
+pub simd fn Dice.airborne(self, body: Body) -> LaneSet {
+  momentum = Row3.of(body.inertia) * @motions.spin
+  rise = @motions.velocity.dot(@motions.up)
+  (rises, squares) = (rise.lanes, momentum.dot(momentum).lanes)
+  margin = Row.from_lanes(k => air_margin(body, @motions.height.lanes[k], rises[k], squares[k]))
+  Row.of(0.0).is_below(margin).to_set()
+}
+
+pub fn is_airborne(motion: Motion, body: Body) -> Bool {
+  momentum = body.inertia * motion.spin
+  0.0 < air_margin(body, motion.height, motion.velocity.dot(motion.up), momentum.length_squared())
+}
+
+// Returns how far a die's center is sure to stay above the height at which it could touch.
+inline fn air_margin(body: Body, height: F32, rise: F32, momentum_squared: F32) -> F32 {
+  time = F32(model.ticks_per_round) * body.time_step
+  lowest = height + min((rise - time / 2.0) * time, 0.0)
+
+  // Looking a step ahead stretches the corners by up to half the square of the step's turn. The
+  // spin changes in flight, but its momentum doesn't.
+  turn_per_momentum = body.inverse_inertia.max_abs_component() * body.time_step
+  lowest - clear_height - momentum_squared * (turn_per_momentum * turn_per_momentum / 2.0)
+}
+
 // Picks out the dice that may be at rest or nearly still, which spares the others those two tests.
 // It's Footing.is_near with the spin left out and energy to spare, so it needn't match in rounding.
-pub simd fn Dice.near_rest(self, body: Body) -> Mask {
+pub simd fn Dice.near_rest(self, body: Body) -> LaneSet {
   Motions { height, up, velocity, .. } = @motions
   energy = height + (velocity.dot(up) * body.time_step + velocity.dot(velocity)) * 0.5
   var is_near = Mask.empty()
@@ -77,7 +119,7 @@ pub simd fn Dice.near_rest(self, body: Body) -> Mask {
     is_near = is_near.either(is_level.both(energy.is_below(Row.of(limit))))
   }
 
-  is_near
+  is_near.to_set()
 }
 
 // Decides which dice take an impulse in this tick, and counts it.
@@ -135,6 +177,10 @@ simd fn Dice.rub(edit self, body: Body) {
 simd fn Dice.fly_unstruck(edit self, body: Body) {
   is_struck = @is_struck()
   @motions.fly(body, body.time_step, @rise, is_struck)
+}
+
+simd fn Dice.fly_freely(edit self, body: Body) {
+  @motions.fly(body, body.time_step, @motions.velocity.dot(@motions.up), Mask.empty())
 }
 
 // Moves the dice for one time step, apart from those that are held.

@@ -24,7 +24,7 @@ test "each lane matches a plain die bit for bit, whatever the other lanes are do
   for round in 0..40 {
     restarted = round % rows.width
     if round < 24 {
-      groups[0].start(restarted, model.launch(seed, round))
+      groups[0].start(restarted, model.launch(seed, round), 0)
       expected[restarted] = Die { motion: model.launch(seed, round) }
     }
 
@@ -47,4 +47,28 @@ test "every die that's at rest or nearly still is picked out" (seed: Int, build:
       expect Dice.filled(die.motion).near_rest(body).has(0)
     }
   }
+}
+
+test "an airborne die flies just as it would tumble, and isn't near rest afterward" (
+  seed: Int,
+  build: Build,
+  bounce: Tenths,
+) {
+  set_time_limit(120s)
+  solid = samples.finely_balanced_solid(seed, build)
+  body = Body.new(solid, Mass.of(solid))
+  var die = Die { motion: model.launch(seed, 0) }, flights = 0
+  for _ in 0..30 {
+    var groups = [Dice.filled(die.motion)]
+    is_clear = is_airborne(die.motion, body) or groups[0].airborne(body).has(0)
+    die.tumble(body, Table { bounce: F32(bounce) / 10.0, friction: 0.4 })
+    if not is_clear { continue }
+
+    flights += 1
+    fly(edit groups, body)
+    expect bits(groups[0].motion(0)) == bits(die.motion) and die.impulses == 0
+    expect body.resting_face(die.motion) is none and not body.is_nearly_still(die.motion)
+  }
+
+  expect flights > 0
 }
