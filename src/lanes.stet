@@ -38,15 +38,6 @@ pub fn Lanes.new(setup: Setup) -> Lanes {
   Lanes { airborne: Rack.new(leftover), tumbling: Rack.new(leftover) }
 }
 
-// Returns the outcomes of `count` throws, starting with the one numbered `first`.
-pub fn roll(experiment: Experiment, first: Int, count: Size) -> List<Outcome> {
-  setup = Setup.of(experiment)
-  var lanes = Lanes.new(setup)
-  lanes.start(setup, first, count)
-  lanes.finish_all(setup)
-  lanes.finished.sorted_by(finish => finish.number).map(finish => finish.outcome)
-}
-
 // Starts more throws, and runs rounds for as long as there's a rack with no lane to spare.
 pub fn Lanes.start(edit self, setup: Setup, first: Int, count: Size) {
   Experiment { seed, max_rounds, .. } = setup.experiment
@@ -64,6 +55,9 @@ pub fn Lanes.start(edit self, setup: Setup, first: Int, count: Size) {
 }
 
 pub fn Lanes.finish_all(edit self, setup: Setup) { @run_while_crowded(setup, 1) }
+
+// Returns the throws that have finished since the last call.
+pub fn Lanes.take_finished(edit self) -> List<Finish> { replace(edit @finished, []) }
 
 // Keeps running a round of the phase that has the most throws, while that's at least `crowd`.
 fn Lanes.run_while_crowded(edit self, setup: Setup, crowd: Int) {

@@ -8,6 +8,19 @@ type Tenths = Int where 0 <= it <= 10
 type FewThrows = Int where 0 <= it <= 70
 type FewRounds = Int where 1 <= it <= 60  // Many throws take longer, so both outcomes come up.
 
+// Returns the outcomes of `count` throws, starting with the one numbered `first`.
+fn roll(experiment: Experiment, first: Int, count: Size) -> List<Outcome> {
+  setup = Setup.of(experiment)
+  var lanes = Lanes.new(setup)
+  lanes.start(setup, first, count)
+  lanes.finish_all(setup)
+  finished = lanes.take_finished().sorted_by(finish => finish.number)
+
+  // Each throw gets exactly one outcome.
+  expect finished.map(finish => finish.number) == List.filled_by(count, index => first + index)
+  finished.map(finish => finish.outcome)
+}
+
 test "each throw ends as it does in the plain version" (
   sample: Sample,
   seed: Int,

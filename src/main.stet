@@ -1,4 +1,5 @@
 import cli
+import cores
 import io
 import system
 import ./body { Body }
@@ -36,7 +37,7 @@ fn run(options: Options) -> Text {
   }
 
   method: Method = if options.plain { :one_at_a_time } else { :in_lanes }
-  counts = throwing.count_throws(experiment, method, 0, options.throws)
+  counts = throwing.count_throws(experiment, method, options.throws, cores.count())
   report.write(die, die_mass, experiment, counts)
 }
 

@@ -85,12 +85,11 @@ fn unsettled_report(die: Str, options: Str = "--max-steps 32") -> Text {
 }
 
 test "a face only tips over if the die can't stand on it, even if it's bent" with scenarios {
-  set_time_limit(120s)
   with_tool(() => {
     expect labels(unsettled_report(Awkward.shard.file()))
       == "A B C, A B E, A C D (tips over), A D G, A E G, B C F, B E F, C D G (tips over), "
         + "C F G (tips over), E F G (tips over)"
-    expect labels(unsettled_report(Awkward.chip.file(), "--friction 0"))
+    expect labels(unsettled_report(Awkward.chip.file(), "--friction 0 --max-steps 6400"))
       == "A B C, A B D, A C F (tips over), A D G, A F G, B C G, B D E (tips over), "
         + "B E G (tips over), C F G (tips over), D E G (tips over)"
     expect labels(unsettled_report(Awkward.blade.file(), "--max-steps 32 --plain"))

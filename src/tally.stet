@@ -37,7 +37,7 @@ pub fn Tally.plus(self, other: Tally) -> Tally {
     result.by_face[face] == @by_face[face] + other.by_face[face]
   }
 
-  var by_face = @by_face
+  var by_face = copy @by_face
   for face, count in other.by_face { by_face[face] += count }
 
   Tally { by_face, unsettled: @unsettled + other.unsettled, throws: @throws + other.throws }

@@ -2,11 +2,12 @@ import ./model { Table }
 import ./samples { Sample }
 
 test "batches on several cores give the counts of one plain loop over the throws" {
-  count = each(1, max_batch, max_batch + 1, 2 * max_batch + 3)
+  set_time_limit(120s)
+  throws = each(1, max_batch, max_batch + 1, 2 * max_batch + 3, 2051)
   table = Table { bounce: 0.2, friction: 0.6 }
   experiment = Experiment { body: Sample.wedge.body(), table, seed: 5, max_rounds: 20 }
-  expected = Tally.of(plain.roll(experiment, 0, count), 5)
+  expected = Tally.of(plain.roll(experiment, 0, throws), 5)
   for method in Method.all {
-    expect count_throws(experiment, method, 0, count) == expected
+    expect count_throws(experiment, method, throws, 4) == expected
   }
 }
