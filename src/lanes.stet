@@ -10,12 +10,13 @@ import ./plain { Die }
 import ./rack { Rack, Throw }
 import ./rows { LaneSet }
 import ./vector_dice
+import ./zones { Zones }
 
 // An experiment, with the tables that the lanes make from it.
-pub type Setup { experiment: Experiment, corners: Corners }
+pub type Setup { experiment: Experiment, corners: Corners, zones: Zones }
 
 pub fn Setup.of(experiment: Experiment) -> Setup {
-  Setup { experiment, corners: Corners.of(experiment.body) }
+  Setup { experiment, corners: Corners.of(experiment.body), zones: Zones.of(experiment.body) }
 }
 
 pub data Finish { number: Int, outcome: Outcome }
@@ -96,7 +97,7 @@ fn Lanes.tumble(edit self, setup: Setup) {
   used = @tumbling.fill(edit @waiting_to_tumble)
   vector_dice.tumble(edit @tumbling.groups[..used], body, table, setup.corners)
   for group in 0..used {
-    near_rest = @tumbling.groups[group].near_rest(body)
+    near_rest = setup.zones.near_rest(@tumbling.groups[group].motions, body)
     airborne = @tumbling.groups[group].airborne(body)
     for lane in @tumbling.end_round(group, near_rest.either(airborne)) {
       throw = @tumbling.remove(group, lane)

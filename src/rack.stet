@@ -82,5 +82,5 @@ pub fn Rack.end_round(edit self, group: Size, leaving: LaneSet) -> LaneSet {
 }
 
 pub fn Rack.remove(edit self, group: Size, lane: Lane) -> Throw {
-  @seats[group].give_up(lane, @groups[group].motion(lane), @groups[group].impulses_taken(lane))
+  @seats[group].give_up(lane, @groups[group].motions.get(lane), @groups[group].impulses_taken(lane))
 }

@@ -67,12 +67,6 @@ pub inline fn Mask.both(self, b: Mask) -> Mask {
   Mask { lanes }
 }
 
-pub inline fn Mask.either(self, b: Mask) -> Mask {
-  var lanes = [i32(0); width]
-  for k in 0..width { lanes[k] = @lanes[k] | b.lanes[k] }
-  Mask { lanes }
-}
-
 pub inline fn Mask.choose(self, yes: Row, no: Row) -> Row {
   Row.from_lanes(k => if @lanes[k] < 0 { yes.lanes[k] } else { no.lanes[k] })
 }
@@ -165,6 +159,9 @@ pub inline fn Row3.cross(self, b: Row3) -> Row3 {
     z: @x.mul_add(b.y, -(@y * b.x)),
   }
 }
+
+// The library's vectors round each product, so this matches them, and the two above don't.
+pub inline fn Row3.unfused_dot(self, b: Row3) -> Row { @x * b.x + @y * b.y + @z * b.z }
 
 pub inline fn Mask.choose3(self, yes: Row3, no: Row3) -> Row3 {
   Row3 { x: @choose(yes.x, no.x), y: @choose(yes.y, no.y), z: @choose(yes.z, no.z) }

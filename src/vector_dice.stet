@@ -7,10 +7,11 @@
 import ./body { Body, Motion }
 import ./corners { Corners }
 import ./model { Table }
+import ./motions { Motions }
 import ./rows { Lane, LaneSet, Mask, Row, Row3 }
 
 pub type Dice {
-  motions: Motions,
+  pub readonly motions: Motions,
   impulses: Row,  // how many each die has taken since it last moved
 
   // Each stage of a tick leaves these for the later ones.
@@ -19,36 +20,21 @@ pub type Dice {
   grip: Row,     // the most that friction can do
 }
 
-data Motions { height: Row, up: Row3, velocity: Row3, spin: Row3 }
-
 pub fn Dice.filled(motion: Motion) -> Dice {
-  motions = Motions {
-    height: Row.of(motion.height),
-    up: Row3.of(motion.up),
-    velocity: Row3.of(motion.velocity),
-    spin: Row3.of(motion.spin),
-  }
-
   zero = Row.of(0.0)
-  Dice { motions, impulses: zero, corner: motions.up, rise: zero, grip: zero }
+  Dice {
+    motions: Motions.of(motion),
+    impulses: zero,
+    corner: Row3.of(motion.up),
+    rise: zero,
+    grip: zero,
+  }
 }
 
 // Replaces a lane's die with a new one.
 pub fn Dice.start(edit self, lane: Lane, motion: Motion, impulses: Int) {
-  @motions.height.lanes[lane] = motion.height
-  @motions.up.set(lane, motion.up)
-  @motions.velocity.set(lane, motion.velocity)
-  @motions.spin.set(lane, motion.spin)
+  @motions.set(lane, motion)
   @impulses.lanes[lane] = F32(impulses)
-}
-
-pub fn Dice.motion(self, lane: Lane) -> Motion {
-  Motion {
-    height: @motions.height.lanes[lane],
-    up: @motions.up.get(lane),
-    velocity: @motions.velocity.get(lane),
-    spin: @motions.spin.get(lane),
-  }
 }
 
 pub fn Dice.impulses_taken(self, lane: Lane) -> Int {
@@ -105,21 +91,6 @@ inline fn air_margin(body: Body, height: F32, rise: F32, momentum_squared: F32) 
   // spin changes in flight, but its momentum doesn't.
   turn_per_momentum = body.inverse_inertia.max_abs_component() * body.time_step
   lowest - clear_height - momentum_squared * (turn_per_momentum * turn_per_momentum / 2.0)
-}
-
-// Picks out the dice that may be at rest or nearly still, which spares the others those two tests.
-// It's Footing.is_near with the spin left out and energy to spare, so it needn't match in rounding.
-pub simd fn Dice.near_rest(self, body: Body) -> LaneSet {
-  Motions { height, up, velocity, .. } = @motions
-  energy = height + (velocity.dot(up) * body.time_step + velocity.dot(velocity)) * 0.5
-  var is_near = Mask.empty()
-  for footing in body.footings {
-    limit = footing.height + footing.lift / 2.0 + 2.0 * body.tremor()
-    is_level = Row3.of(footing.down).dot(up).is_below(Row.of(-footing.height / limit))
-    is_near = is_near.either(is_level.both(energy.is_below(Row.of(limit))))
-  }
-
-  is_near.to_set()
 }
 
 // Decides which dice take an impulse in this tick, and counts it.
@@ -181,31 +152,4 @@ simd fn Dice.fly_unstruck(edit self, body: Body) {
 
 simd fn Dice.fly_freely(edit self, body: Body) {
   @motions.fly(body, body.time_step, @motions.velocity.dot(@motions.up), Mask.empty())
-}
-
-// Moves the dice for one time step, apart from those that are held.
-inline fn Motions.fly(edit self, body: Body, step: F32, rise: Row, is_held: Mask) {
-  time_step = Row.of(step)
-  half_step = Row.of(step / 2.0)
-  momentum = Row3.of(body.inertia) * @spin
-  midway_momentum = momentum.add_scaled(momentum.cross(@spin), half_step)
-  half_turn = (Row3.of(body.inverse_inertia) * midway_momentum).scale(half_step)
-  scale = Row.of(2.0) / (half_turn.dot(half_turn) + 1.0)
-  @height.put(is_held.choose(@height, rise.mul_add(time_step, @height)))
-
-  spin = Row3.of(body.inverse_inertia) * rotate(momentum, half_turn, scale)
-  @spin.put(is_held.choose3(@spin, spin))
-
-  // Halving is exact, so fusing it doesn't change the rounding.
-  turned_up = rotate(@up, half_turn, scale)
-  up = turned_up.scale(turned_up.dot(turned_up).mul_add(Row.of(-0.5), Row.of(1.5)))
-  @up.put(is_held.choose3(@up, up))
-
-  velocity = rotate(@velocity, half_turn, scale).add_scaled(@up, -time_step)
-  @velocity.put(is_held.choose3(@velocity, velocity))
-}
-
-inline fn rotate(v: Row3, half_turn: Row3, scale: Row) -> Row3 {
-  sideways = v.cross(half_turn)
-  v.add_scaled(sideways + sideways.cross(half_turn), scale)
 }

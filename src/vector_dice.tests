@@ -31,20 +31,7 @@ test "each lane matches a plain die bit for bit, whatever the other lanes are do
     tumble(edit groups, body, table, Corners.of(body))
     for lane in 0..rows.width {
       expected[lane].tumble(body, table)
-      expect bits(groups[0].motion(lane)) == bits(expected[lane].motion)
-    }
-  }
-}
-
-test "every die that's at rest or nearly still is picked out" (seed: Int, build: Build) {
-  set_time_limit(120s)
-  solid = samples.finely_balanced_solid(seed, build)
-  body = Body.new(solid, Mass.of(solid))
-  var die = Die { motion: model.launch(seed, 0) }
-  for _ in 0..1000 {
-    die.tumble(body, Table { bounce: 0.4, friction: 0.4 })
-    if body.resting_face(die.motion) is not none or body.is_nearly_still(die.motion) {
-      expect Dice.filled(die.motion).near_rest(body).has(0)
+      expect bits(groups[0].motions.get(lane)) == bits(expected[lane].motion)
     }
   }
 }
@@ -66,7 +53,7 @@ test "an airborne die flies just as it would tumble, and isn't near rest afterwa
 
     flights += 1
     fly(edit groups, body)
-    expect bits(groups[0].motion(0)) == bits(die.motion) and die.impulses == 0
+    expect bits(groups[0].motions.get(0)) == bits(die.motion) and die.impulses == 0
     expect body.resting_face(die.motion) is none and not body.is_nearly_still(die.motion)
   }
 

@@ -1,0 +1,18 @@
+import ./mass { Mass }
+import ./model { Table }
+import ./plain { Die }
+import ./samples { Build }
+
+test "every die that's at rest or nearly still is picked out" (seed: Int, build: Build) {
+  set_time_limit(120s)
+  solid = samples.finely_balanced_solid(seed, build)
+  body = Body.new(solid, Mass.of(solid))
+  zones = Zones.of(body)
+  var die = Die { motion: model.launch(seed, 0) }
+  for _ in 0..1000 {
+    die.tumble(body, Table { bounce: 0.4, friction: 0.4 })
+    if body.resting_face(die.motion) is not none or body.is_nearly_still(die.motion) {
+      expect zones.near_rest(Motions.of(die.motion), body).has(0)
+    }
+  }
+}
