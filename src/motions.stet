@@ -1,6 +1,7 @@
 // The motion of a die in each vector lane. Each function here rounds exactly as its namesake does
 // in the body or the plain module, and those explain them.
 import ./body { Body, Motion }
+import ./corners { Corners }
 import ./rows { Lane, Mask, Row, Row3 }
 
 pub data Motions { height: Row, up: Row3, velocity: Row3, spin: Row3 }
@@ -28,6 +29,16 @@ pub fn Motions.set(edit self, lane: Lane, motion: Motion) {
   @up.set(lane, motion.up)
   @velocity.set(lane, motion.velocity)
   @spin.set(lane, motion.spin)
+}
+
+// The center's upward speed.
+pub inline fn Motions.rise(self) -> Row { @velocity.dot(@up) }
+
+// Returns the corner that the next time step would take lowest, and its height after that step.
+pub inline fn Motions.lowest_corner(self, corners: Corners, step: F32, rise: Row) -> (Row3, Row) {
+  time_step = Row.of(step)
+  (corner, offset) = corners.lowest(@up.add_scaled(@up.cross(@spin), time_step))
+  (corner, rise.mul_add(time_step, @height) + offset)
 }
 
 pub inline fn kinetic_energy(body: Body, velocity: Row3, spin: Row3) -> Row {

@@ -29,6 +29,7 @@ pub inline fn Row.put(edit self, b: Row) {
 
 pub inline fn Row.times(self, b: Row) -> Row { Row.from_lanes(k => @lanes[k] * b.lanes[k]) }
 pub inline fn Row.over(self, b: Row) -> Row { Row.from_lanes(k => @lanes[k] / b.lanes[k]) }
+pub inline fn Row.abs(self) -> Row { Row.from_lanes(k => @lanes[k].abs()) }
 pub inline fn Row.sqrt(self) -> Row { Row.from_lanes(k => @lanes[k].sqrt()) }
 
 pub inline fn Row.mul_add(self, by: Row, plus: Row) -> Row {
@@ -37,6 +38,10 @@ pub inline fn Row.mul_add(self, by: Row, plus: Row) -> Row {
 
 pub inline fn Row.min(self, b: Row) -> Row {
   Row.from_lanes(k => if @lanes[k] < b.lanes[k] { @lanes[k] } else { b.lanes[k] })
+}
+
+pub inline fn Row.max(self, b: Row) -> Row {
+  Row.from_lanes(k => if @lanes[k] > b.lanes[k] { @lanes[k] } else { b.lanes[k] })
 }
 
 pub inline fn Row.at_least_zero(self) -> Row {
@@ -61,9 +66,24 @@ pub inline fn Row.is_below(self, b: Row) -> Mask {
   Mask { lanes }
 }
 
+pub inline fn Row.equals(self, b: Row) -> Mask {
+  var lanes = [i32(0); width]
+  for k in 0..width {
+    lanes[k] = if @lanes[k] == b.lanes[k] { -1 } else { 0 }
+  }
+
+  Mask { lanes }
+}
+
 pub inline fn Mask.both(self, b: Mask) -> Mask {
   var lanes = [i32(0); width]
   for k in 0..width { lanes[k] = @lanes[k] & b.lanes[k] }
+  Mask { lanes }
+}
+
+pub inline fn Mask.without(self, b: Mask) -> Mask {
+  var lanes = [i32(0); width]
+  for k in 0..width { lanes[k] = @lanes[k] & ~b.lanes[k] }
   Mask { lanes }
 }
 
@@ -83,6 +103,15 @@ pub fn LaneSet.without(self, b: LaneSet) -> LaneSet { LaneSet { bits: @bits & ~b
 pub fn LaneSet.has(self, lane: Lane) -> Bool { (@bits >> lane) & 1 == 1 }
 pub fn LaneSet.is_empty(self) -> Bool { @bits == 0 }
 pub fn LaneSet.size(self) -> Int { @bits.count_ones() }
+
+pub inline fn LaneSet.to_mask(self) -> Mask {
+  var lanes = [i32(0); width]
+  for k in 0..width {
+    lanes[k] = if @bits & (u32(1) << k) != 0 { -1 } else { 0 }
+  }
+
+  Mask { lanes }
+}
 
 pub LaneSet is Iterator {
   fn next(edit self) -> Lane? {
@@ -146,6 +175,8 @@ pub inline fn Row3.times(self, b: Row3) -> Row3 { Row3 { x: @x * b.x, y: @y * b.
 
 pub inline fn Row3.scale(self, by: Row) -> Row3 { Row3 { x: @x * by, y: @y * by, z: @z * by } }
 
+pub inline fn Row3.divide(self, by: Row) -> Row3 { Row3 { x: @x / by, y: @y / by, z: @z / by } }
+
 pub inline fn Row3.add_scaled(self, b: Row3, by: Row) -> Row3 {
   Row3 { x: b.x.mul_add(by, @x), y: b.y.mul_add(by, @y), z: b.z.mul_add(by, @z) }
 }
@@ -160,8 +191,18 @@ pub inline fn Row3.cross(self, b: Row3) -> Row3 {
   }
 }
 
-// The library's vectors round each product, so this matches them, and the two above don't.
+// The library's vectors round each product, so these match them, and the two above don't.
 pub inline fn Row3.unfused_dot(self, b: Row3) -> Row { @x * b.x + @y * b.y + @z * b.z }
+
+pub inline fn Row3.unfused_cross(self, b: Row3) -> Row3 {
+  Row3 { x: @y * b.z - @z * b.y, y: @z * b.x - @x * b.z, z: @x * b.y - @y * b.x }
+}
+
+pub inline fn Row3.equals(self, b: Row3) -> Mask {
+  @x.equals(b.x).both(@y.equals(b.y)).both(@z.equals(b.z))
+}
+
+pub inline fn Mask.or_zero3(self, yes: Row3) -> Row3 { @choose3(yes, Row3.of(Vector.zero())) }
 
 pub inline fn Mask.choose3(self, yes: Row3, no: Row3) -> Row3 {
   Row3 { x: @choose(yes.x, no.x), y: @choose(yes.y, no.y), z: @choose(yes.z, no.z) }

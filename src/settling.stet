@@ -10,16 +10,16 @@ import ./model { Table }
 import ./plain
 
 // A slow step is charged as four ticks, which is about what a lying die uses in a tumbling step.
-const steps_per_round = model.ticks_per_round / 4
+pub const steps_per_round = model.ticks_per_round / 4
 
 // The impulses agree once a pass over the corners changes the die's speed by less than this share
 // of what gravity adds in a step. Those on a narrow face may need the next step's passes as well.
-const tolerance: F32 = 1e-4
-const max_passes = 32
+pub const tolerance: F32 = 1e-4
+pub const max_passes = 32
 
 // A real corner touches a small patch, of about this radius, which rubs as the die turns on it.
 // Without that, a die could spin on a blunt point for ever.
-const patch_radius: F32 = 0.01
+pub const patch_radius: F32 = 0.01
 
 // The table's impulse on one corner, in the latest step.
 data Contact { corner: Vector, push: F32, rub: Vector }
@@ -36,13 +36,17 @@ pub fn Support.start(edit motion: Motion, body: Body, table: Table) -> Support {
 // Runs one round, and returns the face that the die has come to rest on, if any.
 pub fn Support.settle(edit self, edit motion: Motion, body: Body, table: Table) -> Size? {
   for _ in 0..steps_per_round {
-    plain.fly(edit motion, body, body.slow_step)
-    @resist_turning(edit motion, body, table)
-    @hold_up(edit motion, body, table)
+    @step(edit motion, body, table)
     if body.settled_face(motion) is some(face) { return face }
   }
 
   none
+}
+
+pub fn Support.step(edit self, edit motion: Motion, body: Body, table: Table) {
+  plain.fly(edit motion, body, body.slow_step)
+  @resist_turning(edit motion, body, table)
+  @hold_up(edit motion, body, table)
 }
 
 // Slows the die's spin about the vertical, as far as the latest pushes allow.
@@ -55,9 +59,7 @@ fn Support.resist_turning(self, edit motion: Motion, body: Body, table: Table) {
 
 // Applies the table's impulses for a step, starting from those of the step before.
 fn Support.hold_up(edit self, edit motion: Motion, body: Body, table: Table) {
-  // This lifts a corner that has sunk into the table.
-  for corner in body.corners { motion.height = max(motion.height, -corner.dot(motion.up)) }
-
+  motion.height = height_above_table(motion, body)
   @contacts.retain(contact => contact.push > 0.0)
   for edit contact in @contacts {
     contact.rub = along_table(contact.rub, motion.up)
@@ -71,6 +73,13 @@ fn Support.hold_up(edit self, edit motion: Motion, body: Body, table: Table) {
     if @contacts.any(contact => contact.corner == corner) { return }
     @contacts.push(Contact { corner, push: 0.0, rub: Vec3.zero() })
   }
+}
+
+// Returns the die's height, after lifting a corner that has sunk into the table.
+pub fn height_above_table(motion: Motion, body: Body) -> F32 {
+  var height = motion.height
+  for corner in body.corners { height = max(height, -corner.dot(motion.up)) }
+  height
 }
 
 fn Support.bring_to_agree(edit self, edit motion: Motion, body: Body, table: Table) {

@@ -71,7 +71,7 @@ const clear_height: F32 = 1.05
 // Picks out the dice that are sure to stay clear of the table for the whole of the next round.
 pub simd fn Dice.airborne(self, body: Body) -> LaneSet {
   momentum = Row3.of(body.inertia) * @motions.spin
-  rise = @motions.velocity.dot(@motions.up)
+  rise = @motions.rise()
   (rises, squares) = (rise.lanes, momentum.dot(momentum).lanes)
   margin = Row.from_lanes(k => air_margin(body, @motions.height.lanes[k], rises[k], squares[k]))
   Row.of(0.0).is_below(margin).to_set()
@@ -95,11 +95,8 @@ inline fn air_margin(body: Body, height: F32, rise: F32, momentum_squared: F32) 
 
 // Decides which dice take an impulse in this tick, and counts it.
 simd fn Dice.find_contacts(edit self, body: Body, corners: Corners) {
-  time_step = Row.of(body.time_step)
-  next_up = @motions.up.add_scaled(@motions.up.cross(@motions.spin), time_step)
-  (corner, offset) = corners.lowest(next_up)
-  rise = @motions.velocity.dot(@motions.up)
-  next_gap = rise.mul_add(time_step, @motions.height) + offset
+  rise = @motions.rise()
+  (corner, next_gap) = @motions.lowest_corner(corners, body.time_step, rise)
   is_touching = next_gap.is_below(Row.of(-model.contact_slack(body)))
   is_struck = is_touching.both(@impulses.is_below(Row.of(F32(model.max_impulses))))
   @impulses.put(is_struck.choose(@impulses + 1.0, Row.of(0.0)))
@@ -151,5 +148,5 @@ simd fn Dice.fly_unstruck(edit self, body: Body) {
 }
 
 simd fn Dice.fly_freely(edit self, body: Body) {
-  @motions.fly(body, body.time_step, @motions.velocity.dot(@motions.up), Mask.empty())
+  @motions.fly(body, body.time_step, @motions.rise(), Mask.empty())
 }
