@@ -4,11 +4,12 @@
 // rack, which does no more than they need. After each round, a die that has started to do something
 // else leaves its lane, and waits for one in another rack. Every rack gives the plain version's
 // results, so it doesn't matter which throws meet there, or in what order they finish.
+import ./body { Body }
 import ./corners { Corners }
 import ./model { Experiment, Outcome }
-import ./plain { Die }
-import ./rack { Rack, Throw }
+import ./rack { Finish, Rack, Throw }
 import ./rows { LaneSet }
+import ./settling_rack { SettlingRack }
 import ./vector_dice
 import ./zones { Zones }
 
@@ -19,8 +20,6 @@ pub fn Setup.of(experiment: Experiment) -> Setup {
   Setup { experiment, corners: Corners.of(experiment.body), zones: Zones.of(experiment.body) }
 }
 
-pub data Finish { number: Int, outcome: Outcome }
-
 type Phase =
   | airborne  // too high to touch the table in this round
   | tumbling  // doing anything at all
@@ -29,14 +28,20 @@ type Phase =
 pub type Lanes {
   airborne: Rack,
   tumbling: Rack,
+  settling: SettlingRack,
   waiting_to_fly: List<Throw> = [],
   waiting_to_tumble: List<Throw> = [],
+  waiting_to_settle: List<Throw> = [],
   finished: List<Finish> = [],
 }
 
 pub fn Lanes.new(setup: Setup) -> Lanes {
   leftover = model.launch(setup.experiment.seed, 0)
-  Lanes { airborne: Rack.new(leftover), tumbling: Rack.new(leftover) }
+  Lanes {
+    airborne: Rack.new(leftover),
+    tumbling: Rack.new(leftover),
+    settling: SettlingRack.new(leftover),
+  }
 }
 
 // Starts more throws, and runs rounds for as long as there's a rack with no lane to spare.
@@ -55,14 +60,24 @@ pub fn Lanes.start(edit self, setup: Setup, first: Int, count: Size) {
   }
 }
 
-pub fn Lanes.finish_all(edit self, setup: Setup) { @run_while_crowded(setup, 1) }
+// Settling can take thousands of rounds, so it waits until no more dice are on their way.
+pub fn Lanes.finish_all(edit self, setup: Setup) {
+  @run_while_crowded(setup, 1)
+  while @throws_settling() > 0 {
+    @settle(setup)
+    @run_while_crowded(setup, 1)
+  }
+}
 
 // Returns the throws that have finished since the last call.
 pub fn Lanes.take_finished(edit self) -> List<Finish> { replace(edit @finished, []) }
 
-// Keeps running a round of the phase that has the most throws, while that's at least `crowd`.
+// Keeps running a round of the phase that has the most throws, while that's at least `crowd`, and
+// settles dice whenever there are enough to fill their rack.
 fn Lanes.run_while_crowded(edit self, setup: Setup, crowd: Int) {
   loop {
+    while @throws_settling() >= settling_rack.capacity { @settle(setup) }
+
     phase = Phase.all.max_by(phase => @throws_in(phase)) else panic("there are phases")
     if @throws_in(phase) < crowd { return }
 
@@ -79,6 +94,8 @@ fn Lanes.throws_in(self, phase: Phase) -> Int {
     :tumbling => @tumbling.size() + @waiting_to_tumble.size
   }
 }
+
+fn Lanes.throws_settling(self) -> Int { @settling.size() + @waiting_to_settle.size }
 
 fn Lanes.fly(edit self, setup: Setup) {
   body = setup.experiment.body
@@ -104,24 +121,29 @@ fn Lanes.tumble(edit self, setup: Setup) {
       if airborne.has(lane) and throw.rounds_left > 0 {
         @waiting_to_fly.push(throw)
       } else {
-        @judge(setup, throw)
+        @judge(body, throw)
       }
     }
   }
 }
 
-// Tests a die for rest after a round of ticks, and settles it for as long as it's nearly still.
-fn Lanes.judge(edit self, setup: Setup, throw: Throw) {
-  Experiment { body, table, .. } = setup.experiment
-  if body.resting_face(throw.motion) is some(face) { return @finish(throw, :face(face)) }
+fn Lanes.settle(edit self, setup: Setup) {
+  Setup { experiment, corners, zones } = setup
+  var leaving = List<Throw>()
+  @settling.fill(edit @waiting_to_settle, experiment.body)
+  @settling.advance(experiment, corners, zones, edit @finished, edit leaving)
+  for throw in leaving { @send_to_tumble(throw) }
+}
 
-  var die = Die { motion: throw.motion, impulses: throw.impulses }, rounds_left = throw.rounds_left
-  while rounds_left > 0 and body.is_nearly_still(die.motion) {
-    rounds_left -= 1
-    if die.run_round(body, table) is some(face) { return @finish(throw, :face(face)) }
+// Decides what's next for a die that has had a round of ticks.
+fn Lanes.judge(edit self, body: Body, throw: Throw) {
+  if body.resting_face(throw.motion) is some(face) {
+    @finish(throw, :face(face))
+  } else if throw.rounds_left > 0 and body.is_nearly_still(throw.motion) {
+    @waiting_to_settle.push(throw)
+  } else {
+    @send_to_tumble(throw)
   }
-
-  @send_to_tumble(Throw { ..throw, rounds_left, motion: die.motion, impulses: die.impulses })
 }
 
 fn Lanes.send_to_tumble(edit self, throw: Throw) {

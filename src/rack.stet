@@ -1,6 +1,7 @@
 // Keeps track of which throw is in which lane.
 import masks
 import ./body { Motion }
+import ./model { Outcome }
 import ./rows { Lane, LaneSet }
 import ./vector_dice { Dice }
 
@@ -11,6 +12,8 @@ pub data Throw {
   motion: Motion,
   impulses: Int = 0,  // how many the die has taken since it last moved
 }
+
+pub data Finish { number: Int, outcome: Outcome }
 
 // The throws in one group of lanes. A lane with no throw has a leftover die that nothing looks at.
 pub type Seats {

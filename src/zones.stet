@@ -11,13 +11,15 @@ fn Zone.of(footing: Footing, spare: F32) -> Zone {
 }
 
 // Each list has a zone for each footing.
-pub type Zones { resting_or_still: List<Zone> }
+pub type Zones { resting_or_still: List<Zone>, settled: List<Zone>, still: List<Zone> }
 
 pub fn Zones.of(body: Body) -> Zones {
   Zones {
     resting_or_still: body.footings.map(footing => {
       Zone.of(footing, max(footing.lift / 2.0, body.tremor()))
     }),
+    settled: body.footings.map(footing => Zone.of(footing, footing.lift / 2.0)),
+    still: body.footings.map(footing => Zone.of(footing, body.tremor())),
   }
 }
 
@@ -26,6 +28,19 @@ pub fn Zones.of(body: Body) -> Zones {
 pub simd fn Zones.near_rest(self, dice: Motions, body: Body) -> LaneSet {
   lower = energy(dice, body, dice.spin).min(energy(dice, body, rocking(dice)))
   in_any(@resting_or_still, dice.up, lower).to_set()
+}
+
+// Picks out the dice in which Body.settled_face may find a face.
+pub simd fn Zones.near_settled(self, dice: Motions, body: Body) -> LaneSet {
+  height = dice.height + dice.velocity.unfused_dot(dice.up).at_least_zero() * body.slow_step * 0.5
+  in_any(@settled, dice.up, height + motions.kinetic_energy(body, dice.velocity, dice.spin))
+    .to_set()
+}
+
+// Picks out exactly the dice that Body.is_nearly_still accepts.
+pub simd fn Zones.nearly_still(self, dice: Motions, body: Body) -> LaneSet {
+  total = energy(dice, body, rocking(dice))
+  in_any(@still, dice.up, total).without(Row.of(1.0 + body.tremor()).is_below(total)).to_set()
 }
 
 inline fn rocking(dice: Motions) -> Row3 {

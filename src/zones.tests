@@ -16,3 +16,17 @@ test "every die that's at rest or nearly still is picked out" (seed: Int, build:
     }
   }
 }
+
+test "the tests for a settling die agree with the body's" (seed: Int, build: Build) {
+  set_time_limit(120s)
+  solid = samples.finely_balanced_solid(seed, build)
+  body = Body.new(solid, Mass.of(solid))
+  zones = Zones.of(body)
+  var die = Die { motion: model.launch(seed, 0) }
+  for _ in 0..400 {
+    _ = die.run_round(body, Table { bounce: 0.4, friction: 0.4 })
+    dice = Motions.of(die.motion)
+    expect zones.nearly_still(dice, body).has(0) == body.is_nearly_still(die.motion)
+    if body.settled_face(die.motion) is not none { expect zones.near_settled(dice, body).has(0) }
+  }
+}

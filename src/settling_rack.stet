@@ -1,0 +1,72 @@
+// Lanes for the dice that are nearly still. Each keeps its own count of steps and rounds.
+import ./body { Body, Motion }
+import ./corners { Corners }
+import ./model { Experiment }
+import ./rack { Finish, Seats, Throw }
+import ./rows { Lane, LaneSet, Row }
+import ./settling
+import ./vector_settling { Supports }
+import ./zones { Zones }
+
+pub const capacity = rows.width
+
+pub type SettlingRack {
+  supports: Supports,
+  seats: Seats,
+  steps: Row,  // how many each die has finished in this round, or -1 until it's first held up
+}
+
+pub fn SettlingRack.new(leftover: Motion) -> SettlingRack {
+  SettlingRack { supports: Supports.new(leftover), seats: Seats.new(), steps: Row.of(0.0) }
+}
+
+pub fn SettlingRack.size(self) -> Int { @seats.taken.size() }
+
+// Moves waiting throws into the free lanes.
+pub fn SettlingRack.fill(edit self, edit waiting: List<Throw>, body: Body) {
+  for lane in LaneSet.all().without(@seats.taken) {
+    throw = waiting.pop() else return
+    @supports.start(lane, throw.motion, body)
+    @seats.take_up(lane, throw)
+    @steps.lanes[lane] = -1.0
+  }
+}
+
+// Takes some of the dice a step further. Those that come to rest are added to `finished`, and
+// those that end a round with none left, or are no longer nearly still, to `leaving`.
+pub fn SettlingRack.advance(
+  edit self,
+  experiment: Experiment,
+  corners: Corners,
+  zones: Zones,
+  edit finished: List<Finish>,
+  edit leaving: List<Throw>,
+) {
+  Experiment { body, table, .. } = experiment
+  held_up = @supports.hold_up(@seats.taken, body, table, corners)
+  (stepped, rounded) = @count_steps(held_up)
+  for lane in zones.near_settled(@supports.dice, body).both(stepped) {
+    face = body.settled_face(@supports.dice.get(lane)) else continue
+    finished.push(Finish { number: @remove(lane).number, outcome: :face(face) })
+  }
+
+  going_on = rounded.both(@seats.taken)
+  if not going_on.is_empty() {
+    tipping = going_on.without(zones.nearly_still(@supports.dice, body))
+    for lane in @seats.spend_round(going_on).either(tipping) { leaving.push(@remove(lane)) }
+  }
+
+  @supports.step(held_up.both(@seats.taken), body, table)
+}
+
+// Returns the lanes that have finished a step, and those of them that have finished a round.
+simd fn SettlingRack.count_steps(edit self, held_up: LaneSet) -> (LaneSet, LaneSet) {
+  steps = held_up.to_mask().choose(@steps + 1.0, @steps)
+  is_round_over = steps.equals(Row.of(F32(settling.steps_per_round)))
+  @steps.put(is_round_over.choose(Row.of(0.0), steps))
+  (held_up.both(Row.of(0.0).is_below(steps).to_set()), is_round_over.to_set())
+}
+
+fn SettlingRack.remove(edit self, lane: Lane) -> Throw {
+  @seats.give_up(lane, @supports.dice.get(lane), 0)
+}
