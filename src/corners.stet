@@ -10,8 +10,8 @@ const page_size = 16
 
 data Page { start: u32, x: [F32; page_size], y: [F32; page_size], z: [F32; page_size] }
 
-// Both lists hold all of a die's corners in order, and repeat the last one to fill up.
-pub type Corners { trios: List<Trio>, pages: List<Page> }
+// Each list holds all of a die's corners in order. Trios and pages repeat the last one to fill up.
+pub type Corners { all: List<Vector>, trios: List<Trio>, pages: List<Page> }
 
 pub fn Corners.of(body: Body) -> Corners {
   count = body.corners.size
@@ -23,7 +23,7 @@ pub fn Corners.of(body: Body) -> Corners {
   })
 
   pages = List.filled_by(count.ceil_div(page_size), page => Page.of(body, page * page_size))
-  Corners { trios, pages }
+  Corners { all: body.corners, trios, pages }
 }
 
 fn padded(body: Body, index: Int) -> Vector { body.corners[min(index, body.corners.size - 1)] }
@@ -63,6 +63,31 @@ inline fn Trio.lowest_offsets(self, up: Row3) -> (Row, Row, Row) {
   one = Row3.of(@first).dot(up)
   two = Row3.of(@second).dot(up).min(one)
   (one, two, Row3.of(@third).dot(up).min(two))
+}
+
+// Returns the three corners that are lowest along `up`, in the body's order, and an offset that no
+// other is below. Corners that tie with that offset are left out, and corner 0 fills in for them.
+pub inline fn Corners.three_lowest(self, up: Row3) -> (Row3, Row3, Row3, Row) {
+  far = Row.of(F32.infinity())
+  var lowest = far, second = far, third = far, fourth = far
+  for corner in @all {
+    offset = Row3.of(corner).dot(up)
+    fourth = offset.max(third).min(fourth)
+    third = offset.max(second).min(third)
+    second = offset.max(lowest).min(second)
+    lowest = offset.min(lowest)
+  }
+
+  var early = Indexes.of(0), middle = Indexes.of(0), late = Indexes.of(0), index = Indexes.of(0)
+  for corner in @all {
+    is_low = Row3.of(corner).dot(up).is_below(fourth)
+    early = is_low.choose_indexes(middle, early)
+    middle = is_low.choose_indexes(late, middle)
+    late = is_low.choose_indexes(index, late)
+    index = index.next()
+  }
+
+  (@look_up(early), @look_up(middle), @look_up(late), fourth)
 }
 
 inline fn Corners.look_up(self, index: Indexes) -> Row3 {

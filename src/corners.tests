@@ -21,3 +21,18 @@ test "each lane gets the first of its lowest corners" (seed: Int, count: CornerC
     expect offset.lanes[lane] == corner.get(lane).dot(up.get(lane))
   }
 }
+
+test "no corner but the three lowest is below the offset that comes with them" (
+  seed: Int,
+  count: CornerCount,
+) {
+  var rng = random.new(seed)
+  points = List.filled_by(count, _ => coarse_vector(edit rng))
+  up = coarse_vector(edit rng) + vec3<F32>(0.0, 0.01, 0.1) * F32(rng.below(2))
+  (a, b, c, others) =
+    Corners.of(Body { ..Sample.cube.body(), corners: points }).three_lowest(Row3.of(up))
+
+  low = points.filter(point => point.dot(up) < others.lanes[0] - 0.001)
+  expect [a, b, c].map(corner => corner.get(0)) == List.filled(3 - low.size, points[0]) + low
+  expect others.lanes[0].is_near(points.map(point => point.dot(up)).sorted_by(x => x)[3], 0.001)
+}

@@ -34,11 +34,15 @@ pub fn Motions.set(edit self, lane: Lane, motion: Motion) {
 // The center's upward speed.
 pub inline fn Motions.rise(self) -> Row { @velocity.dot(@up) }
 
+// Estimates the upward direction after a time step.
+pub inline fn Motions.next_up(self, step: F32) -> Row3 {
+  @up.add_scaled(@up.cross(@spin), Row.of(step))
+}
+
 // Returns the corner that the next time step would take lowest, and its height after that step.
 pub inline fn Motions.lowest_corner(self, corners: Corners, step: F32, rise: Row) -> (Row3, Row) {
-  time_step = Row.of(step)
-  (corner, offset) = corners.lowest(@up.add_scaled(@up.cross(@spin), time_step))
-  (corner, rise.mul_add(time_step, @height) + offset)
+  (corner, offset) = corners.lowest(@next_up(step))
+  (corner, rise.mul_add(Row.of(step), @height) + offset)
 }
 
 pub inline fn kinetic_energy(body: Body, velocity: Row3, spin: Row3) -> Row {

@@ -53,6 +53,8 @@ pub type Mask { lanes: [i32; width] }
 
 pub inline fn Mask.empty() -> Mask { Mask { lanes: [0; width] } }
 
+pub inline fn Mask.full() -> Mask { Mask { lanes: [-1; width] } }
+
 pub inline fn Mask.to_set(self) -> LaneSet {
   LaneSet { bits: masks.bitmask_x32(k => @lanes[k] < 0) }
 }

@@ -10,8 +10,8 @@ import ./model { Table }
 import ./motions { Motions }
 import ./rows { Lane, LaneSet, Mask, Row, Row3 }
 
-pub type Dice {
-  pub readonly motions: Motions,
+pub data Dice {
+  motions: Motions,
   impulses: Row,  // how many each die has taken since it last moved
 
   // Each stage of a tick leaves these for the later ones.
@@ -106,9 +106,17 @@ simd fn Dice.find_contacts(edit self, body: Body, corners: Corners) {
 
 inline fn Dice.is_struck(self) -> Mask { Row.of(0.0).is_below(@impulses) }
 
-// Applies the table's upward impulse. That's 0 in the other lanes, which so get no friction either.
 simd fn Dice.push_struck(edit self, body: Body, table: Table) {
   is_struck = @is_struck()
+  @push_up(body, table, is_struck)
+}
+
+pub simd fn Dice.push_all(edit self, body: Body, table: Table) {
+  @push_up(body, table, Mask.full())
+}
+
+// Applies the table's upward impulse. That's 0 in the other lanes, which so get no friction either.
+inline fn Dice.push_up(edit self, body: Body, table: Table, is_struck: Mask) {
   lever = @corner.cross(@motions.up)
   gap = @motions.height + @corner.dot(@motions.up)
   turn = Row3.of(body.inverse_inertia) * lever
@@ -127,7 +135,7 @@ simd fn Dice.push_struck(edit self, body: Body, table: Table) {
   @grip.put(push * table.friction)
 }
 
-simd fn Dice.rub(edit self, body: Body) {
+pub simd fn Dice.rub(edit self, body: Body) {
   corner_velocity = @motions.velocity + @motions.spin.cross(@corner)
   slip = corner_velocity.add_scaled(@motions.up, -corner_velocity.dot(@motions.up))
   slip_squared = slip.dot(slip)
@@ -147,6 +155,6 @@ simd fn Dice.fly_unstruck(edit self, body: Body) {
   @motions.fly(body, body.time_step, @rise, is_struck)
 }
 
-simd fn Dice.fly_freely(edit self, body: Body) {
+pub simd fn Dice.fly_freely(edit self, body: Body) {
   @motions.fly(body, body.time_step, @motions.rise(), Mask.empty())
 }

@@ -1,0 +1,60 @@
+import ./mass { Mass }
+import ./plain { Die }
+import ./samples { Build, Sample }
+
+type Tenths = Int where 0 <= it <= 10
+
+// Tries a round from every state of a throw, lying or not. Returns how often the guesses were
+// right.
+fn expect_plain_rounds(body: Body, table: Table, seed: Int) -> Int {
+  corners = Corners.of(body)
+  var die = Die { motion: model.launch(seed, 0) }, right = 0
+  var by_impulses = List.filled(model.max_impulses + 1, List<Die>())
+  for _ in 0..200 {
+    die.tumble(body, table)
+    by_impulses[die.impulses].push(die)
+  }
+
+  for impulses, dice in by_impulses {
+    for starts in dice.chunks(rows.width) {
+      var groups = [Dice.filled(starts[0].motion)]
+      var guesses = [Guesses.new(groups[0])]
+      for lane, start in starts { groups[0].start(lane, start.motion, impulses) }
+
+      taken = run_round(edit groups, edit guesses, impulses, body, table, corners)
+      for lane, start in starts {
+        expect guesses[0].start.get(lane) == start.motion
+        if not guesses[0].right.has(lane) { continue }
+
+        var expected = copy start
+        expected.tumble(body, table)
+        expect groups[0].motions.get(lane) == expected.motion and taken == expected.impulses
+        right += 1
+      }
+    }
+  }
+
+  right
+}
+
+test "a round whose guesses were right is a plain round" (
+  seed: Int,
+  build: Build,
+  bounce: Tenths,
+  friction: Tenths,
+) {
+  set_time_limit(120s)
+  solid = samples.finely_balanced_solid(seed, build)
+  table = Table { bounce: F32(bounce) / 10.0, friction: F32(friction) / 5.0 }
+  _ = expect_plain_rounds(Body.new(solid, Mass.of(solid)), table, seed)
+}
+
+test "that holds on faces with more than three corners" (seed: Int, sample: Sample) {
+  set_time_limit(120s)
+  _ = expect_plain_rounds(sample.body(), Table { bounce: 0.4, friction: 0.4 }, seed)
+}
+
+test "the guesses are mostly right for a die that lies on a triangle" {
+  body = samples.body_of("A 0 0 0\nB 20 0 0\nC 0 25 0\nD 5 5 18")
+  expect expect_plain_rounds(body, Table { bounce: 0.4, friction: 0.4 }, 1) > 100
+}
