@@ -6,11 +6,12 @@
 // results, so it doesn't matter which throws meet there, or in what order they finish.
 import ./body { Body }
 import ./corners { Corners }
+import ./lying { Guesses }
 import ./model { Experiment, Outcome }
 import ./rack { Finish, Rack, Throw }
 import ./rows { LaneSet }
 import ./settling_rack { SettlingRack }
-import ./vector_dice
+import ./vector_dice { Dice }
 import ./zones { Zones }
 
 // An experiment, with the tables that the lanes make from it.
@@ -22,17 +23,25 @@ pub fn Setup.of(experiment: Experiment) -> Setup {
 
 type Phase =
   | airborne  // too high to touch the table in this round
+  | lying     // likely to take all the impulses that it may, in every step
   | tumbling  // doing anything at all
 
 // The throws that have started, each of which is in one rack or one list.
 pub type Lanes {
   airborne: Rack,
   tumbling: Rack,
+  lying: Rack,
   settling: SettlingRack,
   waiting_to_fly: List<Throw> = [],
   waiting_to_tumble: List<Throw> = [],
   waiting_to_settle: List<Throw> = [],
   finished: List<Finish> = [],
+
+  // The lying dice keep in step, so one can only join when they've taken as many impulses as it
+  // has.
+  lying_impulses: Int = 0,
+  waiting_to_lie: List<List<Throw>>,  // a list for each number of impulses
+  guesses: List<Guesses>,
 }
 
 pub fn Lanes.new(setup: Setup) -> Lanes {
@@ -40,6 +49,9 @@ pub fn Lanes.new(setup: Setup) -> Lanes {
   Lanes {
     airborne: Rack.new(leftover),
     tumbling: Rack.new(leftover),
+    lying: Rack.new(leftover),
+    waiting_to_lie: List.filled(model.max_impulses + 1, List<Throw>()),
+    guesses: List.filled(rack.group_count, Guesses.new(Dice.filled(leftover))),
     settling: SettlingRack.new(leftover),
   }
 }
@@ -83,6 +95,7 @@ fn Lanes.run_while_crowded(edit self, setup: Setup, crowd: Int) {
 
     match phase {
       :airborne => @fly(setup)
+      :lying => @lie(setup)
       :tumbling => @tumble(setup)
     }
   }
@@ -91,6 +104,10 @@ fn Lanes.run_while_crowded(edit self, setup: Setup, crowd: Int) {
 fn Lanes.throws_in(self, phase: Phase) -> Int {
   match phase {
     :airborne => @airborne.size() + @waiting_to_fly.size
+    :lying => {
+      average = @waiting_to_lie.sum(waiting => waiting.size).ceil_div(@waiting_to_lie.size)
+      @lying.size() + max(@waiting_to_lie[@lying_impulses].size, average)
+    }
     :tumbling => @tumbling.size() + @waiting_to_tumble.size
   }
 }
@@ -116,13 +133,45 @@ fn Lanes.tumble(edit self, setup: Setup) {
   for group in 0..used {
     near_rest = setup.zones.near_rest(@tumbling.groups[group].motions, body)
     airborne = @tumbling.groups[group].airborne(body)
-    for lane in @tumbling.end_round(group, near_rest.either(airborne)) {
+    steady = LaneSet.all().without(@tumbling.groups[group].unsteady)
+    for lane in @tumbling.end_round(group, near_rest.either(airborne).either(steady)) {
       throw = @tumbling.remove(group, lane)
-      if airborne.has(lane) and throw.rounds_left > 0 {
+      if near_rest.has(lane) and @stop(body, throw) { continue }
+
+      if throw.rounds_left == 0 {
+        @finish(throw, :unsettled)
+      } else if airborne.has(lane) {
         @waiting_to_fly.push(throw)
+      } else if steady.has(lane) {
+        @waiting_to_lie[throw.impulses].push(throw)
       } else {
-        @judge(body, throw)
+        @waiting_to_tumble.push(throw)
       }
+    }
+  }
+}
+
+fn Lanes.lie(edit self, setup: Setup) {
+  Experiment { body, table, .. } = setup.experiment
+  if @lying.size() == 0 {
+    @lying_impulses = @waiting_to_lie.find_max_by(waiting => waiting.size) else panic("no lists")
+  }
+
+  impulses = @lying_impulses
+  used = @lying.fill(edit @waiting_to_lie[impulses])
+  @lying_impulses =
+    lying.run_round(edit @lying.groups[..used], edit @guesses, impulses, body, table, setup.corners)
+  for group in 0..used {
+    // After a wrong guess, a die has the same round again among the tumbling ones.
+    for lane in @lying.taken(group).without(@guesses[group].right) {
+      motion = @guesses[group].start.get(lane)
+      @waiting_to_tumble.push(Throw { ..@lying.remove(group, lane), motion, impulses })
+    }
+
+    near_rest = setup.zones.near_rest(@lying.groups[group].motions, body)
+    for lane in @lying.end_round(group, near_rest) {
+      throw = @lying.remove(group, lane)
+      if not @stop(body, throw) { @send_to_tumble(throw) }
     }
   }
 }
@@ -135,15 +184,18 @@ fn Lanes.settle(edit self, setup: Setup) {
   for throw in leaving { @send_to_tumble(throw) }
 }
 
-// Decides what's next for a die that has had a round of ticks.
-fn Lanes.judge(edit self, body: Body, throw: Throw) {
+// Tests a die that has had a round of ticks. Returns false if it's neither at rest nor ready to
+// settle.
+fn Lanes.stop(edit self, body: Body, throw: Throw) -> Bool {
   if body.resting_face(throw.motion) is some(face) {
     @finish(throw, :face(face))
   } else if throw.rounds_left > 0 and body.is_nearly_still(throw.motion) {
     @waiting_to_settle.push(throw)
   } else {
-    @send_to_tumble(throw)
+    return false
   }
+
+  true
 }
 
 fn Lanes.send_to_tumble(edit self, throw: Throw) {

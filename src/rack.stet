@@ -44,7 +44,7 @@ pub simd fn Seats.spend_round(edit self, lanes: LaneSet) -> LaneSet {
 }
 
 // Two groups are enough to keep the processor busy.
-const group_count = 2
+pub const group_count = 2
 
 pub const capacity = group_count * rows.width
 
@@ -80,9 +80,11 @@ pub fn Rack.fill(edit self, edit waiting: List<Throw>) -> Size {
 
 // Charges a group for a round. Returns the lanes whose throws are `leaving` or have no more rounds.
 pub fn Rack.end_round(edit self, group: Size, leaving: LaneSet) -> LaneSet {
-  taken = @seats[group].taken
+  taken = @taken(group)
   @seats[group].spend_round(taken).either(leaving.both(taken))
 }
+
+pub fn Rack.taken(self, group: Size) -> LaneSet { @seats[group].taken }
 
 pub fn Rack.remove(edit self, group: Size, lane: Lane) -> Throw {
   @seats[group].give_up(lane, @groups[group].motions.get(lane), @groups[group].impulses_taken(lane))

@@ -12,7 +12,8 @@ import ./rows { Lane, LaneSet, Mask, Row, Row3 }
 
 pub data Dice {
   motions: Motions,
-  impulses: Row,  // how many each die has taken since it last moved
+  impulses: Row,      // how many each die has taken since it last moved
+  unsteady: LaneSet,  // the dice that have lately moved without taking all the impulses they may
 
   // Each stage of a tick leaves these for the later ones.
   corner: Row3,  // the one that the next time step would take lowest
@@ -25,6 +26,7 @@ pub fn Dice.filled(motion: Motion) -> Dice {
   Dice {
     motions: Motions.of(motion),
     impulses: zero,
+    unsteady: LaneSet.all(),
     corner: Row3.of(motion.up),
     rise: zero,
     grip: zero,
@@ -41,13 +43,20 @@ pub fn Dice.impulses_taken(self, lane: Lane) -> Int {
   @impulses.lanes[lane].to_int() else panic("a count is a whole number")
 }
 
+// A die that has been steady for this long usually stays so for another round.
+const steady_ticks = 20
+
 // Runs one round. In each tick, the dice that touch the table take an impulse and the others move,
 // so no lane waits while another works through its contacts.
 //
 // A tick is one long chain of results, so it's cut into stages that fit in the registers, and the
 // groups take turns at each. The processor can then start on one group before the last has ended.
 pub fn tumble(edit groups: [Dice], body: Body, table: Table, corners: Corners) {
-  for _ in 0..model.ticks_per_round {
+  for tick in 0..model.ticks_per_round {
+    if tick == model.ticks_per_round - steady_ticks {
+      for edit dice in groups { dice.unsteady = LaneSet.empty() }
+    }
+
     for edit dice in groups { dice.find_contacts(body, corners) }
     for edit dice in groups { dice.push_struck(body, table) }
     for edit dice in groups { dice.rub(body) }
@@ -98,8 +107,9 @@ simd fn Dice.find_contacts(edit self, body: Body, corners: Corners) {
   rise = @motions.rise()
   (corner, next_gap) = @motions.lowest_corner(corners, body.time_step, rise)
   is_touching = next_gap.is_below(Row.of(-model.contact_slack(body)))
-  is_struck = is_touching.both(@impulses.is_below(Row.of(F32(model.max_impulses))))
-  @impulses.put(is_struck.choose(@impulses + 1.0, Row.of(0.0)))
+  may_be_struck = @impulses.is_below(Row.of(F32(model.max_impulses)))
+  @unsteady = @unsteady.either(may_be_struck.to_set().without(is_touching.to_set()))
+  @impulses.put(is_touching.both(may_be_struck).choose(@impulses + 1.0, Row.of(0.0)))
   @corner.put(corner)
   @rise.put(rise)
 }
