@@ -67,9 +67,9 @@ pub fn Lanes.start(edit self, setup: Setup, first: Int, count: Size) {
     } else {
       @waiting_to_tumble.push(throw)
     }
-
-    @run_while_crowded(setup, rack.capacity)
   }
+
+  @run_while_crowded(setup, rack.capacity)
 }
 
 // Settling can take thousands of rounds, so it waits until no more dice are on their way.
@@ -84,19 +84,27 @@ pub fn Lanes.finish_all(edit self, setup: Setup) {
 // Returns the throws that have finished since the last call.
 pub fn Lanes.take_finished(edit self) -> List<Finish> { replace(edit @finished, []) }
 
-// Keeps running a round of the phase that has the most throws, while that's at least `crowd`, and
-// settles dice whenever there are enough to fill their rack.
+// Runs the racks that have at least `crowd` throws, until none has, and settles dice whenever there
+// are enough to fill their rack. The racks take turns, since a run can't end before its longest
+// throw does, and that mustn't be kept waiting.
 fn Lanes.run_while_crowded(edit self, setup: Setup, crowd: Int) {
-  loop {
-    while @throws_settling() >= settling_rack.capacity { @settle(setup) }
+  var is_crowded = true
+  while is_crowded {
+    is_crowded = false
+    for phase in Phase.all {
+      if @throws_in(phase) < crowd { continue }
 
-    phase = Phase.all.max_by(phase => @throws_in(phase)) else panic("there are phases")
-    if @throws_in(phase) < crowd { return }
+      is_crowded = true
+      match phase {
+        :airborne => @fly(setup)
+        :lying => @lie(setup)
+        :tumbling => @tumble(setup)
+      }
+    }
 
-    match phase {
-      :airborne => @fly(setup)
-      :lying => @lie(setup)
-      :tumbling => @tumble(setup)
+    while @throws_settling() >= settling_rack.capacity {
+      is_crowded = true
+      @settle(setup)
     }
   }
 }

@@ -62,9 +62,9 @@ pub fn Rack.size(self) -> Int { @seats.sum(seats => seats.taken.size()) }
 
 // Moves waiting throws into the free lanes. Returns how many groups, from the first, have any.
 pub fn Rack.fill(edit self, edit waiting: List<Throw>) -> Size {
-  if @seats[0].taken.size() < @seats[1].taken.size() and @size() + waiting.size <= rows.width {
-    @groups.swap(0, 1)
-    @seats.swap(0, 1)
+  // A round is quicker with one group, so the last few throws move into the first.
+  if @size() + waiting.size <= rows.width {
+    for lane in @taken(1) { waiting.push(@remove(1, lane)) }
   }
 
   for group in 0..group_count {
