@@ -8,6 +8,7 @@ import ./body { Body }
 import ./corners { Corners }
 import ./lying { Guesses }
 import ./model { Experiment, Outcome }
+import ./plain { Die }
 import ./rack { Finish, Rack, Throw }
 import ./rows { LaneSet }
 import ./settling_rack { SettlingRack }
@@ -20,6 +21,9 @@ pub type Setup { experiment: Experiment, corners: Corners, zones: Zones }
 pub fn Setup.of(experiment: Experiment) -> Setup {
   Setup { experiment, corners: Corners.of(experiment.body), zones: Zones.of(experiment.body) }
 }
+
+// A round takes a rack as long as it takes the plain version for about this many dice.
+const max_alone = 2
 
 type Phase =
   | airborne  // too high to touch the table in this round
@@ -69,44 +73,61 @@ pub fn Lanes.start(edit self, setup: Setup, first: Int, count: Size) {
     }
   }
 
-  @run_while_crowded(setup, rack.capacity)
+  while @take_turns(setup, rack.capacity) {}
 }
 
 // Settling can take thousands of rounds, so it waits until no more dice are on their way.
 pub fn Lanes.finish_all(edit self, setup: Setup) {
-  @run_while_crowded(setup, 1)
-  while @throws_settling() > 0 {
+  loop {
+    while Phase.all.sum(phase => @throws_in(phase)) > max_alone { _ = @take_turns(setup, 1) }
+    for throw in @empty_racks() { @tumble_alone(setup.experiment, throw) }
+
+    if @throws_settling() == 0 { return }
     @settle(setup)
-    @run_while_crowded(setup, 1)
   }
 }
 
 // Returns the throws that have finished since the last call.
 pub fn Lanes.take_finished(edit self) -> List<Finish> { replace(edit @finished, []) }
 
-// Runs the racks that have at least `crowd` throws, until none has, and settles dice whenever there
-// are enough to fill their rack. The racks take turns, since a run can't end before its longest
-// throw does, and that mustn't be kept waiting.
-fn Lanes.run_while_crowded(edit self, setup: Setup, crowd: Int) {
-  var is_crowded = true
-  while is_crowded {
-    is_crowded = false
-    for phase in Phase.all {
-      if @throws_in(phase) < crowd { continue }
+// Runs a round in each rack that has at least `crowd` throws, and returns whether any did. They
+// take turns since a run can't end before its longest throw does, so that mustn't be kept waiting.
+fn Lanes.take_turns(edit self, setup: Setup, crowd: Int) -> Bool {
+  var has_run = false
+  for phase in Phase.all {
+    if @throws_in(phase) < crowd { continue }
 
-      is_crowded = true
-      match phase {
-        :airborne => @fly(setup)
-        :lying => @lie(setup)
-        :tumbling => @tumble(setup)
-      }
-    }
-
-    while @throws_settling() >= settling_rack.capacity {
-      is_crowded = true
-      @settle(setup)
+    has_run = true
+    match phase {
+      :airborne => @fly(setup)
+      :lying => @lie(setup)
+      :tumbling => @tumble(setup)
     }
   }
+
+  while @throws_settling() >= settling_rack.capacity { @settle(setup) }
+  has_run
+}
+
+// Takes out every throw that isn't settling.
+fn Lanes.empty_racks(edit self) -> List<Throw> {
+  var throws = replace(edit @waiting_to_fly, [])
+  throws.append(replace(edit @waiting_to_tumble, []))
+  for edit waiting in @waiting_to_lie { throws.append(replace(edit waiting, [])) }
+  @airborne.empty_into(edit throws)
+  @tumbling.empty_into(edit throws)
+  @lying.empty_into(edit throws)
+  throws
+}
+
+fn Lanes.tumble_alone(edit self, experiment: Experiment, throw: Throw) {
+  var die = Die { motion: throw.motion, impulses: throw.impulses }
+  for rounds_left in reverse 0..throw.rounds_left {
+    die.tumble(experiment.body, experiment.table)
+    if @stop(experiment.body, Throw { ..throw, rounds_left, motion: die.motion }) { return }
+  }
+
+  @finish(throw, :unsettled)
 }
 
 fn Lanes.throws_in(self, phase: Phase) -> Int {

@@ -86,6 +86,12 @@ pub fn Rack.end_round(edit self, group: Size, leaving: LaneSet) -> LaneSet {
 
 pub fn Rack.taken(self, group: Size) -> LaneSet { @seats[group].taken }
 
+pub fn Rack.empty_into(edit self, edit throws: List<Throw>) {
+  for group in 0..group_count {
+    for lane in @taken(group) { throws.push(@remove(group, lane)) }
+  }
+}
+
 pub fn Rack.remove(edit self, group: Size, lane: Lane) -> Throw {
   @seats[group].give_up(lane, @groups[group].motions.get(lane), @groups[group].impulses_taken(lane))
 }
