@@ -134,8 +134,9 @@ fn Lanes.throws_in(self, phase: Phase) -> Int {
   match phase {
     :airborne => @airborne.size() + @waiting_to_fly.size
     :lying => {
-      average = @waiting_to_lie.sum(waiting => waiting.size).ceil_div(@waiting_to_lie.size)
-      @lying.size() + max(@waiting_to_lie[@lying_impulses].size, average)
+      // The dice that are out of step count for something too, or they'd pile up.
+      all_waiting = @waiting_to_lie.sum(waiting => waiting.size)
+      @lying.size() + max(@waiting_to_lie[@lying_impulses].size, all_waiting.ceil_div(3))
     }
     :tumbling => @tumbling.size() + @waiting_to_tumble.size
   }

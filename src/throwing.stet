@@ -7,8 +7,8 @@ import ./tally { Tally }
 
 pub type Method = in_lanes | one_at_a_time
 
-// Cores stand idle at the end of a run, until the last batch is done. This keeps that brief.
-const max_batch = 128
+// A batch's throws wait in memory until there's a lane for them, and larger ones are no quicker.
+const max_batch = 32
 
 // A few throws take far longer than the rest. So a batch leaves its unfinished throws in the lanes,
 // where the next batch keeps them company, and only the last job for each core waits for them all.
