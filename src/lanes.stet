@@ -79,11 +79,16 @@ pub fn Lanes.start(edit self, setup: Setup, first: Int, count: Size) {
 // Settling can take thousands of rounds, so it waits until no more dice are on their way.
 pub fn Lanes.finish_all(edit self, setup: Setup) {
   loop {
-    while Phase.all.sum(phase => @throws_in(phase)) > max_alone { _ = @take_turns(setup, 1) }
-    for throw in @empty_racks() { @tumble_alone(setup.experiment, throw) }
-
-    if @throws_settling() == 0 { return }
-    @settle(setup)
+    moving = Phase.all.sum(phase => @throws_in(phase))
+    if moving > max_alone {
+      _ = @take_turns(setup, 1)
+    } else if moving > 0 {
+      for throw in @empty_racks() { @tumble_alone(setup.experiment, throw) }
+    } else if @throws_settling() > 0 {
+      @settle(setup)
+    } else {
+      return
+    }
   }
 }
 

@@ -66,3 +66,26 @@ test "that holds when the throws just fill the lanes, or just fail to" {
     expect 0 < outcomes.count(outcome => outcome is :unsettled) < count
   }
 }
+
+test "that holds when every rack is crowded, and batches follow one another" {
+  set_time_limit(120s)
+  (awkward, max_rounds) = each((Awkward.shard, 9375), (Awkward.lens, 150))
+  table = Table { bounce: 0.4, friction: 0.4 }
+  experiment = Experiment { body: samples.body_of(awkward.file()), table, seed: 1, max_rounds }
+  setup = Setup.of(experiment)
+  var lanes = Lanes.new(setup), finished = List<Finish>(), is_settling = false, is_lying = false
+  for first in 0..600 by 50 {
+    lanes.start(setup, first, 50)
+    finished.append(lanes.take_finished())
+    is_settling = is_settling or lanes.settling.size() > 0
+    is_lying = is_lying or lanes.lying.size() > 0
+  }
+
+  // The shard lies for long on its faces, while the lens spins on its point and has to settle.
+  expect if awkward is :shard { is_lying } else { is_settling }
+  lanes.finish_all(setup)
+  finished.append(lanes.take_finished())
+  expected = plain.roll(experiment, 0, 600)
+  expect finished.sorted_by(finish => finish.number)
+    == List.filled_by(600, number => Finish { number, outcome: expected[number] })
+}
