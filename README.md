@@ -79,24 +79,36 @@ F  0 16 14
   for a finely balanced face. So once a die is nearly still, the impulses at all its corners are
   solved together, until it stops or tips away (src/settling.stet). Friction then also slows a die
   that spins on the spot, as if a corner touched a patch a hundredth of the die's radius in size.
-- **Speed.** Sixteen throws tumble side by side, one in each vector lane, and a mask applies
-  impulses only in the lanes that touch the table (src/vector_dice.stet). A die leaves its lane to
-  settle. On four cores with AVX-512, 10,000 throws of the twelve-cornered crystal take 0.03 s, and
-  0.2 s with `--plain`. Twenty million take about 50 s and 14 MB.
 
 The time step has an error of its own, which the report's errors leave out. In trials, steps a
 quarter as long moved the samples' shares by up to 0.7 of a percentage point.
 
+## Speed
+Throws run side by side, one in each vector lane, with exactly the plain version's results. Each
+core has four racks of lanes, and a die moves between them as it goes (src/lanes.stet):
+
+| Rack | What it does |
+|-|-|
+| Airborne | Only moves dice that are too high to touch the table (src/vector_dice.stet) |
+| Tumbling | Applies impulses only in the lanes that touch the table, by a mask, and moves the others |
+| Lying | Guesses each die's contacts and checks them. After a wrong guess, the die has that round again in the tumbling rack (src/lying.stet) |
+| Settling | Solves the contacts of nearly still dice (src/vector_settling.stet) |
+
+On four cores with AVX-512, 10,000 throws of the twelve-cornered crystal take 0.016 s, and 0.2 s
+with `--plain`. Two million take about 3 s, or 5 s with only AVX2. A run needs about 3 MB, however
+many throws it makes. Finely balanced dice take up to ten times as long, and one that leaves throws
+unsettled takes a few tenths of a second more.
+
 ## What's proved and what's tested
 **Proved:**
-- The vector lanes give each throw of a batch exactly one outcome.
 - A batch's count for a face is the number of its outcomes that name that face, and likewise for
   the unsettled ones. Adding two batches adds each of their counts.
-- A run's counts, with the unsettled ones, add up to the number of throws that was asked for.
+- The counts, with the unsettled ones, add up to the number of throws that the report states.
 
 **Only tested:**
-- The lanes match the plain version bit for bit, and so give its counts. Batches cover each throw's
-  number once, and the report prints the counts as they are.
+- The vector lanes give each throw exactly one outcome. Batches cover each throw's number once, so a
+  run counts as many throws as were asked for, and the report prints the counts as they are.
+- Every rack matches the plain version exactly, and so a seed gives its counts on any number of cores.
 - A die stays on the face that it was counted for. The table only pushes a die that touches it, and
   adds no energy beyond a time step's error. Flight, bounce and friction match textbook cases.
 - A die that has stopped on a face is counted for it, unless the face barely stands. The marks
@@ -106,3 +118,6 @@ quarter as long moved the samples' shares by up to 0.7 of a percentage point.
 - Every report has the warning about real materials.
 
 Indexes and integer overflow that aren't proved safe are checked as it runs.
+
+Run the scripts in test/ with `stet test --thorough --scripts`. Without `--thorough` they get an
+unoptimized build, which is far too slow for them.

@@ -57,6 +57,7 @@ test "that holds for dice that have to settle before they're counted" (
 }
 
 test "that holds when the throws just fill the lanes, or just fail to" {
+  set_time_limit(120s)
   count = each(0, 1, rows.width - 1, rows.width, rows.width + 1, rack.capacity, 5 * rows.width + 3)
   table = Table { bounce: 0.4, friction: 0.4 }
   experiment = Experiment { body: Sample.wedge.body(), table, seed: 1, max_rounds: 22 }
