@@ -96,14 +96,13 @@ core has four racks of lanes, and a die moves between them as it goes (src/lanes
 
 On four cores with AVX-512, 10,000 throws of the twelve-cornered crystal take 0.016 s, and 0.2 s
 with `--plain`. Two million take about 3 s, or 5 s with only AVX2. A run needs about 3 MB, however
-many throws it makes. Finely balanced dice take up to ten times as long, and one that leaves throws
-unsettled takes a few tenths of a second more.
+many throws it makes. Finely balanced dice often take several times as long.
 
 ## What's proved and what's tested
 **Proved:**
 - A batch's count for a face is the number of its outcomes that name that face, and likewise for
   the unsettled ones. Adding two batches adds each of their counts.
-- The counts, with the unsettled ones, add up to the number of throws that the report states.
+- The counts, with the unsettled ones, add up to the number of outcomes that were counted.
 
 **Only tested:**
 - The vector lanes give each throw exactly one outcome. Batches cover each throw's number once, so a
