@@ -96,12 +96,38 @@ pub inline fn Mask.choose(self, yes: Row, no: Row) -> Row {
 // A bit for each lane, for code that visits lanes one at a time.
 pub data LaneSet { bits: u32 }
 
-pub fn LaneSet.empty() -> LaneSet { LaneSet { bits: 0 } }
+pub fn LaneSet.empty() -> LaneSet {
+  claim every k in 0..width { not result.has(k) }
+
+  LaneSet { bits: 0 }
+}
+
 pub fn LaneSet.all() -> LaneSet { LaneSet { bits: ~u32(0) } }
-pub fn LaneSet.only(lane: Lane) -> LaneSet { LaneSet { bits: u32(1) << lane } }
-pub fn LaneSet.both(self, b: LaneSet) -> LaneSet { LaneSet { bits: @bits & b.bits } }
-pub fn LaneSet.either(self, b: LaneSet) -> LaneSet { LaneSet { bits: @bits | b.bits } }
-pub fn LaneSet.without(self, b: LaneSet) -> LaneSet { LaneSet { bits: @bits & ~b.bits } }
+
+pub fn LaneSet.only(lane: Lane) -> LaneSet {
+  claim every k in 0..width { result.has(k) == (k == lane) }
+
+  LaneSet { bits: u32(1) << lane }
+}
+
+pub fn LaneSet.both(self, b: LaneSet) -> LaneSet {
+  claim every k in 0..width { result.has(k) == (@has(k) and b.has(k)) }
+
+  LaneSet { bits: @bits & b.bits }
+}
+
+pub fn LaneSet.either(self, b: LaneSet) -> LaneSet {
+  claim every k in 0..width { result.has(k) == (@has(k) or b.has(k)) }
+
+  LaneSet { bits: @bits | b.bits }
+}
+
+pub fn LaneSet.without(self, b: LaneSet) -> LaneSet {
+  claim every k in 0..width { result.has(k) == (@has(k) and not b.has(k)) }
+
+  LaneSet { bits: @bits & ~b.bits }
+}
+
 pub fn LaneSet.has(self, lane: Lane) -> Bool { (@bits >> lane) & 1 == 1 }
 pub fn LaneSet.is_empty(self) -> Bool { @bits == 0 }
 pub fn LaneSet.size(self) -> Int { @bits.count_ones() }
@@ -117,6 +143,13 @@ pub inline fn LaneSet.to_mask(self) -> Mask {
 
 pub LaneSet is Iterator {
   fn next(edit self) -> Lane? {
+    // A loop visits each lane of the set once, and no other.
+    claim if result is some(lane) {
+      (old self).has(lane) and every k in 0..width { @has(k) == ((old self).has(k) and k != lane) }
+    } else {
+      @is_empty() and (old self).is_empty()
+    }
+
     lane = try Lane.of(@bits.trailing_zeros())
     @bits &= @bits -% 1
     lane

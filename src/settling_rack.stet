@@ -2,7 +2,7 @@
 import ./body { Body, Motion }
 import ./corners { Corners }
 import ./model { Experiment }
-import ./rack { Finish, Seats, Throw }
+import ./rack { Finish, Seats, Throw, copies_in, times_finished }
 import ./rows { Lane, LaneSet, Row }
 import ./settling
 import ./vector_settling { Supports }
@@ -16,15 +16,38 @@ pub type SettlingRack {
   steps: Row,  // how many each die has finished in this round, or -1 until it's first held up
 }
 
+pub spec fn SettlingRack.copies(self, number: Int) -> Int { @seats.copies(number) }
+
 pub fn SettlingRack.new(leftover: Motion) -> SettlingRack {
+  claim every n: Int { result.copies(n) == 0 }
+
   SettlingRack { supports: Supports.new(leftover), seats: Seats.new(), steps: Row.of(0.0) }
 }
 
-pub fn SettlingRack.size(self) -> Int { @seats.taken.size() }
+pub fn SettlingRack.size(self) -> Int {
+  claim result >= 0
+  claim if result == 0 {
+    every n: Int { @copies(n) == 0 }
+  }
+
+  @seats.size()
+}
 
 // Moves waiting throws into the free lanes.
 pub fn SettlingRack.fill(edit self, edit waiting: List<Throw>, body: Body) {
+  claim every n: Int {
+    @copies(n) + copies_in(waiting, n) == (old self).copies(n) + copies_in(old waiting, n)
+  }
+
   for lane in LaneSet.all().without(@seats.taken) {
+    invariant every k in 0..rows.width {
+      if _rest.has(k) { not @seats.taken.has(k) }
+    }
+
+    invariant every n: Int {
+      @copies(n) + copies_in(waiting, n) == (old self).copies(n) + copies_in(old waiting, n)
+    }
+
     throw = waiting.pop() else return
     @supports.start(lane, throw.motion, body)
     @seats.take_up(lane, throw)
@@ -42,10 +65,24 @@ pub fn SettlingRack.advance(
   edit finished: List<Finish>,
   edit leaving: List<Throw>,
 ) {
+  claim every n: Int {
+    @copies(n) + times_finished(finished, n) + copies_in(leaving, n)
+      == (old self).copies(n) + times_finished(old finished, n) + copies_in(old leaving, n)
+  }
+
   Experiment { body, table, .. } = experiment
   held_up = @supports.hold_up(@seats.taken, body, table, corners)
   (stepped, rounded) = @count_steps(held_up)
   for lane in zones.near_settled(@supports.dice, body).both(stepped) {
+    invariant every k in 0..rows.width {
+      if _rest.has(k) { @seats.taken.has(k) }
+    }
+
+    invariant every n: Int {
+      @copies(n) + times_finished(finished, n) + copies_in(leaving, n)
+        == (old self).copies(n) + times_finished(old finished, n) + copies_in(old leaving, n)
+    }
+
     face = body.settled_face(@supports.dice.get(lane)) else continue
     finished.push(Finish { number: @remove(lane).number, outcome: :face(face) })
   }
@@ -53,7 +90,18 @@ pub fn SettlingRack.advance(
   going_on = rounded.both(@seats.taken)
   if not going_on.is_empty() {
     tipping = going_on.without(zones.nearly_still(@supports.dice, body))
-    for lane in @seats.spend_round(going_on).either(tipping) { leaving.push(@remove(lane)) }
+    for lane in @seats.spend_round(going_on).either(tipping) {
+      invariant every k in 0..rows.width {
+        if _rest.has(k) { @seats.taken.has(k) }
+      }
+
+      invariant every n: Int {
+        @copies(n) + times_finished(finished, n) + copies_in(leaving, n)
+          == (old self).copies(n) + times_finished(old finished, n) + copies_in(old leaving, n)
+      }
+
+      leaving.push(@remove(lane))
+    }
   }
 
   @supports.step(held_up.both(@seats.taken), body, table)
@@ -68,5 +116,11 @@ simd fn SettlingRack.count_steps(edit self, held_up: LaneSet) -> (LaneSet, LaneS
 }
 
 fn SettlingRack.remove(edit self, lane: Lane) -> Throw {
+  proved require @seats.taken.has(lane)
+  claim every n: Int { @copies(n) + Int(n == result.number) == (old self).copies(n) }
+  claim every k in 0..rows.width {
+    @seats.taken.has(k) == ((old @seats).taken.has(k) and k != lane)
+  }
+
   @seats.give_up(lane, @supports.dice.get(lane), 0)
 }
