@@ -9,7 +9,7 @@ import ./corners { Corners }
 import ./lying { Guesses }
 import ./model { Experiment, Outcome }
 import ./plain { Die }
-import ./rack { Finish, Rack, Throw }
+import ./rack { Finish, Rack, Throw, copies_in, times_finished }
 import ./rows { LaneSet }
 import ./settling_rack { SettlingRack }
 import ./vector_dice { Dice }
@@ -48,7 +48,36 @@ pub type Lanes {
   guesses: List<Guesses>,
 }
 
+// How many times a throw is here, whether or not it has finished.
+pub spec fn Lanes.copies(self, number: Int) -> Int {
+  @copies_rolling(number) + times_finished(@finished, number)
+}
+
+pub spec fn Lanes.copies_rolling(self, number: Int) -> Int {
+  @airborne.copies(number)
+    + copies_in(@waiting_to_fly, number)
+    + @tumbling.copies(number)
+    + copies_in(@waiting_to_tumble, number)
+    + @lying.copies(number)
+    + copies_in_all(@waiting_to_lie, number)
+    + @settling.copies(number)
+    + copies_in(@waiting_to_settle, number)
+}
+
+spec fn copies_in_all(lists: [List<Throw>], number: Int) -> Int {
+  claim 0 <= result <= lists.sum(throws => throws.size)
+
+  lists.sum(throws => copies_in(throws, number))
+}
+
+// Throws may have moved or finished, but none has been lost or doubled.
+spec fn Lanes.has_throws_of(self, before: Lanes) -> Bool {
+  every n: Int { @copies(n) == before.copies(n) }
+}
+
 pub fn Lanes.new(setup: Setup) -> Lanes {
+  claim every n: Int { result.copies(n) == 0 }
+
   leftover = model.launch(setup.experiment.seed, 0)
   Lanes {
     airborne: Rack.new(leftover),
@@ -62,8 +91,16 @@ pub fn Lanes.new(setup: Setup) -> Lanes {
 
 // Starts more throws, and runs rounds for as long as there's a rack with no lane to spare.
 pub fn Lanes.start(edit self, setup: Setup, first: Int, count: Size) {
+  claim every n: Int {
+    @copies(n) == (old self).copies(n) + Int(first <= n < first + count)
+  }
+
   Experiment { seed, max_rounds, .. } = setup.experiment
   for number in first..first + count {
+    invariant every n: Int {
+      @copies(n) == (old self).copies(n) + Int(first <= n < number)
+    }
+
     motion = model.launch(seed, number)
     throw = Throw { number, rounds_left: max_rounds, motion }
     if vector_dice.is_airborne(motion, setup.experiment.body) {
@@ -73,17 +110,33 @@ pub fn Lanes.start(edit self, setup: Setup, first: Int, count: Size) {
     }
   }
 
-  while @take_turns(setup, rack.capacity) {}
+  while @take_turns(setup, rack.capacity) {
+    invariant every n: Int {
+      @copies(n) == (old self).copies(n) + Int(first <= n < first + count)
+    }
+  }
 }
 
 // Settling can take thousands of rounds, so it waits until no more dice are on their way.
 pub fn Lanes.finish_all(edit self, setup: Setup) {
+  claim @has_throws_of(old self)
+  claim every n: Int { @copies_rolling(n) == 0 }
+
   loop {
+    invariant @has_throws_of(old self)
+
     moving = Phase.all.sum(phase => @throws_in(phase))
     if moving > max_alone {
       _ = @take_turns(setup, 1)
     } else if moving > 0 {
-      for throw in @empty_racks() { @tumble_alone(setup.experiment, throw) }
+      throws = @empty_racks()
+      for at, throw in throws {
+        invariant every n: Int {
+          @copies(n) + copies_in(throws[at..], n) == (old self).copies(n)
+        }
+
+        @tumble_alone(setup.experiment, throw)
+      }
     } else if @throws_settling() > 0 {
       @settle(setup)
     } else {
@@ -93,13 +146,25 @@ pub fn Lanes.finish_all(edit self, setup: Setup) {
 }
 
 // Returns the throws that have finished since the last call.
-pub fn Lanes.take_finished(edit self) -> List<Finish> { replace(edit @finished, []) }
+pub fn Lanes.take_finished(edit self) -> List<Finish> {
+  claim every n: Int {
+    @copies(n) + times_finished(result, n) == (old self).copies(n)
+  }
+
+  claim every n: Int { @copies(n) == (old self).copies_rolling(n) }
+
+  replace(edit @finished, [])
+}
 
 // Runs a round in each rack that has at least `crowd` throws, and returns whether any did. They
 // take turns since a run can't end before its longest throw does, so that mustn't be kept waiting.
 fn Lanes.take_turns(edit self, setup: Setup, crowd: Int) -> Bool {
+  claim @has_throws_of(old self)
+
   var has_run = false
   for phase in Phase.all {
+    invariant @has_throws_of(old self)
+
     if @throws_in(phase) < crowd { continue }
 
     has_run = true
@@ -110,15 +175,27 @@ fn Lanes.take_turns(edit self, setup: Setup, crowd: Int) -> Bool {
     }
   }
 
-  while @throws_settling() >= settling_rack.capacity { @settle(setup) }
+  while @throws_settling() >= settling_rack.capacity {
+    invariant @has_throws_of(old self)
+
+    @settle(setup)
+  }
+
   has_run
 }
 
 // Takes out every throw that isn't settling.
 fn Lanes.empty_racks(edit self) -> List<Throw> {
+  claim every n: Int { @copies(n) + copies_in(result, n) == (old self).copies(n) }
+
   var throws = replace(edit @waiting_to_fly, [])
   throws.append(replace(edit @waiting_to_tumble, []))
-  for edit waiting in @waiting_to_lie { throws.append(replace(edit waiting, [])) }
+  for impulses in 0..@waiting_to_lie.size {
+    invariant every n: Int { @copies(n) + copies_in(throws, n) == (old self).copies(n) }
+
+    throws.append(replace(edit @waiting_to_lie[impulses], []))
+  }
+
   @airborne.empty_into(edit throws)
   @tumbling.empty_into(edit throws)
   @lying.empty_into(edit throws)
@@ -126,8 +203,12 @@ fn Lanes.empty_racks(edit self) -> List<Throw> {
 }
 
 fn Lanes.tumble_alone(edit self, experiment: Experiment, throw: Throw) {
+  claim every n: Int { @copies(n) == (old self).copies(n) + Int(n == throw.number) }
+
   var die = Die { motion: throw.motion, impulses: throw.impulses }
   for rounds_left in reverse 0..throw.rounds_left {
+    invariant @has_throws_of(old self)
+
     die.tumble(experiment.body, experiment.table)
     if @stop(experiment.body, Throw { ..throw, rounds_left, motion: die.motion }) { return }
   }
@@ -150,43 +231,65 @@ fn Lanes.throws_in(self, phase: Phase) -> Int {
 fn Lanes.throws_settling(self) -> Int { @settling.size() + @waiting_to_settle.size }
 
 fn Lanes.fly(edit self, setup: Setup) {
+  claim @has_throws_of(old self)
+
   body = setup.experiment.body
   used = @airborne.fill(edit @waiting_to_fly)
   vector_dice.fly(edit @airborne.groups[..used], body)
   for group in 0..used {
+    invariant @has_throws_of(old self)
+
     landing = LaneSet.all().without(@airborne.groups[group].airborne(body))
     for lane in @airborne.end_round(group, landing) {
-      @send_to_tumble(@airborne.remove(group, lane))
+      invariant every k in 0..rows.width {
+        if _rest.has(k) { @airborne.taken(group).has(k) }
+      }
+
+      invariant @has_throws_of(old self)
+
+      @send(@airborne.remove(group, lane), :tumbling)
     }
   }
 }
 
 fn Lanes.tumble(edit self, setup: Setup) {
+  claim @has_throws_of(old self)
+
   Experiment { body, table, .. } = setup.experiment
   used = @tumbling.fill(edit @waiting_to_tumble)
   vector_dice.tumble(edit @tumbling.groups[..used], body, table, setup.corners)
   for group in 0..used {
+    invariant @has_throws_of(old self)
+
     near_rest = setup.zones.near_rest(@tumbling.groups[group].motions, body)
     airborne = @tumbling.groups[group].airborne(body)
     steady = LaneSet.all().without(@tumbling.groups[group].unsteady)
     for lane in @tumbling.end_round(group, near_rest.either(airborne).either(steady)) {
+      invariant every k in 0..rows.width {
+        if _rest.has(k) { @tumbling.taken(group).has(k) }
+      }
+
+      invariant @has_throws_of(old self)
+
       throw = @tumbling.remove(group, lane)
       if near_rest.has(lane) and @stop(body, throw) { continue }
 
-      if throw.rounds_left == 0 {
-        @finish(throw, :unsettled)
-      } else if airborne.has(lane) {
-        @waiting_to_fly.push(throw)
+      phase: Phase = if airborne.has(lane) {
+        :airborne
       } else if steady.has(lane) {
-        @waiting_to_lie[throw.impulses].push(throw)
+        :lying
       } else {
-        @waiting_to_tumble.push(throw)
+        :tumbling
       }
+
+      @send(throw, phase)
     }
   }
 }
 
 fn Lanes.lie(edit self, setup: Setup) {
+  claim @has_throws_of(old self)
+
   Experiment { body, table, .. } = setup.experiment
   if @lying.size() == 0 {
     @lying_impulses = @waiting_to_lie.find_max_by(waiting => waiting.size) else panic("no lists")
@@ -197,31 +300,57 @@ fn Lanes.lie(edit self, setup: Setup) {
   @lying_impulses =
     lying.run_round(edit @lying.groups[..used], edit @guesses, impulses, body, table, setup.corners)
   for group in 0..used {
+    invariant @has_throws_of(old self)
+
     // After a wrong guess, a die has the same round again among the tumbling ones.
     for lane in @lying.taken(group).without(@guesses[group].right) {
+      invariant every k in 0..rows.width {
+        if _rest.has(k) { @lying.taken(group).has(k) }
+      }
+
+      invariant @has_throws_of(old self)
+
       motion = @guesses[group].start.get(lane)
       @waiting_to_tumble.push(Throw { ..@lying.remove(group, lane), motion, impulses })
     }
 
     near_rest = setup.zones.near_rest(@lying.groups[group].motions, body)
     for lane in @lying.end_round(group, near_rest) {
+      invariant every k in 0..rows.width {
+        if _rest.has(k) { @lying.taken(group).has(k) }
+      }
+
+      invariant @has_throws_of(old self)
+
       throw = @lying.remove(group, lane)
-      if not @stop(body, throw) { @send_to_tumble(throw) }
+      if not @stop(body, throw) { @send(throw, :tumbling) }
     }
   }
 }
 
 fn Lanes.settle(edit self, setup: Setup) {
+  claim @has_throws_of(old self)
+
   Setup { experiment, corners, zones } = setup
   var leaving = List<Throw>()
   @settling.fill(edit @waiting_to_settle, experiment.body)
   @settling.advance(experiment, corners, zones, edit @finished, edit leaving)
-  for throw in leaving { @send_to_tumble(throw) }
+  for at, throw in leaving {
+    invariant every n: Int {
+      @copies(n) + copies_in(leaving[at..], n) == (old self).copies(n)
+    }
+
+    @send(throw, :tumbling)
+  }
 }
 
 // Tests a die that has had a round of ticks. Returns false if it's neither at rest nor ready to
 // settle.
 fn Lanes.stop(edit self, body: Body, throw: Throw) -> Bool {
+  claim every n: Int {
+    @copies(n) == (old self).copies(n) + Int(result and n == throw.number)
+  }
+
   if body.resting_face(throw.motion) is some(face) {
     @finish(throw, :face(face))
   } else if throw.rounds_left > 0 and body.is_nearly_still(throw.motion) {
@@ -233,10 +362,24 @@ fn Lanes.stop(edit self, body: Body, throw: Throw) -> Bool {
   true
 }
 
-fn Lanes.send_to_tumble(edit self, throw: Throw) {
-  if throw.rounds_left == 0 { @finish(throw, :unsettled) } else { @waiting_to_tumble.push(throw) }
+// Has a throw wait for its next round, unless it has none left.
+fn Lanes.send(edit self, throw: Throw, phase: Phase) {
+  claim every n: Int { @copies(n) == (old self).copies(n) + Int(n == throw.number) }
+
+  if throw.rounds_left == 0 {
+    @finish(throw, :unsettled)
+    return
+  }
+
+  match phase {
+    :airborne => @waiting_to_fly.push(throw)
+    :lying => @waiting_to_lie[throw.impulses].push(throw)
+    :tumbling => @waiting_to_tumble.push(throw)
+  }
 }
 
 fn Lanes.finish(edit self, throw: Throw, outcome: Outcome) {
+  claim every n: Int { @copies(n) == (old self).copies(n) + Int(n == throw.number) }
+
   @finished.push(Finish { number: throw.number, outcome })
 }

@@ -144,6 +144,7 @@ pub fn Rack.size(self) -> Int {
 
 // Moves waiting throws into the free lanes. Returns how many groups, from the first, have any.
 pub fn Rack.fill(edit self, edit waiting: List<Throw>) -> Size {
+  claim result <= group_count
   claim every n: Int {
     @copies(n) + copies_in(waiting, n) == (old self).copies(n) + copies_in(old waiting, n)
   }
