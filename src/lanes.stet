@@ -7,9 +7,9 @@
 import ./body { Body }
 import ./corners { Corners }
 import ./lying { Guesses }
-import ./model { Experiment, Outcome }
+import ./model { Experiment, Finish, Outcome, times_finished }
 import ./plain { Die }
-import ./rack { Finish, Rack, Throw, copies_in, times_finished }
+import ./rack { Rack, Throw, copies_in }
 import ./rows { LaneSet }
 import ./settling_rack { SettlingRack }
 import ./vector_dice { Dice }

@@ -19,6 +19,12 @@ pub data Experiment {
 
 pub type Outcome = face(Size) | unsettled
 
+pub data Finish { number: Int, outcome: Outcome }
+
+pub spec fn times_finished(finished: [Finish], number: Int) -> Int {
+  finished.count(finish => finish.number == number)
+}
+
 // In a tick, a die either takes one impulse from the table or moves for one time step. It's tested
 // for rest after each round of ticks. A die that's nearly still spends its round settling instead.
 pub const ticks_per_round = 32

@@ -9,7 +9,7 @@ pub fn roll(experiment: Experiment, first: Int, count: Size) -> List<Outcome> {
   List.filled_by(count, index => roll_one(experiment, first + index))
 }
 
-fn roll_one(experiment: Experiment, throw: Int) -> Outcome {
+pub fn roll_one(experiment: Experiment, throw: Int) -> Outcome {
   roll_from(experiment, model.launch(experiment.seed, throw))
 }
 

@@ -1,7 +1,6 @@
 // Keeps track of which throw is in which lane.
 import masks
 import ./body { Motion }
-import ./model { Outcome }
 import ./rows { Lane, LaneSet }
 import ./vector_dice { Dice }
 
@@ -13,15 +12,9 @@ pub data Throw {
   impulses: Int = 0,  // how many the die has taken since it last moved
 }
 
-pub data Finish { number: Int, outcome: Outcome }
-
 // The claims follow a throw by its number, and count its copies in each place that it could be.
 pub spec fn copies_in(throws: [Throw], number: Int) -> Int {
   throws.count(throw => throw.number == number)
-}
-
-pub spec fn times_finished(finished: [Finish], number: Int) -> Int {
-  finished.count(finish => finish.number == number)
 }
 
 // The throws in one group of lanes. A lane with no throw has a leftover die that nothing looks at.

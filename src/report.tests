@@ -5,7 +5,7 @@ import ./samples { Sample, solid_of }
 fn report_of(solid: Solid, outcomes: [Outcome]) -> Text {
   table = Table { bounce: 0.25, friction: 0.5 }
   experiment = Experiment { body: Body.new(solid, Mass.of(solid)), table, seed: 7, max_rounds: 1 }
-  write(solid, Mass.of(solid), experiment, Tally.of(outcomes, solid.faces.size))
+  write(solid, Mass.of(solid), experiment, samples.tally_of(outcomes, solid.faces.size))
 }
 
 test "a whole report" {

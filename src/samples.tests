@@ -3,8 +3,10 @@ import random { Rng }
 import vectors { Vec3, vec3 }
 import ./body { Body, Vector }
 import ./mass { Mass }
+import ./model { Finish, Outcome }
 import ./shape_file { Corner }
 import ./solid { Solid }
+import ./tally { Tally }
 
 const files = embed "../dice/"
 
@@ -104,4 +106,10 @@ pub fn random_block(seed: Int) -> Solid {
     nudge = vec3(rng.normal(), rng.normal(), rng.normal()) * error
     Corner { ..corner, position: corner.position + nudge }
   }))
+}
+
+// Counts a run whose throws had these outcomes.
+pub fn tally_of(outcomes: [Outcome], faces: Size) -> Tally {
+  finished = List.filled_by(outcomes.size, number => Finish { number, outcome: outcomes[number] })
+  Tally.of(finished, faces)
 }

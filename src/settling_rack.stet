@@ -1,8 +1,8 @@
 // Lanes for the dice that are nearly still. Each keeps its own count of steps and rounds.
 import ./body { Body, Motion }
 import ./corners { Corners }
-import ./model { Experiment }
-import ./rack { Finish, Seats, Throw, copies_in, times_finished }
+import ./model { Experiment, Finish, times_finished }
+import ./rack { Seats, Throw, copies_in }
 import ./rows { Lane, LaneSet, Row }
 import ./settling
 import ./vector_settling { Supports }

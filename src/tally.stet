@@ -1,5 +1,5 @@
 // Counts the outcomes of throws, and estimates shares from the counts.
-import ./model { Outcome }
+import ./model { Finish, times_finished }
 
 pub type Count = Int where it >= 0
 
@@ -7,30 +7,36 @@ pub type Tally {
   pub readonly by_face: List<Count>,
   pub readonly unsettled: Count,
   pub readonly throws: Count,
+  pub readonly counted: ProofOnly<List<Finish>>,
 }
   // Every throw is counted once, either for a face or as unsettled.
   claim @by_face.sum() + @unsettled == @throws
-
-pub fn Tally.of(outcomes: [Outcome], faces: Size) -> Tally {
-  claim result.throws == outcomes.size and result.by_face.size == faces
-  claim result.unsettled == outcomes.count(outcome => outcome is :unsettled)
-  claim every face in 0..faces {
-    result.by_face[face] == outcomes.count(outcome => outcome is :face(down) and down == face)
+  // Each count is that of the throws that ended that way.
+  claim @throws == @counted.size
+  claim @unsettled == @counted.count(finish => finish.outcome is :unsettled)
+  claim every face in 0..@by_face.size {
+    @by_face[face] == @counted.count(finish => finish.outcome is :face(down) and down == face)
   }
 
+pub spec fn Tally.times_counted(self, number: Int) -> Int { times_finished(@counted, number) }
+
+pub fn Tally.of(finished: [Finish], faces: Size) -> Tally {
+  claim result.counted == finished and result.by_face.size == faces
+
   var by_face = List<Count>.filled(faces, 0), unsettled: Count = 0
-  for outcome in outcomes {
-    match outcome {
+  for finish in finished {
+    match finish.outcome {
       :face(face) => by_face[face] += 1
       :unsettled => unsettled += 1
     }
   }
 
-  Tally { by_face, unsettled, throws: outcomes.size }
+  Tally { by_face, unsettled, throws: finished.size, counted: proof_only(finished) }
 }
 
 pub fn Tally.plus(self, other: Tally) -> Tally {
   require @by_face.size == other.by_face.size
+  claim result.counted == @counted + other.counted
   claim result.throws == @throws + other.throws and result.by_face.size == @by_face.size
   claim result.unsettled == @unsettled + other.unsettled
   claim every face in 0..@by_face.size {
@@ -40,7 +46,12 @@ pub fn Tally.plus(self, other: Tally) -> Tally {
   var by_face = copy @by_face
   for face, count in other.by_face { by_face[face] += count }
 
-  Tally { by_face, unsettled: @unsettled + other.unsettled, throws: @throws + other.throws }
+  Tally {
+    by_face,
+    unsettled: @unsettled + other.unsettled,
+    throws: @throws + other.throws,
+    counted: proof_only(@counted + other.counted),
+  }
 }
 
 pub data Estimate {

@@ -1,8 +1,9 @@
 import random
+import ./samples
 
 test "each outcome is counted in its own place" {
-  tally = Tally.of([:face(2), :unsettled, :face(0), :face(2)], 4)
-  expect tally == Tally { by_face: [1, 0, 2, 0], unsettled: 1, throws: 4 }
+  tally = samples.tally_of([:face(2), :unsettled, :face(0), :face(2)], 4)
+  expect tally.by_face == [1, 0, 2, 0] and tally.unsettled == 1 and tally.throws == 4
 }
 
 // These are from Newcombe's comparison of intervals for a proportion (1998).

@@ -1,7 +1,7 @@
 // Shares out a run's throws among the cores in batches, and adds up their counts.
 import parallel
 import ./lanes { Lanes, Setup }
-import ./model { Experiment, Outcome }
+import ./model { Experiment, Finish }
 import ./plain
 import ./tally { Tally }
 
@@ -50,8 +50,12 @@ fn Agenda.next_job(edit self, setup: Setup, method: Method, throws: Int) -> Job?
 fn run(take job: Job, experiment: Experiment, setup: Setup) -> Done {
   match take job {
     :roll(batch) => {
-      outcomes = plain.roll(experiment, batch.first, batch.count)
-      Done { counts: count(experiment, outcomes), unfinished: none }
+      finished = List.filled_by(batch.count, index => {
+        number = batch.first + index
+        Finish { number, outcome: plain.roll_one(experiment, number) }
+      })
+
+      Done { counts: count(experiment, finished), unfinished: none }
     }
     :start(busy, batch) => {
       var lanes = busy
@@ -73,9 +77,9 @@ fn Agenda.add(edit self, take done: Done) {
 }
 
 fn count_finished(experiment: Experiment, edit lanes: Lanes) -> Tally {
-  count(experiment, lanes.take_finished().map(finish => finish.outcome))
+  count(experiment, lanes.take_finished())
 }
 
-fn count(experiment: Experiment, outcomes: [Outcome]) -> Tally {
-  Tally.of(outcomes, experiment.body.stances.size)
+fn count(experiment: Experiment, finished: [Finish]) -> Tally {
+  Tally.of(finished, experiment.body.stances.size)
 }

@@ -1,13 +1,18 @@
 import ./model { Table }
 import ./samples { Sample }
 
+fn expect_same_counts(found: Tally, expected: Tally) {
+  expect (found.by_face, found.unsettled, found.throws)
+    == (expected.by_face, expected.unsettled, expected.throws)
+}
+
 test "batches on several cores give the counts of one plain loop over the throws" {
   set_time_limit(120s)
   throws = each(1, max_batch, max_batch + 1, 2 * max_batch + 3, 2051)
   table = Table { bounce: 0.2, friction: 0.6 }
   experiment = Experiment { body: Sample.wedge.body(), table, seed: 5, max_rounds: 20 }
-  expected = Tally.of(plain.roll(experiment, 0, throws), 5)
+  expected = samples.tally_of(plain.roll(experiment, 0, throws), 5)
   for method in Method.all {
-    expect count_throws(experiment, method, throws, 4) == expected
+    expect_same_counts(count_throws(experiment, method, throws, 4), expected)
   }
 }
