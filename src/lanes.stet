@@ -16,7 +16,7 @@ import ./vector_dice { Dice }
 import ./zones { Zones }
 
 // An experiment, with the tables that the lanes make from it.
-pub type Setup { experiment: Experiment, corners: Corners, zones: Zones }
+pub type Setup { pub readonly experiment: Experiment, corners: Corners, zones: Zones }
 
 pub fn Setup.of(experiment: Experiment) -> Setup {
   Setup { experiment, corners: Corners.of(experiment.body), zones: Zones.of(experiment.body) }

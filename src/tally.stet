@@ -54,6 +54,28 @@ pub fn Tally.plus(self, other: Tally) -> Tally {
   }
 }
 
+pub proof fn once_each_adds_up(tally: Tally, throws: Int) {
+  require throws >= 0, every n: Int { tally.times_counted(n) == Int(0 <= n < throws) }
+  claim tally.throws == throws
+
+  prove every finish in tally.counted { tally.times_counted(finish.number) > 0 }
+  prove every finish in tally.counted { 0 <= finish.number < throws }
+  prove every n in 0..throws + 1 { finished_below(tally.counted, n) == n } by {
+    if n > 0 { one_more_number(tally.counted, n - 1) }
+  }
+
+  prove finished_below(tally.counted, throws) == tally.counted.size
+}
+
+spec fn finished_below(finished: [Finish], end: Int) -> Int {
+  finished.count(finish => 0 <= finish.number < end)
+}
+
+proof fn one_more_number(finished: [Finish], n: Int) {
+  require n >= 0
+  claim finished_below(finished, n + 1) == finished_below(finished, n) + times_finished(finished, n)
+}
+
 pub data Estimate {
   share: F64,
   standard_error: F64,

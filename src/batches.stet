@@ -1,0 +1,28 @@
+// Runs of throws, by their numbers.
+
+pub data Batch { first: Int, end: Int } where 0 <= first <= end
+
+pub spec fn Batch.copies(self, number: Int) -> Int { Int(@first <= number < @end) }
+
+pub spec fn times_covered(batches: [Batch], number: Int) -> Int {
+  batches.sum(batch => batch.copies(number))
+}
+
+// Tells whether some batches, in any order, make up a whole run.
+pub fn cover_run(batches: [Batch], throws: Int) -> Bool {
+  claim if result {
+    every n: Int { times_covered(batches, n) == Int(0 <= n < throws) }
+  }
+
+  in_order = batches.sorted_by(batch => (batch.first, batch.end))
+  var next = 0
+  for at, batch in in_order {
+    invariant next >= 0
+    invariant every n: Int { times_covered(in_order[..at], n) == Int(0 <= n < next) }
+
+    if batch.first != next { return false }
+    next = batch.end
+  }
+
+  next == throws
+}
