@@ -15,6 +15,27 @@ type Done = counted(Counts) | unfinished(Box<Crew>)
 
 type Agenda { started: Int, unfinished: List<Box<Crew>>, counts: Counts }
 
+// Each of these tells how many of its batches have a throw.
+spec fn Job.copies(self, number: Int) -> Int {
+  match self {
+    :roll(batch) => batch.copies(number)
+    :start(idle, batch) => times_covered(idle.value.batches, number) + batch.copies(number)
+    :finish(idle) => times_covered(idle.value.batches, number)
+  }
+}
+
+spec fn Done.copies(self, number: Int) -> Int {
+  match self {
+    :counted(counts) => times_covered(counts.batches, number)
+    :unfinished(idle) => times_covered(idle.value.batches, number)
+  }
+}
+
+spec fn Agenda.copies(self, number: Int) -> Int {
+  times_covered(@counts.batches, number)
+    + @unfinished.sum(idle => times_covered(idle.value.batches, number))
+}
+
 // Counts the outcomes of a run's throws, which don't depend on the number of cores.
 pub fn count_throws(experiment: Experiment, method: Method, throws: Int, cores: Int) -> Tally {
   require throws >= 0, cores >= 1
@@ -51,10 +72,28 @@ fn count_on_cores(experiment: Experiment, method: Method, throws: Int, cores: In
 }
 
 fn Agenda.new(experiment: Experiment) -> Agenda {
+  claim result.started == 0 and every n: Int { result.copies(n) == 0 }
+
   Agenda { started: 0, unfinished: [], counts: Counts.empty(experiment) }
 }
 
 fn Agenda.next_job(edit self, setup: Setup, method: Method, throws: Int, cores: Int) -> Job? {
+  require @started <= throws
+
+  // A job has what it took from the agenda, and each throw that it starts.
+  claim if result is some(job) {
+    every n: Int {
+      @copies(n) + job.copies(n) == (old self).copies(n) + Int(old @started <= n < @started)
+    }
+  }
+
+  claim if old @started < throws { old @started < @started <= throws } else { @started == throws }
+
+  // The jobs only run out once every throw has been started, and no crew is left waiting.
+  claim if result is none {
+    @started == throws and @unfinished.is_empty() and identical(self, old self)
+  }
+
   if @started == throws { return :finish(try @unfinished.pop()) }
 
   batch = Batch { first: @started, end: @started + batch_size(throws - @started, cores) }
@@ -72,6 +111,8 @@ fn batch_size(throws_left: Int, cores: Int) -> Int {
 }
 
 fn run(take job: Job, setup: Setup) -> Done {
+  claim every n: Int { result.copies(n) == (old job).copies(n) }
+
   match take job {
     :roll(batch) => :counted(Counts.one_at_a_time(setup.experiment, batch))
     :start(idle, batch) => {
@@ -87,6 +128,9 @@ fn run(take job: Job, setup: Setup) -> Done {
 }
 
 fn Agenda.add(edit self, take done: Done) {
+  claim @started == old @started
+  claim every n: Int { @copies(n) == (old self).copies(n) + (old done).copies(n) }
+
   match take done {
     :counted(counts) => @counts.add(counts)
     :unfinished(idle) => @unfinished.push(idle)

@@ -1,3 +1,4 @@
+import random
 import ./model { Table }
 import ./plain
 import ./samples { Sample }
@@ -20,4 +21,45 @@ test "batches on several cores give the counts of one plain loop over the throws
     // They didn't have to be counted again.
     expect is_whole_run(count_on_cores(experiment, method, throws, 4), experiment, throws)
   }
+}
+
+type Cores = Int where 1 <= it <= 6
+type FewThrows = Int where 0 <= it <= 300
+
+// In a test, `work_through` finishes each job before it takes the next, so this stands in for it.
+test "jobs that overlap, and end in any order, give those counts too" (
+  seed: Int,
+  method: Method,
+  throws: FewThrows,
+  cores: Cores,
+) {
+  set_time_limit(120s)
+  table = Table { bounce: 0.2, friction: 0.6 }
+  experiment = Experiment { body: Sample.wedge.body(), table, seed, max_rounds: 20 }
+  setup = Setup.of(experiment)
+  var rng = random.new(seed), agenda = Agenda.new(experiment), running = List<Job>()
+  loop {
+    while running.size < cores {
+      running.push(agenda.next_job(setup, method, throws, cores) else break)
+    }
+
+    if running.is_empty() { break }
+    agenda.add(run(running.swap_remove(rng.below(running.size)), setup))
+  }
+
+  expect is_whole_run(agenda.counts, experiment, throws)
+  expect_same_counts(agenda.counts.tally, samples.tally_of(plain.roll(experiment, 0, throws), 5))
+}
+
+test "even the longest run has few batches, and they cover it" {
+  (throws, cores) = (each(2_000_000, Int.max_value()), each(1, 4, 64))
+  table = Table { bounce: 0.4, friction: 0.4 }
+  experiment = Experiment { body: Sample.wedge.body(), table, seed: 1, max_rounds: 1 }
+  setup = Setup.of(experiment)
+  var agenda = Agenda.new(experiment), taken = List<Batch>()
+  while agenda.next_job(setup, :one_at_a_time, throws, cores) is some(:roll(batch)) {
+    taken.push(batch)
+  }
+
+  expect batches.cover_run(taken, throws) and taken.size < 200 * cores
 }
