@@ -19,6 +19,9 @@ pub data Motion {
   spin: Vector,
 }
 
+// The spin, without its turn about the vertical.
+pub fn Motion.rocking(self) -> Vector { @spin - @up * @spin.dot(@up) }
+
 pub data Body {
   corners: List<Vector>,
   inertia: Vector,
@@ -135,8 +138,7 @@ pub fn Body.settled_face(self, motion: Motion) -> Size? {
 // Tells whether a die is so nearly lying still that tumbling's tremor could hide what it does next.
 // It may be turning on the spot, which a slender die can keep up for too many of its short steps.
 pub fn Body.is_nearly_still(self, motion: Motion) -> Bool {
-  rocking = motion.spin - motion.up * motion.spin.dot(motion.up)
-  energy = @energy(Motion { ..motion, spin: rocking })
+  energy = @energy(Motion { ..motion, spin: motion.rocking() })
   energy <= 1.0 + @tremor()
     and @footings.any(footing => footing.is_near(motion.up, energy, @tremor()))
 }

@@ -17,6 +17,7 @@ import ./zones { Zones }
 
 // An experiment, with the tables that the lanes make from it.
 pub type Setup { pub readonly experiment: Experiment, corners: Corners, zones: Zones }
+  claim @zones.are_for(@experiment.body)
 
 pub fn Setup.of(experiment: Experiment) -> Setup {
   Setup { experiment, corners: Corners.of(experiment.body), zones: Zones.of(experiment.body) }

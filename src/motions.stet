@@ -46,6 +46,10 @@ pub inline fn Motions.lowest_corner(self, corners: Corners, step: F32, rise: Row
 }
 
 pub inline fn kinetic_energy(body: Body, velocity: Row3, spin: Row3) -> Row {
+  claim every lane in 0..rows.width {
+    identical(result.lanes[lane], body.kinetic_energy(velocity.get(lane), spin.get(lane)))
+  }
+
   (velocity.unfused_dot(velocity) + spin.unfused_dot(Row3.of(body.inertia) * spin)) * 0.5
 }
 

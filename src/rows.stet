@@ -45,21 +45,31 @@ pub inline fn Row.max(self, b: Row) -> Row {
 }
 
 pub inline fn Row.at_least_zero(self) -> Row {
+  claim every k in 0..width {
+    identical(result.lanes[k], if 0.0 < @lanes[k] { @lanes[k] } else { 0.0 })
+  }
+
   Row.from_lanes(k => if 0.0 < @lanes[k] { @lanes[k] } else { 0.0 })
 }
 
 // A yes or a no for each lane. Each is as wide as a number, as a vector comparison's results are.
 pub type Mask { lanes: [i32; width] }
 
+pub spec fn Mask.has(self, lane: Lane) -> Bool { @lanes[lane] < 0 }
+
 pub inline fn Mask.empty() -> Mask { Mask { lanes: [0; width] } }
 
 pub inline fn Mask.full() -> Mask { Mask { lanes: [-1; width] } }
 
 pub inline fn Mask.to_set(self) -> LaneSet {
+  claim every k in 0..width { result.has(k) == @has(k) }
+
   LaneSet { bits: masks.bitmask_x32(k => @lanes[k] < 0) }
 }
 
 pub inline fn Row.is_below(self, b: Row) -> Mask {
+  claim every k in 0..width { result.has(k) == (@lanes[k] < b.lanes[k]) }
+
   var lanes = [i32(0); width]
   for k in 0..width {
     lanes[k] = if @lanes[k] < b.lanes[k] { -1 } else { 0 }
@@ -78,18 +88,26 @@ pub inline fn Row.equals(self, b: Row) -> Mask {
 }
 
 pub inline fn Mask.both(self, b: Mask) -> Mask {
+  claim every k in 0..width { result.has(k) == (@has(k) and b.has(k)) }
+
   var lanes = [i32(0); width]
   for k in 0..width { lanes[k] = @lanes[k] & b.lanes[k] }
   Mask { lanes }
 }
 
 pub inline fn Mask.without(self, b: Mask) -> Mask {
+  claim every k in 0..width { result.has(k) == (@has(k) and not b.has(k)) }
+
   var lanes = [i32(0); width]
   for k in 0..width { lanes[k] = @lanes[k] & ~b.lanes[k] }
   Mask { lanes }
 }
 
 pub inline fn Mask.choose(self, yes: Row, no: Row) -> Row {
+  claim every k in 0..width {
+    identical(result.lanes[k], if @has(k) { yes.lanes[k] } else { no.lanes[k] })
+  }
+
   Row.from_lanes(k => if @lanes[k] < 0 { yes.lanes[k] } else { no.lanes[k] })
 }
 
@@ -227,7 +245,11 @@ pub inline fn Row3.cross(self, b: Row3) -> Row3 {
 }
 
 // The library's vectors round each product, so these match them, and the two above don't.
-pub inline fn Row3.unfused_dot(self, b: Row3) -> Row { @x * b.x + @y * b.y + @z * b.z }
+pub inline fn Row3.unfused_dot(self, b: Row3) -> Row {
+  claim every k in 0..width { identical(result.lanes[k], @get(k).dot(b.get(k))) }
+
+  @x * b.x + @y * b.y + @z * b.z
+}
 
 pub inline fn Row3.unfused_cross(self, b: Row3) -> Row3 {
   Row3 { x: @y * b.z - @z * b.y, y: @z * b.x - @x * b.z, z: @x * b.y - @y * b.x }

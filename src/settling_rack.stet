@@ -65,6 +65,7 @@ pub fn SettlingRack.advance(
   edit finished: List<Finish>,
   edit leaving: List<Throw>,
 ) {
+  proved require zones.are_for(experiment.body)
   claim every n: Int {
     @copies(n) + times_finished(finished, n) + copies_in(leaving, n)
       == (old self).copies(n) + times_finished(old finished, n) + copies_in(old leaving, n)
