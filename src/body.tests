@@ -1,4 +1,4 @@
-import ./samples { Sample, body_of }
+import ./samples { Proportions, Sample, body_of }
 import ./shape_file { Corner }
 
 fn lying_on(sample: Sample, face: Int) -> Motion {
@@ -70,4 +70,10 @@ test "any shape is either refused or has its center inside every face" (
 test "a thin die with a shallow ridge below its center has a face to rest on" {
   die = body_of("A 2 2 2\nB 2.002 1.9986 1.0008\nC 2.002 1.9986 0.0008\nD 0 1 1\nE 2 2 1\nF 1 1 1")
   expect die.stances.has(:stands)
+}
+
+// The airborne and the lying racks both rely on this.
+test "a die's farthest corner is 1 from its center" (seed: Int, proportions: Proportions) {
+  lengths = samples.drawn_body(seed, proportions).corners.map(corner => corner.length())
+  expect lengths.max() is some(farthest) and farthest.is_near(1.0, 1e-6)
 }

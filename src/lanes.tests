@@ -2,7 +2,7 @@ import ./body { Body }
 import ./mass { Mass }
 import ./model { Table }
 import ./plain
-import ./samples { Awkward, Sample }
+import ./samples { Awkward, Proportions, Sample, Surface }
 
 type Tenths = Int where 0 <= it <= 10
 type FewThrows = Int where 0 <= it <= 70
@@ -41,6 +41,17 @@ test "that holds for dice of any shape" (seed: Int) {
   table = Table { bounce: 0.4, friction: 0.4 }
   experiment = Experiment { body: Body.new(solid, Mass.of(solid)), table, seed, max_rounds: 100 }
   expect roll(experiment, 0, 20) == plain.roll(experiment, 0, 20)
+}
+
+test "that holds for thin and slender dice, on any table" (
+  seed: Int,
+  proportions: Proportions,
+  surface: Surface,
+) {
+  set_time_limit(120s)
+  body = samples.drawn_body(seed, proportions)
+  experiment = Experiment { body, table: surface.to_table(), seed, max_rounds: 1000 }
+  expect roll(experiment, 0, 8) == plain.roll(experiment, 0, 8)
 }
 
 type SomeRounds = Int where 60 <= it <= 300  // Some throws run out of these as they settle.

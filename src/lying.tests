@@ -1,6 +1,7 @@
+import ./body { Motion }
 import ./mass { Mass }
 import ./plain { Die }
-import ./samples { Build, Sample }
+import ./samples { Build, Proportions, Sample, Surface }
 
 type Tenths = Int where 0 <= it <= 10
 
@@ -57,4 +58,48 @@ test "that holds on faces with more than three corners" (seed: Int, sample: Samp
 test "the guesses are mostly right for a die that lies on a triangle" {
   body = samples.body_of("A 0 0 0\nB 20 0 0\nC 0 25 0\nD 5 5 18")
   expect expect_plain_rounds(body, Table { bounce: 0.4, friction: 0.4 }, 1) > 100
+}
+
+test "right guesses give a plain round for thin and slender dice, on any table" (
+  seed: Int,
+  proportions: Proportions,
+  surface: Surface,
+) {
+  set_time_limit(120s)
+  _ = expect_plain_rounds(samples.drawn_body(seed, proportions), surface.to_table(), seed)
+}
+
+// A face's corners all but tie, so the slightest turn can make another one the lowest.
+test "a guess is only called right if it's the plain version's corner, however near the tie" (
+  seed: Int,
+  proportions: Proportions,
+) {
+  set_time_limit(120s)
+  body = samples.drawn_body(seed, proportions)
+  corners = Corners.of(body)
+  for digits in 0..=8 {
+    tilt = F32(0.1).powi(digits)
+    var dice = Dice.filled(model.launch(seed, 0)), guesses = Guesses.new(dice)
+    for lane in 0..rows.width {
+      footing = body.footings[lane % body.footings.size]
+      nudge = model.launch(seed, digits * rows.width + lane)
+      dice.motions.set(lane, Motion {
+        height: footing.height - F32(lane % 3) * model.contact_slack(body),
+        up: (nudge.up * tilt - footing.down).normalize_or_zero(),
+        velocity: nudge.velocity * tilt,
+        spin: nudge.spin * (tilt / body.time_step / 3.0),
+      })
+    }
+
+    guesses.begin(dice.motions, corners)
+    guesses.find_contacts(edit dice, body)
+    for lane in copy guesses.right {
+      expect plain.touching_corner(
+        dice.motions.get(lane),
+        body,
+        body.time_step,
+        model.contact_slack(body),
+      ) == dice.corner.get(lane)
+    }
+  }
 }

@@ -3,7 +3,7 @@ import random { Rng }
 import vectors { Vec3, vec3 }
 import ./body { Body, Vector }
 import ./mass { Mass }
-import ./model { Finish, Outcome }
+import ./model { Finish, Outcome, Table }
 import ./shape_file { Corner }
 import ./solid { Solid }
 import ./tally { Tally }
@@ -72,6 +72,53 @@ fn stretched_solid(edit rng: Rng, stretch: Vec3<F64>, max_corners: Int) -> Solid
 
   Solid.new(corners) catch :too_thin { return none }
 }
+
+pub type Proportions = stout | thin | slender | ribbon
+
+// Makes a lopsided die or a prism, which may be nearly as thin or as slender as is accepted.
+pub fn drawn_body(seed: Int, proportions: Proportions) -> Body {
+  var rng = random.new(seed)
+  loop {
+    ratio = 5.0 * F64(40).pow(rng.float())
+    stretch = match proportions {
+      :stout => vec3(1.0, 1.0, 0.5 + rng.float())
+      :thin => vec3(ratio, ratio, 1.0)
+      :slender => vec3(1.0, 1.0, ratio)
+      :ribbon => vec3(1.0, ratio.sqrt(), ratio)
+    }
+
+    drawn = if rng.chance(0.5) {
+      stretched_solid(edit rng, stretch, 20)
+    } else {
+      prism(rng.between(3, 10), stretch)
+    }
+
+    if drawn is some(solid) { return Body.new(solid, Mass.of(solid)) }
+  }
+}
+
+fn prism(sides: Int, stretch: Vec3<F64>) -> Solid? {
+  corners = List.filled_by(2 * sides, index => {
+    angle = F64.to_radians(360.0 * F64(index / 2) / F64(sides))
+    position = vec3(angle.cos(), angle.sin(), F64(index % 2 * 2 - 1)) * stretch
+    Corner { name: "c{index}", position }
+  })
+
+  Solid.new(corners) catch :too_thin { return none }
+}
+
+// The ends of both settings' ranges, and some tables in between.
+pub table Surface | bounce: F32 | friction: F32 {
+  usual           | 0.4         | 0.4
+  frictionless    | 0.0         | 0.0
+  oiled           | 0.3         | 1e-30
+  glass           | 0.8         | 0.1
+  elastic         | 1.0         | 1.0
+  felt            | 0.0         | 3.0
+  sticky          | 0.2         | 3.4e38
+}
+
+pub fn Surface.to_table(self) -> Table { Table { bounce: @bounce, friction: @friction } }
 
 pub type Build = chunky | flat | long
 

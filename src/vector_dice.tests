@@ -1,6 +1,7 @@
+import random
 import ./mass { Mass }
 import ./plain { Die }
-import ./samples { Build, Sample }
+import ./samples { Build, Proportions, Sample }
 
 type Tenths = Int where 0 <= it <= 10
 
@@ -58,4 +59,55 @@ test "an airborne die flies just as it would tumble, and isn't near rest afterwa
   }
 
   expect flights > 0
+}
+
+fn is_taken_for_airborne(motion: Motion, body: Body) -> Bool {
+  is_airborne(motion, body) or Dice.filled(motion).airborne(body).has(0)
+}
+
+// Draws a motion with up to twice the energy of any throw, and lowers it as far as it stays
+// airborne. Real throws seldom come so close.
+fn barely_airborne(body: Body, seed: Int, throw: Int) -> Motion {
+  var rng = random.stream(seed, throw + 1000), motion = model.launch(seed, throw)
+  spin = if rng.chance(0.5) { motion.spin } else { body.inverse_inertia * motion.spin }
+  motion.spin = spin * (40.0 * F32(rng.float()) / spin.dot(body.inertia * spin)).sqrt()
+  motion.velocity += motion.up * F32(6.0 * (2.0 * rng.float() - 1.0).powi(3))
+
+  var low: F32 = 0.0, high: F32 = 1e5
+  for _ in 0..45 {
+    motion.height = (low + high) / 2.0
+    if is_taken_for_airborne(motion, body) { high = motion.height } else { low = motion.height }
+  }
+
+  Motion { ..motion, height: high }
+}
+
+test "a die that's only just airborne can't touch the table, whichever way its corners point" (
+  seed: Int,
+  proportions: Proportions,
+) {
+  set_time_limit(120s)
+  body = samples.drawn_body(seed, proportions)
+  for throw in 0..20 {
+    start = barely_airborne(body, seed, throw)
+    expect is_taken_for_airborne(start, body) and not body.is_nearly_still(start)
+
+    var motion = copy start
+    for _ in 0..model.ticks_per_round {
+      next_up = motion.up + motion.up.cross(motion.spin) * body.time_step
+      worst = Body { ..body, corners: [-next_up.normalize_or_zero()] }
+      expect plain.touching_corner(motion, worst, body.time_step, 0.0) is none
+      plain.fly(edit motion, body, body.time_step)
+    }
+
+    // Nor could it be at rest or nearly still, on any face.
+    expect body.energy(Motion { ..motion, spin: motion.spin * 0.0 }) > 1.0 + body.tremor()
+
+    var die = Die { motion: start, impulses: throw % (model.max_impulses + 1) }
+    var groups = [Dice.filled(start)]
+    groups[0].start(0, start, die.impulses)
+    fly(edit groups, body)
+    die.tumble(body, Table { bounce: 0.4, friction: 0.4 })
+    expect groups[0].motions.get(0) == die.motion and groups[0].impulses_taken(0) == die.impulses
+  }
 }
