@@ -47,6 +47,19 @@ test "a report always warns about real materials, and gives advice if a throw wa
   expect text.contains("--max-steps") == (outcome is :unsettled)
 }
 
+test "each count is printed as it is, beside its own face" (counts: [u8; 6]) {
+  var outcomes = List<Outcome>.filled(Int(counts[5]), :unsettled)
+  for face in 0..5 { outcomes.grow_by(Int(counts[face]), :face(face)) }
+  if outcomes.is_empty() { return }
+
+  text = report_of(Sample.wedge.solid(), outcomes)
+  rows = text.lines().filter(line => line.contains("% to "))
+  expect rows.size == 6
+  for row, label in ["A B C D", "A B E", "A D E F", "B C E F", "C D F", "(unsettled)"] {
+    expect rows[row].trim().starts_with("{counts[row]} ") and rows[row].ends_with("%  {label}")
+  }
+}
+
 // The tilt that would take a die over the edge between two corners, in degrees.
 data Tilt { degrees: F64, from: Int, to: Int }
 
