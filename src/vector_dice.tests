@@ -65,13 +65,16 @@ fn is_taken_for_airborne(motion: Motion, body: Body) -> Bool {
   is_airborne(motion, body) or Dice.filled(motion).airborne(body).has(0)
 }
 
-// Draws a motion with up to twice the energy of any throw, and lowers it as far as it stays
-// airborne. Real throws seldom come so close.
+// Draws a motion that may be all but still, or have twice the energy of any throw, and lowers it as
+// far as it stays airborne. Real throws seldom come so close.
 fn barely_airborne(body: Body, seed: Int, throw: Int) -> Motion {
   var rng = random.stream(seed, throw + 1000), motion = model.launch(seed, throw)
   spin = if rng.chance(0.5) { motion.spin } else { body.inverse_inertia * motion.spin }
   motion.spin = spin * (40.0 * F32(rng.float()) / spin.dot(body.inertia * spin)).sqrt()
   motion.velocity += motion.up * F32(6.0 * (2.0 * rng.float() - 1.0).powi(3))
+  if rng.chance(0.25) {
+    (motion.velocity, motion.spin) = (motion.velocity * 1e-4, motion.spin * 1e-4)
+  }
 
   var low: F32 = 0.0, high: F32 = 1e5
   for _ in 0..45 {
