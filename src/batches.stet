@@ -17,7 +17,6 @@ pub fn cover_run(batches: [Batch], throws: Int) -> Bool {
   in_order = batches.sorted_by(batch => (batch.first, batch.end))
   var next = 0
   for at, batch in in_order {
-    invariant next >= 0
     invariant every n: Int { times_covered(in_order[..at], n) == Int(0 <= n < next) }
 
     if batch.first != next { return false }

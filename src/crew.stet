@@ -25,7 +25,6 @@ pub fn Counts.one_at_a_time(experiment: Experiment, batch: Batch) -> Counts {
 
   var tally = count(experiment, [])
   for number in batch.first..batch.end {
-    invariant tally.by_face.size == experiment.body.stances.size
     invariant every n: Int { tally.times_counted(n) == Int(batch.first <= n < number) }
 
     finish = Finish { number, outcome: plain.roll_one(experiment, number) }

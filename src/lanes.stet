@@ -111,11 +111,7 @@ pub fn Lanes.start(edit self, setup: Setup, first: Int, count: Size) {
     }
   }
 
-  while @take_turns(setup, rack.capacity) {
-    invariant every n: Int {
-      @copies(n) == (old self).copies(n) + Int(first <= n < first + count)
-    }
-  }
+  while @take_turns(setup, rack.capacity) {}
 }
 
 // Settling can take thousands of rounds, so it waits until no more dice are on their way.
@@ -164,8 +160,6 @@ fn Lanes.take_turns(edit self, setup: Setup, crowd: Int) -> Bool {
 
   var has_run = false
   for phase in Phase.all {
-    invariant @has_throws_of(old self)
-
     if @throws_in(phase) < crowd { continue }
 
     has_run = true
@@ -176,11 +170,7 @@ fn Lanes.take_turns(edit self, setup: Setup, crowd: Int) -> Bool {
     }
   }
 
-  while @throws_settling() >= settling_rack.capacity {
-    invariant @has_throws_of(old self)
-
-    @settle(setup)
-  }
+  while @throws_settling() >= settling_rack.capacity { @settle(setup) }
 
   has_run
 }
@@ -192,8 +182,6 @@ fn Lanes.empty_racks(edit self) -> List<Throw> {
   var throws = replace(edit @waiting_to_fly, [])
   throws.append(replace(edit @waiting_to_tumble, []))
   for impulses in 0..@waiting_to_lie.size {
-    invariant every n: Int { @copies(n) + copies_in(throws, n) == (old self).copies(n) }
-
     throws.append(replace(edit @waiting_to_lie[impulses], []))
   }
 
@@ -238,15 +226,11 @@ fn Lanes.fly(edit self, setup: Setup) {
   used = @airborne.fill(edit @waiting_to_fly)
   vector_dice.fly(edit @airborne.groups[..used], body)
   for group in 0..used {
-    invariant @has_throws_of(old self)
-
     landing = LaneSet.all().without(@airborne.groups[group].airborne(body))
     for lane in @airborne.end_round(group, landing) {
       invariant every k in 0..rows.width {
         if _rest.has(k) { @airborne.taken(group).has(k) }
       }
-
-      invariant @has_throws_of(old self)
 
       @send(@airborne.remove(group, lane), :tumbling)
     }
@@ -260,8 +244,6 @@ fn Lanes.tumble(edit self, setup: Setup) {
   used = @tumbling.fill(edit @waiting_to_tumble)
   vector_dice.tumble(edit @tumbling.groups[..used], body, table, setup.corners)
   for group in 0..used {
-    invariant @has_throws_of(old self)
-
     near_rest = setup.zones.near_rest(@tumbling.groups[group].motions, body)
     airborne = @tumbling.groups[group].airborne(body)
     steady = LaneSet.all().without(@tumbling.groups[group].unsteady)
@@ -301,8 +283,6 @@ fn Lanes.lie(edit self, setup: Setup) {
   @lying_impulses =
     lying.run_round(edit @lying.groups[..used], edit @guesses, impulses, body, table, setup.corners)
   for group in 0..used {
-    invariant @has_throws_of(old self)
-
     // After a wrong guess, a die has the same round again among the tumbling ones.
     for lane in @lying.taken(group).without(@guesses[group].right) {
       invariant every k in 0..rows.width {
@@ -320,8 +300,6 @@ fn Lanes.lie(edit self, setup: Setup) {
       invariant every k in 0..rows.width {
         if _rest.has(k) { @lying.taken(group).has(k) }
       }
-
-      invariant @has_throws_of(old self)
 
       throw = @lying.remove(group, lane)
       if not @stop(body, throw) { @send(throw, :tumbling) }

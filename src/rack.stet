@@ -145,13 +145,7 @@ pub fn Rack.fill(edit self, edit waiting: List<Throw>) -> Size {
   // A round is quicker with one group, so the last few throws move into the first.
   if @size() + waiting.size <= rows.width { @empty_group(1, edit waiting) }
 
-  for group in 0..group_count {
-    invariant every n: Int {
-      @copies(n) + copies_in(waiting, n) == (old self).copies(n) + copies_in(old waiting, n)
-    }
-
-    @fill_group(group, edit waiting)
-  }
+  for group in 0..group_count { @fill_group(group, edit waiting) }
 
   if @seats[1].taken.is_empty() { 1 } else { 2 }
 }
@@ -194,13 +188,7 @@ pub fn Rack.empty_into(edit self, edit throws: List<Throw>) {
     @copies(n) + copies_in(throws, n) == (old self).copies(n) + copies_in(old throws, n)
   }
 
-  for group in 0..group_count {
-    invariant every n: Int {
-      @copies(n) + copies_in(throws, n) == (old self).copies(n) + copies_in(old throws, n)
-    }
-
-    @empty_group(group, edit throws)
-  }
+  for group in 0..group_count { @empty_group(group, edit throws) }
 }
 
 fn Rack.empty_group(edit self, group: Group, edit throws: List<Throw>) {
@@ -211,10 +199,6 @@ fn Rack.empty_group(edit self, group: Group, edit throws: List<Throw>) {
   for lane in @taken(group) {
     invariant every k in 0..rows.width {
       if _rest.has(k) { @taken(group).has(k) }
-    }
-
-    invariant every n: Int {
-      @copies(n) + copies_in(throws, n) == (old self).copies(n) + copies_in(old throws, n)
     }
 
     throws.push(@remove(group, lane))

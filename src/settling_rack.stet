@@ -44,10 +44,6 @@ pub fn SettlingRack.fill(edit self, edit waiting: List<Throw>, body: Body) {
       if _rest.has(k) { not @seats.taken.has(k) }
     }
 
-    invariant every n: Int {
-      @copies(n) + copies_in(waiting, n) == (old self).copies(n) + copies_in(old waiting, n)
-    }
-
     throw = waiting.pop() else return
     @supports.start(lane, throw.motion, body)
     @seats.take_up(lane, throw)

@@ -59,12 +59,9 @@ pub proof fn once_each_adds_up(tally: Tally, throws: Int) {
   claim tally.throws == throws
 
   prove every finish in tally.counted { tally.times_counted(finish.number) > 0 }
-  prove every finish in tally.counted { 0 <= finish.number < throws }
   prove every n in 0..throws + 1 { finished_below(tally.counted, n) == n } by {
     if n > 0 { one_more_number(tally.counted, n - 1) }
   }
-
-  prove finished_below(tally.counted, throws) == tally.counted.size
 }
 
 spec fn finished_below(finished: [Finish], end: Int) -> Int {

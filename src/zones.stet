@@ -68,10 +68,6 @@ pub simd fn Zones.near_rest(self, dice: Motions, body: Body) -> LaneSet {
 
   lower = energy(dice, body, dice.spin).min(energy(dice, body, rocking(dice)))
   prove every lane in 0..rows.width {
-    identical(lower.lanes[lane], lower_energy(body, dice.get(lane)))
-  }
-
-  prove every lane in 0..rows.width {
     if has_stopped(body, dice.get(lane)) {
       any_has(@resting_or_still, dice.up.get(lane), lower.lanes[lane])
     }
@@ -108,10 +104,6 @@ pub simd fn Zones.near_settled(self, dice: Motions, body: Body) -> LaneSet {
 
   total = height + motions.kinetic_energy(body, dice.velocity, dice.spin)
   prove every lane in 0..rows.width {
-    identical(total.lanes[lane], settled_energy(body, dice.get(lane)))
-  }
-
-  prove every lane in 0..rows.width {
     if body.settled_face(dice.get(lane)) is not none {
       any_has(@settled, dice.up.get(lane), total.lanes[lane])
     }
@@ -128,10 +120,6 @@ pub simd fn Zones.nearly_still(self, dice: Motions, body: Body) -> LaneSet {
   claim every lane in 0..rows.width { result.has(lane) == body.is_nearly_still(dice.get(lane)) }
 
   total = energy(dice, body, rocking(dice))
-  prove every lane in 0..rows.width {
-    identical(total.lanes[lane], rocking_energy(body, dice.get(lane)))
-  }
-
   prove every lane in 0..rows.width {
     body.is_nearly_still(dice.get(lane))
       == (any_has(@still, dice.up.get(lane), total.lanes[lane])
@@ -155,14 +143,6 @@ inline fn energy(dice: Motions, body: Body, spin: Row3) -> Row {
   }
 
   height = midway(dice.height, dice.velocity.unfused_dot(dice.up), body.time_step)
-  prove every lane in 0..rows.width {
-    identical(
-      height.lanes[lane],
-      dice.height.lanes[lane]
-        + dice.velocity.get(lane).dot(dice.up.get(lane)) * body.time_step / 2.0,
-    )
-  }
-
   height + motions.kinetic_energy(body, dice.velocity, spin)
 }
 

@@ -25,6 +25,7 @@ proof fn stopped_is_in_a_zone(zones: Zones, body: Body, motion: Motion) {
       zones.resting_or_still[i].has(motion.up, lower)
     }
   } by {
+    // The wider zone holds both the resting zone and the still one.
     more = max(footing.lift / 2.0, body.tremor())
     zone_grows(footing, footing.lift / 2.0, more, motion.up, lower)
     zone_grows(footing, body.tremor(), more, motion.up, lower)
