@@ -23,7 +23,7 @@ const barely_stands_advice =
 pub fn write(solid: Solid, mass: Mass, experiment: Experiment, counts: Tally) -> Text {
   require counts.throws > 0
   claim result.ends_with("\n\n{caveat}\n")
-  claim caveat.starts_with("Real materials may behave differently.")
+    and caveat.starts_with("Real materials may behave differently.")
 
   var sections: List<Text> = [
     describe_die(solid, mass),
