@@ -99,24 +99,39 @@ with `--plain`. Two million take about 3 s, or 5 s with only AVX2. A run needs a
 many throws it makes. Finely balanced dice often take several times as long.
 
 ## What's proved and what's tested
-**Proved:**
-- A batch's count for a face is the number of its outcomes that name that face, and likewise for
-  the unsettled ones. Adding two batches adds each of their counts.
-- The counts, with the unsettled ones, add up to the number of outcomes that were counted.
+**Proved,** for any run that ends in a report:
+- Every throw is counted exactly once, with or without `--plain` and on any number of cores. That
+  goes by each throw's number, so one can't be counted twice in place of another.
+- Each face has a count, which is the number of throws whose outcome names it, and likewise for the
+  unsettled ones. Together they add up to the throws that were asked for.
+- No throw is lost or doubled as it moves between racks, and none is left in a core's lanes at the
+  end. This follows the throw's number. That the right die goes with the number is only tested.
+- The zones, which pick out dice near rest (src/zones.stet), miss no die that the plain version
+  would count or start to settle, and agree with it on which dice are nearly still. That covers any
+  table and any state of a die, except a tumbling die that would be counted though its rocking
+  energy is NaN. What the racks then do with those dice is only tested.
+- Every report ends with the warning about real materials.
+
+**Checked as it runs:**
+- That the batches which come back from the cores cover each throw's number once. Handing out,
+  running and collecting a job are each proved to lose or double none, but the prover can't see
+  inside the library that runs the jobs. If this check ever failed, the run would be counted again,
+  one die at a time, so the proof above doesn't assume that it passes.
+- That the die's resting heights are within the range that the zones' proof needs.
+- Indexes and integer overflow that aren't proved safe.
 
 **Only tested:**
-- The vector lanes give each throw exactly one outcome. Batches cover each throw's number once, so a
-  run counts as many throws as were asked for, and the report prints the counts as they are.
-- Every rack matches the plain version exactly, and so a seed gives its counts on any number of cores.
+- A run ends, and the report prints the counts as they are.
+- Every rack matches the plain version exactly, and so a seed gives its counts on any number of
+  cores. That's tried on stout, thin and slender dice, and at the ends of the ranges of bounce and
+  friction. Two shortcuts have no proof, and are also tried at their edges: the airborne rack's
+  margin, on dice as low as it allows, and the lying rack's guesses, on corners that all but tie.
 - A die stays on the face that it was counted for. The table only pushes a die that touches it, and
   adds no energy beyond a time step's error. Flight, bounce and friction match textbook cases.
 - A die that has stopped on a face is counted for it, unless the face barely stands. The marks
   "tips over" and "barely stands" agree with setting the die down on each three of a face's corners.
 - The faces, center of mass and inertia match known solids, and flat or dented shapes are refused.
 - A cube and a dodecahedron come out fair, and the intervals match published ones.
-- Every report has the warning about real materials.
-
-Indexes and integer overflow that aren't proved safe are checked as it runs.
 
 Run the scripts in test/ with `stet test --thorough --scripts`. Without `--thorough` they get an
 unoptimized build, which is far too slow for them.
