@@ -174,6 +174,13 @@ test "a die that stops on a face that it's easily tipped off is counted" {
     .has(:unsettled)
 }
 
+test "a die that rocks on a narrow face comes to rest" {
+  (sides, top_radius, height) = each((4, 0.14, 1.2), (6, 0.047, 0.66))
+  body = samples.body_of(samples.frustum(sides, top_radius, height))
+  expect not roll(Experiment { body, table: table_of(4, 2), seed: 1, max_rounds: 9375 }, 0, 30)
+    .has(:unsettled)
+}
+
 test "every throw of a finely balanced die is counted, unless a face barely stands" (
   seed: Int,
   build: Build,

@@ -34,6 +34,19 @@ pub fn leaning_block(lean: F64) -> Text {
   "A 0 0 0\nB 10 0 0\nC 10 12 0\nD 0 12 0\nE {lean} 0 16\nF {far} 0 16\nG {far} 12 16\nH {lean} 12 16"
 }
 
+// A die with two regular polygons as its ends. The base has a radius of 10, and its corners are a0,
+// a1 and so on, below b0, b1 and so on.
+pub fn frustum(sides: Int, top_radius: F64, height: F64) -> Text {
+  polygon("a", sides, 10.0, 0.0) + polygon("b", sides, top_radius, height)
+}
+
+fn polygon(name: Str, sides: Int, radius: F64, z: F64) -> Text {
+  List.filled_by(sides, index => {
+    angle = F64.to_radians(360.0 * F64(index) / F64(sides))
+    "{name}{index} {radius * angle.cos()} {radius * angle.sin()} {z}\n"
+  }).join("")
+}
+
 pub fn Sample.solid(self) -> Solid { solid_of(@file()) }
 
 pub fn solid_of(text: Str) -> Solid { Solid.new(shape_file.parse(text)) }
