@@ -111,3 +111,29 @@ test "the table only pushes, within its friction, and never makes a settling die
     }
   }
 }
+
+type Percent = Int where 5 <= it <= 80
+type Hundredths = Int where 4 <= it <= 40
+
+// The test above allows a fixed error, which is much of what it takes to tip off a narrow face.
+test "a die that's tilted and let go never rocks higher, however narrow its face" (
+  seed: Int,
+  sides: Sides,
+  top: Hundredths,
+  depth: Depth,
+  percent: Percent,
+) {
+  set_time_limit(120s)
+  die = samples.body_of(samples.frustum(sides, F64(top) / 100.0, F64(depth) / 5.0))
+  footing = die.footings.min_by(footing => footing.lift) else panic("no footings")
+  tipping_tilt = (2.0 * footing.lift / footing.height).sqrt()
+  across = model.launch(seed, 0).up.cross(footing.down).normalize_or_zero()
+  up = (across * (tipping_tilt * F32(percent) / 100.0) - footing.down).normalize_or_zero()
+  var motion = Motion { ..lying_still(footing), up }
+  var support = Support.start(edit motion, die, table)
+  start_height = motion.height
+  for _ in 0..1500 {
+    support.step(edit motion, die, table)
+    expect motion.height <= start_height + footing.lift / 100.0 + F32.epsilon() * footing.height
+  }
+}
