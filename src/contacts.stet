@@ -57,6 +57,26 @@ pub simd fn Contacts.prepare(edit self, dice: Motions, body: Body, across: Row3,
   @sideways_mobility.put(mobility(body, @corner, across) + mobility(body, @corner, along))
 }
 
+// A lane that has the later contact, `other`, has this one too.
+pub simd fn Contacts.shift_push(
+  edit self,
+  edit other: Contacts,
+  edit dice: Motions,
+  body: Body,
+  lanes: LaneSet,
+) {
+  apart = other.corner - @corner
+  lever = apart.unfused_cross(dice.up)
+  turn = Row3.of(body.inverse_inertia) * lever
+  sinking = -lever.unfused_dot(dice.spin) - apart.unfused_dot(dice.up) / Row.of(body.slow_step)
+  give = lever.unfused_dot(turn)
+  is_chosen = lanes.both(other.lanes).to_mask().both(Row.of(0.0).is_below(give))
+  shift = is_chosen.choose((sinking / give).min(@push).max(-other.push), Row.of(0.0))
+  dice.spin.put(dice.spin + turn.scale(shift))
+  @push.put(@push - shift)
+  other.push.put(other.push + shift)
+}
+
 // The lanes that aren't chosen keep their impulses, and so are struck with nothing.
 pub simd fn Contacts.adjust(
   edit self,

@@ -41,10 +41,12 @@ pub fn frustum(sides: Int, top_radius: F64, height: F64) -> Text {
 }
 
 fn polygon(name: Str, sides: Int, radius: F64, z: F64) -> Text {
-  List.filled_by(sides, index => {
-    angle = F64.to_radians(360.0 * F64(index) / F64(sides))
-    "{name}{index} {radius * angle.cos()} {radius * angle.sin()} {z}\n"
-  }).join("")
+  List
+    .filled_by(sides, index => {
+      angle = F64.to_radians(360.0 * F64(index) / F64(sides))
+      "{name}{index} {radius * angle.cos()} {radius * angle.sin()} {z}\n"
+    })
+    .join("")
 }
 
 pub fn Sample.solid(self) -> Solid { solid_of(@file()) }

@@ -83,6 +83,12 @@ pub fn height_above_table(motion: Motion, body: Body) -> F32 {
 }
 
 fn Support.bring_to_agree(edit self, edit motion: Motion, body: Body, table: Table) {
+  for later in 1..@contacts.size {
+    for earlier in 0..later {
+      @contacts.edit_two(earlier, later, (from, to) => from.shift_push(edit to, edit motion, body))
+    }
+  }
+
   for _ in 0..max_passes {
     before = motion
     for edit contact in @contacts { contact.adjust(edit motion, body, table) }
@@ -90,6 +96,23 @@ fn Support.bring_to_agree(edit self, edit motion: Motion, body: Body, table: Tab
     change = body.kinetic_energy(motion.velocity - before.velocity, motion.spin - before.spin)
     if (2.0 * change).sqrt() < tolerance * body.slow_step { return }
   }
+}
+
+// Moves push between two corners, until neither sinks faster than the other or one has it all.
+// Adjusting close corners in turn takes thousands of passes to do that. Until then the table would
+// push a corner that has lifted off, which gives a rocking die more energy with each swing.
+fn Contact.shift_push(edit self, edit other: Contact, edit motion: Motion, body: Body) {
+  apart = other.corner - @corner
+  lever = apart.cross(motion.up)
+  turn = body.inverse_inertia * lever
+  sinking = -lever.dot(motion.spin) - apart.dot(motion.up) / body.slow_step
+  give = lever.dot(turn)
+  if not (0.0 < give) { return }
+
+  shift = (sinking / give).clamp(-other.push, @push)
+  motion.spin += turn * shift
+  @push -= shift
+  other.push += shift
 }
 
 // Makes the push just enough to keep the corner out of the table, and brings the friction nearer to

@@ -38,6 +38,7 @@ pub fn Supports.hold_up(
   corners: Corners,
 ) -> LaneSet {
   @prepare(body)
+  @shift_pushes(lanes, body)
 
   // What follows the passes costs as much for one die as for all, so it waits for half of them.
   var disagreeing = lanes
@@ -53,6 +54,19 @@ simd fn Supports.prepare(edit self, body: Body) {
   for edit contact in @contacts {
     if contact.lanes.is_empty() { break }
     contact.prepare(@dice, body, across, along)
+  }
+}
+
+// This is only for the dice that have yet to have a pass.
+simd fn Supports.shift_pushes(edit self, lanes: LaneSet, body: Body) {
+  starting = lanes.both(@passes.equals(Row.of(0.0)).to_set())
+  for later in 1..@contacts.size {
+    if @contacts[later].lanes.both(starting).is_empty() { break }
+    for earlier in 0..later {
+      @contacts.edit_two(earlier, later, (from, to) => {
+        from.shift_push(edit to, edit @dice, body, starting)
+      })
+    }
   }
 }
 

@@ -53,6 +53,12 @@ test "that holds on faces with many corners" (seed: Int, sample: Sample, speed: 
   expect_plain_steps(sample.body(), seed, Table { bounce: 0.4, friction: 0.4 }, F32(speed) / 100.0)
 }
 
+test "that holds for corners that are close together" (seed: Int, top: Tenths, speed: Tenths) {
+  set_time_limit(120s)
+  body = samples.body_of(samples.frustum(6, F64(top) / 50.0, 0.66))
+  expect_plain_steps(body, seed, Table { bounce: 0.4, friction: 0.4 }, F32(speed) / 100.0)
+}
+
 test "the lanes choose the library's perpendicular, even if two components tie" (seed: Int) {
   var rng = random.new(seed), up = Row3.of(Vector.zero())
   for lane in 0..rows.width {
