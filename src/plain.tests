@@ -196,6 +196,13 @@ test "every throw of a finely balanced die is counted, unless a face barely stan
   }
 }
 
+test "a spike comes to rest within the default steps, even if its tip is blunted" {
+  set_time_limit(120s)
+  body = samples.body_of(samples.frustum(3, 0.024, 2500.0))
+  expect not roll(Experiment { body, table: table_of(4, 2), seed: 1, max_rounds: 9375 }, 0, 5)
+    .has(:unsettled)
+}
+
 test "a die is unsettled if it slides for ever, or its time runs out" {
   cube = Experiment { body: Sample.cube.body(), table: table_of(5, 2), seed: 1, max_rounds: 100 }
   expect not roll(cube, 0, 5).has(:unsettled)

@@ -54,3 +54,7 @@ for die in lens.die spindle.die; do
   "$PROGRAM" "$dice/awkward/$die" > report
   test "$(counts report | tail -n 1)" -le 10
 done
+
+# The same limit holds for a spike that's about as slender as is accepted.
+printf 'A -5 8.7 0\nB -5 -8.7 0\nC 10 0 0\nD 0 0 2950\n' | "$PROGRAM" - > report
+test "$(counts report | tail -n 1)" -le 10
