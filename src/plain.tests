@@ -1,3 +1,4 @@
+import random
 import ./mass { Mass }
 import ./samples { Awkward, Build, Sample }
 
@@ -201,6 +202,15 @@ test "a spike comes to rest within the default steps, even if its tip is blunted
   body = samples.body_of(samples.frustum(3, 0.024, 2500.0))
   expect not roll(Experiment { body, table: table_of(4, 2), seed: 1, max_rounds: 9375 }, 0, 5)
     .has(:unsettled)
+}
+
+test "so does any spike" (seed: Int) {
+  set_time_limit(120s)
+  var rng = random.new(seed)
+  spike = samples.frustum(rng.between(3, 10), rng.float().powi(3), 100.0 + 2700.0 * rng.float())
+  body = samples.body_of(spike)
+  outcome = roll_one(Experiment { body, table: table_of(4, 2), seed, max_rounds: 9375 }, 0)
+  expect outcome is :face(_)
 }
 
 test "a die is unsettled if it slides for ever, or its time runs out" {
