@@ -48,6 +48,10 @@ const min_lift = 4.0 * F32.epsilon()
 // The thinnest that's accepted takes about six of these to start toppling.
 const min_slow_step = 0.005
 
+// With shorter steps than this, a throw could use up the default --max-steps before it slid to a
+// stop. Only the slenderest spikes would ask for them.
+const min_time_step = 1.5e-4
+
 pub fn Body.new(solid: Solid, mass: Mass) -> Body {
   points = solid.points.map(point => mass.along_axes(point - mass.center))
   radius = points.map(point => point.length()).max() else panic("a solid has corners")
@@ -64,7 +68,7 @@ pub fn Body.new(solid: Solid, mass: Mass) -> Body {
     corners: corners.map(corner => corner.to_f32()),
     inertia: inertia.to_f32(),
     inverse_inertia: (vec3(1.0, 1.0, 1.0) / inertia).to_f32(),
-    time_step: F32(choose_time_step(longest, footings)),
+    time_step: F32(choose_time_step(longest, poses.flat_map(on_face => pose.broad(on_face)))),
     slow_step: F32(max(longest, min_slow_step)),
     stances: poses.map(on_face => pose.stance(on_face)),
     footings: footings.filter(footing => footing.lift > min_lift * footing.height),
@@ -72,8 +76,7 @@ pub fn Body.new(solid: Solid, mass: Mass) -> Body {
 }
 
 fn Footing.of(face: Size, found: Pose) -> Footing {
-  lift = found.tipping_height - found.height
-  Footing { face, down: found.down.to_f32(), height: F32(found.height), lift: F32(lift) }
+  Footing { face, down: found.down.to_f32(), height: F32(found.height), lift: F32(found.lift()) }
 }
 
 // A slender die can spin faster, and needs shorter steps to turn by as little in each.
@@ -82,10 +85,10 @@ fn longest_step(inertia: Vec3<F64>) -> F64 {
 }
 
 // A finely balanced face needs shorter steps too, or their errors would tip the die off it.
-fn choose_time_step(longest: F64, footings: [Footing]) -> F64 {
+fn choose_time_step(longest: F64, poses: [Pose]) -> F64 {
   var time_step = longest
-  for footing in footings { time_step = min(time_step, F64(footing.lift).sqrt()) }
-  max(time_step, longest / 8.0)
+  for found in poses { time_step = min(time_step, found.lift().sqrt()) }
+  max(time_step, max(longest / 8.0, min_time_step))
 }
 
 pub fn Body.kinetic_energy(self, velocity: Vector, spin: Vector) -> F32 {

@@ -14,6 +14,8 @@ pub data Pose {
   area: F64,            // of the triangle that it lies on
 }
 
+pub fn Pose.lift(self) -> F64 { @tipping_height - @height }
+
 pub type Stance = stands | barely_stands | tips_over
 
 // A die barely stands if a tilt of fewer degrees than this would tip it off.
@@ -26,13 +28,17 @@ const min_area_share = 0.01
 // Distances that differ by less than this are the same, but for rounding.
 const rounding = 1e-12
 
-pub fn stance(poses: [Pose]) -> Stance {
-  widest = poses.max_by(pose => pose.area) else return :tips_over
-  is_barely = poses.any(pose => {
-    pose.area >= min_area_share * widest.area
-      and pose.height > pose.tipping_height * min_tilt.to_radians().cos()
-  })
+// Takes a face's poses, and leaves out those on a tiny bevel or tip.
+pub fn broad(poses: [Pose]) -> List<Pose> {
+  widest = poses.max_by(pose => pose.area) else return []
+  poses.filter(pose => pose.area >= min_area_share * widest.area)
+}
 
+pub fn stance(poses: [Pose]) -> Stance {
+  if poses.is_empty() { return :tips_over }
+
+  is_barely =
+    broad(poses).any(pose => pose.height > pose.tipping_height * min_tilt.to_radians().cos())
   if is_barely { :barely_stands } else { :stands }
 }
 
