@@ -85,3 +85,7 @@ test "a face that's firm on one of its triangles barely stands if it does so on 
     """
   expect samples.body_of(needle).stances.has(:barely_stands)
 }
+
+test "no side tips over if the die stands on the narrow end of each" {
+  expect not samples.body_of(samples.frustum(4, 0.06, 0.7)).stances.has(:tips_over)
+}

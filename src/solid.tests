@@ -46,6 +46,13 @@ test "a face that's slightly bent is still one face" {
   expect face_names(solid_of(bent)) == face_names(Sample.cube.solid())
 }
 
+test "a face keeps a narrow strip that lies in the plane of the next" {
+  names = face_names(solid_of(samples.frustum(4, 0.06, 0.7)))
+  for side in ["a0 a1 b0 b1", "a0 a3 b0 b3", "a1 a2 b1 b2", "a2 a3 b2 b3"] {
+    expect names.any(name => side.words().all(corner => name.contains(corner)))
+  }
+}
+
 test "a low point on a face splits it" {
   expect solid_of(Sample.cube.file() + "X 8 8 -0.1").faces.size == 9
 }
