@@ -1,3 +1,4 @@
+import random { Rng }
 import vectors { vec3 }
 import ./samples { Sample, solid_of }
 
@@ -51,6 +52,35 @@ test "a face keeps a narrow strip that lies in the plane of the next" {
   for side in ["a0 a1 b0 b1", "a0 a3 b0 b3", "a1 a2 b1 b2", "a2 a3 b2 b3"] {
     expect names.any(name => side.words().all(corner => name.contains(corner)))
   }
+}
+
+// Draws evenly from the orders of magnitude between two numbers.
+fn any_size(edit rng: Rng, low: F64, high: F64) -> F64 { low * (high / low).pow(rng.float()) }
+
+test "a flat face is never divided between two faces" (seed: Int) {
+  var rng = random.new(seed)
+  sides = rng.between(3, 40)
+  solid = solid_of(
+    samples.frustum(sides, any_size(edit rng, 0.01, 10.0), any_size(edit rng, 0.5, 1000.0))
+  )
+  for face in solid.faces {
+    for other in solid.faces {
+      if other == face { continue }
+      for normal in normals(solid, face) {
+        expect normals(solid, other).all(theirs => (normal - theirs).length() > 1e-6)
+      }
+    }
+  }
+}
+
+// Leaves out triangles that are too narrow for the hull's grid to give them a direction.
+fn normals(solid: Solid, face: Face) -> List<Vec3<F64>> {
+  face.triangles.filter_map(triangle => {
+    sides = triangle.edges().map(((from, to)) => solid.points[to] - solid.points[from])
+    normal = sides[0].cross(sides[1])
+    is_wide = sides.all(side => normal.length() / side.length() > 1e-5 * solid.length)
+    if is_wide { normal.normalize() } else { none }
+  })
 }
 
 test "a low point on a face splits it" {
