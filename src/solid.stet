@@ -13,6 +13,10 @@ const min_thickness = 0.005
 // corner would split it by a ridge, on which the die could balance without resting on either half.
 const max_bend = 1.0
 
+// A triangle that's narrower than this share of the die's length is within ten cells of the hull's
+// grid, and may only be there because of it.
+const min_width = 1e-5
+
 pub data Face {
   corners: List<Int>,         // indexes of the solid's points, in the order of the shape file
   triangles: List<Triangle>,  // which may not be quite in one plane
@@ -66,31 +70,78 @@ pub fn Solid.face_name(self, face: Face) -> Text {
   face.corners.map(index => @names[index]).join(" ")
 }
 
-// Joins the triangles that share a plane. Each face starts from the largest triangle that's left,
-// since rounded coordinates tilt its plane the least.
-fn find_faces(points: [Vec3<F64>], surface: Hull, length: F64) -> List<Face> {
-  var remaining = surface.triangles.sorted_by(triangle => surface.area_vector(triangle).length())
-  var faces = List<Face>()
+// Triangles that face the same way, to within `max_bend` of the largest. Rounded coordinates tilt
+// that one's plane the least.
+data Facet { largest: Triangle, outward: Vec3<F64>, triangles: List<Triangle> }
+
+// The facet with the largest triangle comes first.
+fn find_facets(points: [Vec3<F64>], surface: Hull, length: F64) -> List<Facet> {
+  by_area = surface.triangles.sorted_by(triangle => surface.area_vector(triangle).length())
+  var remaining = by_area.map(triangle => (triangle, normal_of(points, surface, triangle, length)))
+  var facets = List<Facet>()
   min_cosine = max_bend.to_radians().cos()
-  while remaining.last() is some(largest) {
-    outward = surface.normal(largest)
-    depths = points.map(point => outward.dot(points[largest.a] - point))
+  while remaining.last() is some((largest, direction)) {
+    alike = take_where(edit remaining, ((_, normal)) => normal.dot(direction) > min_cosine)
+    triangles = alike.map(((triangle, _)) => triangle)
+    facets.push(Facet { largest, outward: surface.normal(largest), triangles })
+  }
+
+  facets
+}
+
+// The hull's grid tilts a narrow triangle away from the rest of its face, so it's only asked about
+// those that are too narrow to have a direction of their own.
+fn normal_of(points: [Vec3<F64>], surface: Hull, triangle: Triangle, length: F64) -> Vec3<F64> {
+  if width(points, triangle) <= min_width * length { return surface.normal(triangle) }
+  cross_sides(points, triangle).normalize() else panic("a wide triangle has an area")
+}
+
+// Measures a triangle across its longest side.
+fn width(points: [Vec3<F64>], triangle: Triangle) -> F64 {
+  var longest = 0.0
+  for (from, to) in triangle.edges() {
+    longest = max(longest, (points[to] - points[from]).length())
+  }
+
+  cross_sides(points, triangle).length() / longest
+}
+
+fn cross_sides(points: [Vec3<F64>], triangle: Triangle) -> Vec3<F64> {
+  (points[triangle.b] - points[triangle.a]).cross(points[triangle.c] - points[triangle.a])
+}
+
+// Joins the facets that share a plane. They're joined whole, since a narrow strip of one face can
+// lie in the plane of the next.
+fn find_faces(points: [Vec3<F64>], surface: Hull, length: F64) -> List<Face> {
+  var remaining = find_facets(points, surface, length), faces = List<Face>()
+  while not remaining.is_empty() {
+    first = remaining.remove(0)
+    depths = points.map(point => first.outward.dot(points[first.largest.a] - point))
     if depths.all(depth => depth < min_thickness * length) { fail NotSolid.too_thin }
 
     is_in_plane = depths.map(depth => depth.abs() <= flatness_tolerance * length)
-    var patch = List<Triangle>(), others = List<Triangle>()
-    for triangle in remaining {
-      is_part = triangle.corners().all(corner => is_in_plane[corner])
-        or surface.normal(triangle).dot(outward) > min_cosine
-      if is_part { patch.push(triangle) } else { others.push(triangle) }
-    }
-
+    joined = take_where(edit remaining, facet => facet.has_only(is_in_plane))
+    patch = first.triangles + joined.flat_map(facet => facet.triangles)
     faces.push(face_of(points, surface, patch))
-    remaining = others
   }
 
   faces.sort_by(face => face.corners[..])
   faces
+}
+
+// Takes a yes or a no for each of the solid's points.
+fn Facet.has_only(self, is_chosen: [Bool]) -> Bool {
+  @triangles.all(triangle => triangle.corners().all(corner => is_chosen[corner]))
+}
+
+fn take_where<T>(edit items: List<T>, is_wanted: fn(T) -> Bool) -> List<T> {
+  var taken = List<T>()
+  all = replace(edit items, [])
+  for item in take all {
+    if is_wanted(item) { taken.push(item) } else { items.push(item) }
+  }
+
+  taken
 }
 
 fn face_of(points: [Vec3<F64>], surface: Hull, patch: [Triangle]) -> Face {
