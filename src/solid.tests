@@ -83,6 +83,12 @@ fn normals(solid: Solid, face: Face) -> List<Vec3<F64>> {
   })
 }
 
+test "a roller keeps all its sides, and a small flat top stays a face of its own" {
+  expect solid_of(samples.frustum(60, 10.0, 120.0)).faces.size == 62
+  expect solid_of(samples.frustum(100, 10.0, 42.0)).faces.size == 102
+  expect face_names(solid_of(samples.frustum(4, 0.06, 0.7))).has("b0 b1 b2 b3")
+}
+
 test "a low point on a face splits it" {
   expect solid_of(Sample.cube.file() + "X 8 8 -0.1").faces.size == 9
 }
