@@ -89,6 +89,26 @@ test "a roller keeps all its sides, and a small flat top stays a face of its own
   expect face_names(solid_of(samples.frustum(4, 0.06, 0.7))).has("b0 b1 b2 b3")
 }
 
+test "a die with equal sides has a face for each, and for each end" (seed: Int) {
+  var rng = random.new(seed)
+  sides = rng.between(3, 120)
+  side_per_radius = 2.0 * F64.to_radians(180.0 / F64(sides)).sin()
+
+  // Every edge is at least 1/500 of the die's length, and bends by more than a degree.
+  height = any_size(edit rng, F64(sides) / 20.0, min(1000.0, 5000.0 * side_per_radius))
+  min_top = max(height, 20.0) / 500.0 / side_per_radius
+  top = if rng.chance(0.5) { 10.0 } else { any_size(edit rng, min_top, 10.0) }
+
+  var expected = List.filled_by(2, end => List.filled_by(sides, index => end * sides + index))
+  for side in 0..sides {
+    next = (side + 1) % sides
+    expected.push([side, next, sides + side, sides + next].sorted())
+  }
+
+  found = solid_of(samples.frustum(sides, top, height)).faces.map(face => face.corners)
+  expect found == expected.sorted()
+}
+
 test "a low point on a face splits it" {
   expect solid_of(Sample.cube.file() + "X 8 8 -0.1").faces.size == 9
 }
