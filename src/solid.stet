@@ -13,6 +13,14 @@ const min_thickness = 0.005
 // corner would split it by a ridge, on which the die could balance without resting on either half.
 const max_bend = 1.0
 
+// A narrow face may bend by more and still be flat enough, but so may several sides of a roller.
+// The difference is that a face's own edges are at least this many times as sharp as its bend.
+const min_edge_contrast = 3.0
+
+// A corner that's nearly on an edge, or nearly repeated, makes slivers up to this wide, as a share
+// of the die's length. They may face any way.
+const max_sliver_width = 1.5 * flatness_tolerance
+
 // A triangle that's narrower than this share of the die's length is within ten cells of the hull's
 // grid, and may only be there because of it.
 const min_width = 1e-5
@@ -72,7 +80,7 @@ pub fn Solid.face_name(self, face: Face) -> Text {
 
 // Triangles that face the same way, to within `max_bend` of the largest. Rounded coordinates tilt
 // that one's plane the least.
-data Facet { largest: Triangle, outward: Vec3<F64>, triangles: List<Triangle> }
+data Facet { largest: Triangle, outward: Vec3<F64>, triangles: List<Triangle>, is_sliver: Bool }
 
 // The facet with the largest triangle comes first.
 fn find_facets(points: [Vec3<F64>], surface: Hull, length: F64) -> List<Facet> {
@@ -83,7 +91,8 @@ fn find_facets(points: [Vec3<F64>], surface: Hull, length: F64) -> List<Facet> {
   while remaining.last() is some((largest, direction)) {
     alike = take_where(edit remaining, ((_, normal)) => normal.dot(direction) > min_cosine)
     triangles = alike.map(((triangle, _)) => triangle)
-    facets.push(Facet { largest, outward: surface.normal(largest), triangles })
+    is_sliver = triangles.all(triangle => width(points, triangle) <= max_sliver_width * length)
+    facets.push(Facet { largest, outward: surface.normal(largest), triangles, is_sliver })
   }
 
   facets
@@ -113,20 +122,42 @@ fn cross_sides(points: [Vec3<F64>], triangle: Triangle) -> Vec3<F64> {
 // Joins the facets that share a plane. They're joined whole, since a narrow strip of one face can
 // lie in the plane of the next.
 fn find_faces(points: [Vec3<F64>], surface: Hull, length: F64) -> List<Face> {
-  var remaining = find_facets(points, surface, length), faces = List<Face>()
+  facets = find_facets(points, surface, length)
+  var remaining = copy facets, faces = List<Face>()
   while not remaining.is_empty() {
     first = remaining.remove(0)
     depths = points.map(point => first.outward.dot(points[first.largest.a] - point))
     if depths.all(depth => depth < min_thickness * length) { fail NotSolid.too_thin }
 
     is_in_plane = depths.map(depth => depth.abs() <= flatness_tolerance * length)
-    joined = take_where(edit remaining, facet => facet.has_only(is_in_plane))
+    is_one_face = has_clear_edges(first, facets, is_in_plane)
+    joined = take_where(edit remaining, facet => {
+      (is_one_face or facet.is_sliver) and facet.has_only(is_in_plane)
+    })
+
     patch = first.triangles + joined.flat_map(facet => facet.triangles)
     faces.push(face_of(points, surface, patch))
   }
 
   faces.sort_by(face => face.corners[..])
   faces
+}
+
+// Tells whether the facets in the first's plane turn away from it by much less than the rest do.
+fn has_clear_edges(first: Facet, facets: [Facet], is_in_plane: [Bool]) -> Bool {
+  var bend = 0.0, bluntest_edge = F64.infinity()
+  for facet in facets {
+    if facet.is_sliver or facet.largest == first.largest { continue }
+
+    angle = (facet.outward - first.outward).length()  // The chord is near enough.
+    if facet.has_only(is_in_plane) {
+      bend = max(bend, angle)
+    } else {
+      bluntest_edge = min(bluntest_edge, angle)
+    }
+  }
+
+  bluntest_edge >= min_edge_contrast * bend
 }
 
 // Takes a yes or a no for each of the solid's points.
