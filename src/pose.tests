@@ -89,3 +89,8 @@ test "a face that's firm on one of its triangles barely stands if it does so on 
 test "no side tips over if the die stands on the narrow end of each" {
   expect not samples.body_of(samples.frustum(4, 0.06, 0.7)).stances.has(:tips_over)
 }
+
+test "a thin die stands on the faces beside a corner that's a hair inside an edge" {
+  wafer = "A 10 0 0\nB 0 10 0\nC -10 0 0\nD 0 -10 0\nE 0 0 0.13\nF 0 0 -0.13\nX 0 2 0.10399"
+  expect samples.body_of(wafer).stances == List.filled(8, Stance.stands)
+}
