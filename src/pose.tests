@@ -1,3 +1,4 @@
+import random
 import ./mass { Mass }
 import ./samples { Sample, solid_of }
 
@@ -93,4 +94,25 @@ test "no side tips over if the die stands on the narrow end of each" {
 test "a thin die stands on the faces beside a corner that's a hair inside an edge" {
   wafer = "A 10 0 0\nB 0 10 0\nC -10 0 0\nD 0 -10 0\nE 0 0 0.13\nF 0 0 -0.13\nX 0 2 0.10399"
   expect samples.body_of(wafer).stances == List.filled(8, Stance.stands)
+}
+
+test "a corner that adds nothing to a die doesn't change how it can lie" (seed: Int) {
+  var rng = random.new(seed)
+
+  // Any lower, and the sides would be within a degree, where they may be joined in several ways.
+  die = samples.frustum(rng.between(3, 8), 0.0, 0.22 * F64(1e4).pow(rng.float().powi(3)))
+  solid = solid_of(die)
+
+  // It's on an edge, or just inside.
+  edge = rng.choice(solid.triangles) else panic("no triangles")
+  on_edge = solid.points[edge.a].mix(solid.points[edge.b], rng.float())
+  spare = on_edge.mix(Mass.of(solid).center, F64(0.1).pow(3.0 + 13.0 * rng.float().powi(2)))
+
+  expected = samples.body_of(die)
+  found = samples.body_of(die + "X {spare.x} {spare.y} {spare.z}")
+  expect found.stances == expected.stances
+  for footing in found.footings {
+    same = expected.footings.first_where(other => other.face == footing.face) else panic("no pose")
+    expect (footing.lift - same.lift).abs() < same.lift / 1000.0
+  }
 }
