@@ -11,8 +11,9 @@ pub data Triangle { a: Int, b: Int, c: Int }
 pub fn Triangle.corners(self) -> [Int; 3] { [@a, @b, @c] }
 pub fn Triangle.edges(self) -> [(Int, Int); 3] { [(@a, @b), (@b, @c), (@c, @a)] }
 
-// On a grid of this size, a product of three differences, taken six times, fits in an Int.
-const grid_size = 1 << 20
+// Rounding may dent the hull by a cell, which has to be far less than it takes to tip the thinnest
+// die. On a grid of this size, a product of three differences, taken six times, fits in an i128.
+const grid_size = 1 << 40
 
 type GridCoordinate = Int where 0 <= it <= grid_size
 data GridPoint { x: GridCoordinate, y: GridCoordinate, z: GridCoordinate }
@@ -81,14 +82,14 @@ fn first_tetrahedron(grid: [GridPoint]) -> List<Triangle>? {
 }
 
 // The result is positive if the point is outside the triangle's plane, and 0 if it's in it.
-fn side(grid: [GridPoint], triangle: Triangle, point: GridPoint) -> Int {
+fn side(grid: [GridPoint], triangle: Triangle, point: GridPoint) -> i128 {
   origin = grid[triangle.a]
   (x, y, z) = cross_sides(origin, grid[triangle.b], grid[triangle.c])
   x * (point.x - origin.x) + y * (point.y - origin.y) + z * (point.z - origin.z)
 }
 
-fn cross_sides(a: GridPoint, b: GridPoint, c: GridPoint) -> (Int, Int, Int) {
-  (ux, uy, uz) = (b.x - a.x, b.y - a.y, b.z - a.z)
-  (vx, vy, vz) = (c.x - a.x, c.y - a.y, c.z - a.z)
+fn cross_sides(a: GridPoint, b: GridPoint, c: GridPoint) -> (i128, i128, i128) {
+  (ux, uy, uz) = (i128(b.x - a.x), i128(b.y - a.y), i128(b.z - a.z))
+  (vx, vy, vz) = (i128(c.x - a.x), i128(c.y - a.y), i128(c.z - a.z))
   (uy * vz - uz * vy, uz * vx - ux * vz, ux * vy - uy * vx)
 }

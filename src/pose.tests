@@ -59,7 +59,7 @@ test "a side is still firm if a tiny tip, on which the die barely stands, is joi
     E -0.025 0.0433 100
     F -0.025 -0.0433 100
     """
-  expect stance_on(nail, "B C D E F") == :stands
+  expect stance_on(nail, "A B D E F") == :stands
 }
 
 // On a needle, triangles that are many degrees apart can be flat enough to make one face.
