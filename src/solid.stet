@@ -21,10 +21,6 @@ const min_edge_contrast = 3.0
 // of the die's length. They may face any way.
 const max_sliver_width = 1.5 * flatness_tolerance
 
-// A triangle that's narrower than this share of the die's length is within ten cells of the hull's
-// grid, and may only be there because of it.
-const min_width = 1e-5
-
 pub data Face {
   corners: List<Int>,         // indexes of the solid's points, in the order of the shape file
   triangles: List<Triangle>,  // which may not be quite in one plane
@@ -61,10 +57,10 @@ pub fn Solid.new(corners: [Corner]) -> Solid {
 
   surface = Hull.of(points) else fail NotSolid.too_thin
   faces = find_faces(points, surface, length)
+  planes = surface.triangles.map(triangle => (surface.normal(triangle), points[triangle.a]))
   for corner in corners {
-    is_inside = surface.triangles.all(triangle => {
-      surface.normal(triangle).dot(points[triangle.a] - corner.position)
-        > flatness_tolerance * length
+    is_inside = planes.all(((outward, origin)) => {
+      outward.dot(origin - corner.position) > flatness_tolerance * length
     })
 
     if is_inside { fail NotSolid.dented(corner.name) }
@@ -85,38 +81,23 @@ data Facet { largest: Triangle, outward: Vec3<F64>, triangles: List<Triangle>, i
 // The facet with the largest triangle comes first.
 fn find_facets(points: [Vec3<F64>], surface: Hull, length: F64) -> List<Facet> {
   by_area = surface.triangles.sorted_by(triangle => surface.area_vector(triangle).length())
-  var remaining = by_area.map(triangle => (triangle, normal_of(points, surface, triangle, length)))
+  var remaining = by_area.map(triangle => (triangle, surface.normal(triangle)))
   var facets = List<Facet>()
   min_cosine = max_bend.to_radians().cos()
-  while remaining.last() is some((largest, direction)) {
-    alike = take_where(edit remaining, ((_, normal)) => normal.dot(direction) > min_cosine)
+  while remaining.last() is some((largest, outward)) {
+    alike = take_where(edit remaining, ((_, normal)) => normal.dot(outward) > min_cosine)
     triangles = alike.map(((triangle, _)) => triangle)
     is_sliver = triangles.all(triangle => width(points, triangle) <= max_sliver_width * length)
-    facets.push(Facet { largest, outward: surface.normal(largest), triangles, is_sliver })
+    facets.push(Facet { largest, outward, triangles, is_sliver })
   }
 
   facets
 }
 
-// The hull's grid tilts a narrow triangle away from the rest of its face, so it's only asked about
-// those that are too narrow to have a direction of their own.
-fn normal_of(points: [Vec3<F64>], surface: Hull, triangle: Triangle, length: F64) -> Vec3<F64> {
-  if width(points, triangle) <= min_width * length { return surface.normal(triangle) }
-  cross_sides(points, triangle).normalize() else panic("a wide triangle has an area")
-}
-
 // Measures a triangle across its longest side.
 fn width(points: [Vec3<F64>], triangle: Triangle) -> F64 {
-  var longest = 0.0
-  for (from, to) in triangle.edges() {
-    longest = max(longest, (points[to] - points[from]).length())
-  }
-
-  cross_sides(points, triangle).length() / longest
-}
-
-fn cross_sides(points: [Vec3<F64>], triangle: Triangle) -> Vec3<F64> {
-  (points[triangle.b] - points[triangle.a]).cross(points[triangle.c] - points[triangle.a])
+  (a, b, c) = (points[triangle.a], points[triangle.b], points[triangle.c])
+  (b - a).cross(c - a).length() / max((b - a).length(), max((c - b).length(), (a - c).length()))
 }
 
 // Joins the facets that share a plane. They're joined whole, since a narrow strip of one face can

@@ -73,13 +73,10 @@ test "a flat face is never divided between two faces" (seed: Int) {
   }
 }
 
-// Leaves out triangles that are too narrow for the hull's grid to give them a direction.
 fn normals(solid: Solid, face: Face) -> List<Vec3<F64>> {
   face.triangles.filter_map(triangle => {
-    sides = triangle.edges().map(((from, to)) => solid.points[to] - solid.points[from])
-    normal = sides[0].cross(sides[1])
-    is_wide = sides.all(side => normal.length() / side.length() > 1e-5 * solid.length)
-    if is_wide { normal.normalize() } else { none }
+    a = solid.points[triangle.a]
+    (solid.points[triangle.b] - a).cross(solid.points[triangle.c] - a).normalize()
   })
 }
 
