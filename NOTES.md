@@ -1,7 +1,13 @@
 # Notes
 
 ## Open questions
-None.
+- Should sides that are under a degree apart be one face? They are now, so that a slightly wrong
+  corner doesn't split a face. But the sides of a 360-sided coin or a nearly flat pyramid are then
+  joined in uneven groups, so a fair die can look unfair. So can sides that are narrower than 1/667
+  of the die's length. The alternative is an option for exact coordinates, which joins nothing.
+- Should a twisted wafer be refused? Thickness is measured as the die lies, so one with four corners
+  passes at 1/400 between its crossed edges, and its two faces have the same name. The alternative
+  is to measure between edges too.
 
 ## Rules that must always hold
 1. Every throw is counted once, either for the face that it rests on or as unsettled.
@@ -18,10 +24,13 @@ None.
 - A corner's name has only ASCII letters, digits and underscores, and no two are the same.
 - A coordinate is from -1e30 to 1e30, and a die is at least 1e-30 long, so that floats can hold its
   inertia. Its length is the longest side of the box around its coordinates.
-- A die is refused if it's less than 1/200 as thick as it is long, or if a corner is inside it by
-  more than 1/1000 of its length. A corner that's repeated, or is on an edge or a face, is accepted.
-- A face may be out of flat by 1/1000 of the die's length, or bent by one degree. Beyond that it's
+- A die is refused if, laid on some face, it's less than 1/200 as high as it is long, or if a corner
+  is inside it by more than 1/1000 of its length. A corner that's repeated, or is on an edge or a
+  face, is accepted.
+- A flat face is never divided. A face may be bent by one degree. It may also be out of flat by
+  1/1000 of the die's length, if its edges are three times as sharp as its bend. Beyond that it's
   reported as several faces.
+- A bevel or tip that's narrower than 1/667 of the die's length may be joined to a face beside it.
 - A die may have several ways to lie on a bent face. The face barely stands if the die barely stands
   in any of them. Rocking over a ridge to another of them isn't tipping off the face, and balancing
   on a tiny bevel or tip that's part of the face doesn't count.

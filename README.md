@@ -56,6 +56,8 @@ if the report can't be written.
 Write a line for each corner, with a name and three coordinates in any unit of length. The faces
 are worked out from the corners. `#` starts a comment, and `-` as the file reads standard input.
 There are more samples in dice/, and some that are hard to settle in dice/awkward/.
+For a die with dozens of sides, give at least five significant digits, or rounding may split or join
+its faces. Check the number of faces in the report's first line.
 ```
 # A wedge, like a doorstop: 24 mm long, 16 mm wide, and 14 mm high at its thick end.
 A  0  0  0
@@ -130,7 +132,10 @@ many throws it makes. Finely balanced dice often take several times as long.
   adds no energy beyond a time step's error. Flight, bounce and friction match textbook cases.
 - A die that has stopped on a face is counted for it, unless the face barely stands. The marks
   "tips over" and "barely stands" agree with setting the die down on each three of a face's corners.
+- A die that's tilted and let go never rocks higher, and slender spikes come to rest in time.
 - The faces, center of mass and inertia match known solids, and flat or dented shapes are refused.
+  Prisms and cut-off pyramids with up to 120 sides get exactly their own faces, and a spare corner
+  on an edge doesn't change how a die can lie.
 - A cube and a dodecahedron come out fair, and the intervals match published ones.
 
 Run the scripts in test/ with `stet test --thorough --scripts`. Without `--thorough` they get an
