@@ -1,13 +1,8 @@
 # Notes
 
 ## Open questions
-- Should sides that are under a degree apart be one face? They are now, so that a slightly wrong
-  corner doesn't split a face. But the sides of a 360-sided coin or a nearly flat pyramid are then
-  joined in uneven groups, so a fair die can look unfair. So can sides that are narrower than 1/667
-  of the die's length. The alternative is an option for exact coordinates, which joins nothing.
-- Should a twisted wafer be refused? Thickness is measured as the die lies, so one with four corners
-  passes at 1/400 between its crossed edges, and its two faces have the same name. The alternative
-  is to measure between edges too.
+- Is a game's face that repeats a corner, such as `A B C A`, a mistake? It is now, since it's likely
+  a slip for another corner. The alternative is to ignore the repeat.
 
 ## Rules that must always hold
 1. Every throw is counted once, either for the face that it rests on or as unsettled.
@@ -19,6 +14,11 @@
 7. Every report says that real materials may behave differently.
 8. A face is only marked "tips over" if the die can't stand on it.
 9. A die that has stopped on a face is counted for it, unless the report says that it barely stands.
+10. On each of a game's tables, every throw counts once: for one result, as rerolled, or as
+    unsettled.
+11. Each table's face counts are exactly those of a run on it without `--game`, and of the plain
+    version.
+12. "Meets" and "misses" are only said if no way of landing the unsettled throws would change them.
 
 ## Other rules
 - A corner's name has only ASCII letters, digits and underscores, and no two are the same.
@@ -37,8 +37,16 @@
 - On the default table, a die with up to twenty corners leaves at most 10 throws in 10,000
   unsettled, unless a face barely stands.
 - Throws on a face that barely stands are still counted, down to a tilt of about 0.06 degrees.
-- Shares are out of all the throws, including the unsettled ones.
+- A face's share is out of all the throws, including the unsettled ones. A result's is out of those
+  that weren't rerolled.
 - With no friction a die slides for ever, so every throw is unsettled.
 - `--max-steps` is rounded up to a multiple of 32. A time step of a die that's nearly still uses
   four of them.
 - A slender or finely balanced die gets shorter time steps, so it takes longer to simulate.
+- A game names corners as the report does, so a spare corner that's in no face's name matches no
+  face. Two faces with the same name can only be listed by `*`.
+- A `reroll` line needs at least one face, or `*`.
+- Of a game's mistakes, the first bad line is reported, or else that no result has any weight, or
+  else all the faces that are left out. A face that's listed twice is the later line's mistake.
+- A bad shape is reported before the game is read, and a bad game before its clash with `--bounce`
+  or `--friction`. The game can't come from standard input.
