@@ -68,6 +68,14 @@ E  0  0 14
 F  0 16 14
 ```
 
+**Two limits on shapes.**
+- Nearly level sides are joined into one face, so that a slightly wrong corner doesn't split a face.
+  Sides that are under a degree apart, or narrower than 1/667 of the die's length, may be joined in
+  uneven groups. So a fair die, such as a 360-sided coin or a nearly flat pyramid, can look unfair.
+- A die has to be at least 1/200 as thick as it is long, measured as it lies on a face. So a twisted
+  wafer with four corners is accepted at about 1/400 between its crossed edges, and its two faces
+  have the same name.
+
 ## The model
 - **A throw** starts in a uniformly random orientation, with a random spin. For a die that's 20 mm
   across, it's 5 to 10 cm up, moving sideways at 0.3 to 0.9 m/s and turning 2.5 to 15 times a
@@ -83,7 +91,8 @@ F  0 16 14
   that spins on the spot, as if a corner touched a patch a hundredth of the die's radius in size.
 
 The time step has an error of its own, which the report's errors leave out. In trials, steps a
-quarter as long moved the samples' shares by up to 0.7 of a percentage point.
+quarter as long moved the samples' shares by up to 0.7 of a percentage point. On other tables the
+error can exceed two points: a share of awkward/chip.die moved by 2.4 with bounce 0.8 and friction 1.
 
 ## Speed
 Throws run side by side, one in each vector lane, with exactly the plain version's results. Each
