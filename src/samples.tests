@@ -34,6 +34,9 @@ pub fn leaning_block(lean: F64) -> Text {
   "A 0 0 0\nB 10 0 0\nC 10 12 0\nD 0 12 0\nE {lean} 0 16\nF {far} 0 16\nG {far} 12 16\nH {lean} 12 16"
 }
 
+// Both of its faces have all four corners.
+pub const twisted_wafer = "A 0 0 0\nB 100 0 0.3\nC 100 100 0\nD 0 100 0.3"
+
 // A die with two regular polygons as its ends. The base has a radius of 10, and its corners are a0,
 // a1 and so on, below b0, b1 and so on.
 pub fn frustum(sides: Int, top_radius: F64, height: F64) -> Text {

@@ -74,6 +74,23 @@ pub fn Solid.face_name(self, face: Face) -> Text {
   face.corners.map(index => @names[index]).join(" ")
 }
 
+// Finds the faces that some different corners could mean: those with exactly these corners, or else
+// those that have them all. Slightly bent faces can share three corners or more.
+pub fn Solid.faces_meant_by(self, names: [Str]) -> List<Size> {
+  var corners = List<Int>()
+  for name in names {
+    corners.push(@names.find_where(known => known == name) else return [])
+  }
+
+  var exact = List<Size>(), larger = List<Size>()
+  for index, face in @faces {
+    if not corners.all(corner => face.corners.has(corner)) { continue }
+    if face.corners.size == corners.size { exact.push(index) } else { larger.push(index) }
+  }
+
+  if exact.is_empty() { larger } else { exact }
+}
+
 // Triangles that face the same way, to within `max_bend` of the largest. Rounded coordinates tilt
 // that one's plane the least.
 data Facet { largest: Triangle, outward: Vec3<F64>, triangles: List<Triangle>, is_sliver: Bool }

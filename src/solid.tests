@@ -120,3 +120,26 @@ test "a shape that isn't a convex solid is refused" {
   expect solid_of("A 1 0 0\nB 0 1 0\nC 0 0 1\nD 0.3 0.3 0.4") fails NotSolid.too_thin
   expect solid_of(Sample.cube.file() + "X 8 8 0.1") fails NotSolid.dented("X")
 }
+
+fn meant(solid: Solid, corners: Str) -> List<Text> {
+  solid.faces_meant_by(corners.words().list()).map(index => solid.face_name(solid.faces[index]))
+}
+
+test "corners in any order mean the face that has them all" {
+  wedge = solid_of(Sample.wedge.file() + "spare 12 8 0\n")
+  expect meant(wedge, "D B C A") == ["A B C D"]
+  expect meant(wedge, "E C B") == ["B C E F"]
+  expect meant(wedge, each("A B F", "A B C D E", "A B c", "A B spare")).is_empty()
+}
+
+test "a face with exactly the corners comes before a larger one" {
+  chip = solid_of("A 70 70 0.6\nB 30 50 0\nC 30 70 0\nD 0 60 0.6\nE 10 20 0")
+  expect meant(chip, "B C E") == ["B C E"]
+  expect meant(chip, "A C E") == ["A B C E"]
+}
+
+test "corners can mean several faces of a slightly bent die" {
+  chip = solid_of("A 60 80 0\nB 80 80 0\nC 60 0 0.3\nD 50 90 0.6\nE 30 80 0.3")
+  expect meant(chip, "A B E") == ["A B C E", "A B D E"]
+  expect meant(solid_of(samples.twisted_wafer), "A B C D") == ["A B C D", "A B C D"]
+}
