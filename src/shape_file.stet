@@ -23,11 +23,7 @@ BadLine is Shown {
 
 pub fn parse(text: Str) -> List<Corner> {
   var corners = List<Corner>(), names = Set<Text>()
-  for index, line in text.trim_prefix("\u{feff}").lines() {
-    (content, _comment) = line.cut('#')
-    if content.is_blank() { continue }
-
-    number = index + 1
+  for (number, content) in numbered_lines(text) {
     corner = parse_corner(content) catch mistake { fail BadLine { number, mistake } }
     if names.has(corner.name) { fail BadLine { number, mistake: :repeated_name } }
     names.add(corner.name)
@@ -37,9 +33,24 @@ pub fn parse(text: Str) -> List<Corner> {
   corners
 }
 
+// Leaves out comments and blank lines. A game's file has the same rules for these, and for names.
+pub fn numbered_lines(text: Str) -> List<(Int, Str)> {
+  var lines = List<(Int, Str)>()
+  for index, line in text.trim_prefix("\u{feff}").lines() {
+    (content, _comment) = line.cut('#')
+    if not content.is_blank() { lines.push((index + 1, content)) }
+  }
+
+  lines
+}
+
+pub fn is_name(word: Str) -> Bool {
+  word.bytes.all(c => c.is_letter() or c.is_digit() or c == '_')
+}
+
 fn parse_corner(line: Str) -> Corner {
   [name, x, y, z] = line.words().list() else fail Mistake.wrong_fields
-  if not name.bytes.all(c => c.is_letter() or c.is_digit() or c == '_') { fail Mistake.bad_name }
+  if not is_name(name) { fail Mistake.bad_name }
   Corner { name, position: vec3(parse_coordinate(x), parse_coordinate(y), parse_coordinate(z)) }
 }
 
