@@ -1,23 +1,32 @@
 // Reads the game format, which has lines such as `result hit 2: A B C D` and `reroll: *`.
-import ./game { Game, Meaning, Result, Weight }
+import ./game { Game, Meaning, NamedTable, Result, Tolerance, Weight }
+import ./model { Bounce, Friction, Table }
 import ./pose { Stance }
 import ./shape_file
 import ./solid { Solid }
 
-pub table Mistake | message: Str {
-  unknown_line    | "a line has to start with `result` or `reroll`"
-  bad_result      | "expected a name, a weight and faces, as in `result hit 2: A B C, A B E`"
-  bad_reroll      | "expected a colon and faces, as in `reroll: A B C, A B E`"
-  bad_name        | "a name can only have the letters A to Z, digits and underscores"
-  bad_weight      | "a weight has to be a whole number from 0 to 1000000"
-  repeated_result | "an earlier result has the same name"
-  repeated_reroll | "there can only be one `reroll` line"
-  repeated_star   | "an earlier line has `*` too"
-  star_not_alone  | "`*` has to be alone after the colon"
-  bad_face        | "a face has to be three or more different corners"
-  no_such_face    | "no face has all of the corners"
-  several_faces   | "more than one face has the corners"
-  repeated_face   | "a face is listed twice"
+const default_tolerance = 2.0
+
+pub table Mistake    | message: Str {
+  unknown_line       | "a line has to start with `result`, `reroll`, `table` or `tolerance`"
+  bad_result         | "expected a name, a weight and faces, as in `result hit 2: A B C, A B E`"
+  bad_reroll         | "expected a colon and faces, as in `reroll: A B C, A B E`"
+  bad_table          | "expected a name, a bounce and a friction, as in `table felt 0.2 0.6`"
+  bad_tolerance      | "expected a number above 0 and up to 100, as in `tolerance 2.5`"
+  bad_name           | "a name can only have the letters A to Z, digits and underscores"
+  bad_weight         | "a weight has to be a whole number from 0 to 1000000"
+  bad_bounce         | "the bounce has to be a number from 0 to 1"
+  bad_friction       | "the friction has to be a number, 0 or more"
+  repeated_result    | "an earlier result has the same name"
+  repeated_reroll    | "there can only be one `reroll` line"
+  repeated_table     | "an earlier table has the same name"
+  repeated_tolerance | "there can only be one `tolerance` line"
+  repeated_star      | "an earlier line has `*` too"
+  star_not_alone     | "`*` has to be alone after the colon"
+  bad_face           | "a face has to be three or more different corners"
+  no_such_face       | "no face has all of the corners"
+  several_faces      | "more than one face has the corners"
+  repeated_face      | "a face is listed twice"
 }
 
 // A mistake, and the face that it's about, if any.
@@ -48,8 +57,13 @@ pub fn parse(text: Str, solid: Solid, stances: [Stance]) -> Game {
     draft.add_line(line, solid) catch problem { fail BadGame.bad_line(number, problem) }
   }
 
-  meanings = draft.listed.map(meaning => meaning else draft.star else :left_out)
-  game = Game { results: draft.results, meanings }
+  game = Game {
+    results: draft.results,
+    meanings: draft.listed.map(meaning => meaning else draft.star else :left_out),
+    tables: draft.tables.map((name, table) => NamedTable { name, table }),
+    tolerance: draft.tolerance else default_tolerance,
+  }
+
   if game.total_weight() == 0 { fail BadGame.no_weight }
 
   var left_out = List<Text>()
@@ -69,6 +83,8 @@ type Draft {
   star: Meaning? = none,   // for the faces that no line lists
   results: List<Result> = [],
   has_reroll: Bool = false,
+  tables: Map<Text, Table> = Map(),
+  tolerance: Tolerance? = none,
 }
 
 fn Draft.add_line(edit self, line: Str, solid: Solid) {
@@ -76,8 +92,12 @@ fn Draft.add_line(edit self, line: Str, solid: Solid) {
   match (head.words().list(), faces) {
     (["result", name, weight], some(list)) => @add_faces(list, @add_result(name, weight), solid)
     (["reroll"], some(list)) => @add_faces(list, @add_reroll(), solid)
+    (["table", name, bounce, friction], none) => @add_table(name, bounce, friction)
+    (["tolerance", points], none) => @set_tolerance(points)
     (["result", ..], _) => fail Problem { mistake: :bad_result }
     (["reroll", ..], _) => fail Problem { mistake: :bad_reroll }
+    (["table", ..], _) => fail Problem { mistake: :bad_table }
+    (["tolerance", ..], _) => fail Problem { mistake: :bad_tolerance }
     else => fail Problem { mistake: :unknown_line }
   }
 }
@@ -90,12 +110,24 @@ fn Draft.add_result(edit self, name: Str, weight_word: Str) -> Meaning {
   :result(@results.size - 1)
 }
 
-fn parse_weight(word: Str) -> Weight? { Weight.of(try word.to_int()) }
-
 fn Draft.add_reroll(edit self) -> Meaning {
   if @has_reroll { fail Problem { mistake: :repeated_reroll } }
   @has_reroll = true
   :reroll
+}
+
+fn Draft.add_table(edit self, name: Str, bounce_word: Str, friction_word: Str) {
+  if not shape_file.is_name(name) { fail Problem { mistake: :bad_name } }
+  if @tables.has(name) { fail Problem { mistake: :repeated_table } }
+  bounce = parse_bounce(bounce_word) else fail Problem { mistake: :bad_bounce }
+  friction = parse_friction(friction_word) else fail Problem { mistake: :bad_friction }
+  @tables[name] = Table { bounce, friction }
+}
+
+fn Draft.set_tolerance(edit self, word: Str) {
+  if @tolerance is not none { fail Problem { mistake: :repeated_tolerance } }
+  points = parse_tolerance(word) else fail Problem { mistake: :bad_tolerance }
+  @tolerance = points
 }
 
 fn Draft.add_faces(edit self, list: Str, meaning: Meaning, solid: Solid) {
@@ -128,3 +160,10 @@ fn find_face(corners: [Str], solid: Solid) -> Size {
     else => fail Problem { mistake: :several_faces, face }
   }
 }
+
+fn parse_weight(word: Str) -> Weight? { Weight.of(try word.to_int()) }
+fn parse_tolerance(word: Str) -> Tolerance? { Tolerance.of(try word.to_float()) }
+
+// These round straight to an F32, as the options do, or a table's counts could differ from theirs.
+fn parse_bounce(word: Str) -> Bounce? { Bounce.of(try word.to_f32()) }
+fn parse_friction(word: Str) -> Friction? { Friction.of(try word.to_f32()) }

@@ -61,6 +61,41 @@ test "a mistake is reported with its line" {
     == :bad_line(4, Problem { mistake, face })
 }
 
+test "tables keep the file's order, and may have a result's name" {
+  game = game_of("table z 1 0\nresult a 1: *\ntolerance 100\ntable a 0 3e38  # glue")
+  expect game.tolerance == 100.0
+  expect game.tables == [
+    NamedTable { name: "z", table: Table { bounce: 1.0, friction: 0.0 } },
+    NamedTable { name: "a", table: Table { bounce: 0.0, friction: 3e38 } },
+  ]
+}
+
+test "by default there are no tables, and the tolerance is two points" {
+  game = game_of("result a 1: *")
+  expect game.tables.is_empty() and game.tolerance == 2.0
+}
+
+test "a mistake in a table or the tolerance is reported with its line" {
+  (lines, mistake) = each(
+    ("\ntable felt 0.2", Mistake.bad_table),
+    ("\ntable felt: 0.2 0.6", Mistake.bad_table),
+    ("\ntable felt 0.2 0.6: *", Mistake.bad_table),
+    ("\ntable félt 0.2 0.6", Mistake.bad_name),
+    ("\ntable felt 1.01 0.6", Mistake.bad_bounce),
+    ("\ntable felt -0.1 0.6", Mistake.bad_bounce),
+    ("\ntable felt nan 0.6", Mistake.bad_bounce),
+    ("\ntable felt 0.2 -1", Mistake.bad_friction),
+    ("\ntable felt 0.2 1e39", Mistake.bad_friction),
+    ("table felt 0.2 0.6\ntable felt 0.2 0.6", Mistake.repeated_table),
+    ("\ntolerance", Mistake.bad_tolerance),
+    ("\ntolerance 0", Mistake.bad_tolerance),
+    ("\ntolerance 100.01", Mistake.bad_tolerance),
+    ("\ntolerance 3%", Mistake.bad_tolerance),
+    ("tolerance 2\ntolerance 2", Mistake.repeated_tolerance),
+  )
+  expect refusal("{lines}\nresult a 1: *") == :bad_line(2, Problem { mistake })
+}
+
 test "two faces with the same name can only be listed by `*`" {
   expect refusal("result a 1: A B C D", samples.twisted_wafer)
     == :bad_line(1, Problem { mistake: :several_faces, face: "A B C D" })
