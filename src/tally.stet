@@ -76,16 +76,15 @@ proof fn one_more_number(finished: [Finish], n: Int) {
 pub data Estimate {
   share: F64,
   standard_error: F64,
-  low: F64,  // the ends of the 95% confidence interval
+  low: F64,  // the ends of the confidence interval
   high: F64,
 }
 
 // The interval is Wilson's. Unlike two standard errors each way, it doesn't claim that a face that
-// never came up is impossible.
-pub fn estimate(count: Count, throws: Count) -> Estimate {
+// never came up is impossible. The default z gives 95% confidence.
+pub fn estimate(count: Count, throws: Count, z: F64 = 1.959964) -> Estimate {
   require 0 < throws, count <= throws
 
-  z = 1.959964
   n = F64(throws)
   share = F64(count) / n
   variance = share * (1.0 - share) / n

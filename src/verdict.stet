@@ -1,0 +1,77 @@
+// Judges a game's results against the odds that it wants.
+import ./game { Game, Tolerance, Weight }
+import ./score { Score }
+import ./tally { Count }
+
+const z = 3.290527  // for 99.9% confidence
+
+pub type Fit = within | too_high | too_low | unsure
+
+// What the throws on one table say about one result. The floats are shares of 1.
+pub data Finding { share: F64, wanted: F64, range: Range, fit: Fit }
+
+pub data Range { low: F64, high: F64 }
+
+// Returns a finding for each of the game's results.
+pub fn judge(game: Game, score: Score) -> List<Finding> {
+  require game.total_weight() > 0, score.by_result.size == game.results.size
+
+  total = game.total_weight()
+  kept = score.kept()
+  List.filled_by(game.results.size, index => {
+    (count, weight) = (score.by_result[index], game.results[index].weight)
+    range = Range.of(count, score.unsettled, kept)
+    Finding {
+      share: if kept == 0 { 0.0 } else { F64(count) / F64(kept) },
+      wanted: F64(weight) / F64(total),
+      range,
+      fit: Fit.of(
+        excess(range.low, weight, total),
+        excess(range.high, weight, total),
+        game.tolerance,
+      ),
+    }
+  })
+}
+
+// The ends suppose that none of the unsettled throws would land on the result, and that all would.
+// Rerolling some of them instead gives a range that's inside this one.
+fn Range.of(count: Count, unsettled: Count, kept: Count) -> Range {
+  if kept == 0 { return Range { low: 0.0, high: 1.0 } }
+  Range {
+    low: tally.estimate(count, kept, z).low,
+    high: tally.estimate(count + unsettled, kept, z).high,
+  }
+}
+
+// How many percentage points a share is above the wanted one. A range often ends at just 0 or 1,
+// which can be exactly the tolerance away. Dividing last rounds such a tie just as the tolerance
+// is.
+fn excess(share: F64, weight: Weight, total: Int) -> F64 {
+  (share * F64(total) - F64(weight)) * 100.0 / F64(total)
+}
+
+// Takes the excess at each end of a range.
+fn Fit.of(low: F64, high: F64, tolerance: Tolerance) -> Fit {
+  if low > tolerance { return :too_high }
+  if high < -tolerance { return :too_low }
+  if -tolerance <= low and high <= tolerance { :within } else { :unsure }
+}
+
+// Once a result has been judged, no range inside its own would be judged otherwise.
+pub proof fn narrowing_keeps_a_fit(wide: Range, narrow: Range, tolerance: Tolerance) {
+  require wide.low <= narrow.low <= narrow.high <= wide.high
+  claim Fit.of(wide.low, wide.high, tolerance) is :unsure
+    or Fit.of(narrow.low, narrow.high, tolerance) == Fit.of(wide.low, wide.high, tolerance)
+}
+
+pub type Verdict = meets | misses | cant_tell
+
+// Takes the findings on all of the tables.
+pub fn Verdict.of(findings: [Finding]) -> Verdict {
+  claim (result is :meets) == every finding in findings { finding.fit is :within }
+  claim (result is :misses) == any finding in findings { finding.fit is :too_high | :too_low }
+
+  if findings.any(finding => finding.fit is :too_high | :too_low) { return :misses }
+  if findings.any(finding => finding.fit is :unsure) { :cant_tell } else { :meets }
+}
