@@ -1,10 +1,13 @@
 // Words the result of a run.
 import unicode
+import ./game { Game }
 import ./mass { Mass }
 import ./model { Experiment }
 import ./pose { Stance }
+import ./score { Score }
 import ./solid { Solid }
 import ./tally { Count, Tally }
+import ./verdict { Finding, Fit, Verdict }
 
 const caveat = """
   Real materials may behave differently. These are the odds of a rigid die of even density, with
@@ -25,13 +28,41 @@ pub fn write(solid: Solid, mass: Mass, experiment: Experiment, counts: Tally) ->
   claim result.ends_with("\n\n{caveat}\n")
     and caveat.starts_with("Real materials may behave differently.")
 
+  with_caveat([describe_die(solid, mass), describe_faces(solid, experiment, counts)])
+}
+
+// A run on one of a game's tables. The options' table has no name.
+pub data Trial { table_name: Text?, experiment: Experiment, counts: Tally }
+
+pub fn write_game(solid: Solid, mass: Mass, game: Game, trials: [Trial]) -> Text {
+  require not trials.is_empty(), trials.all(trial => trial.counts.throws > 0)
+  claim result.ends_with("\n\n{caveat}\n")
+
+  var sections: List<Text> = [describe_die(solid, mass)], all_findings = List<Finding>()
+  for trial in trials {
+    score = Score.of(game, trial.counts)
+    findings = verdict.judge(game, score)
+    title = if trial.table_name is some(name) { "Table {name}: " } else { "" }
+    sections.push(title + describe_faces(solid, trial.experiment, trial.counts))
+    sections.push(describe_results(game, score, findings, decimals(trial.counts.throws)))
+    all_findings.extend(findings)
+  }
+
+  sections.push("Verdict: {verdict_words(Verdict.of(all_findings))}")
+  with_caveat(sections)
+}
+
+fn with_caveat(sections: [Text]) -> Text { sections.join("\n\n") + "\n\n{caveat}\n" }
+
+fn describe_faces(solid: Solid, experiment: Experiment, counts: Tally) -> Text {
+  require counts.throws > 0
+
   var sections: List<Text> = [
-    describe_die(solid, mass),
     describe_run(experiment, counts),
     shares_table(solid, experiment, counts),
   ]
   if counts.unsettled > 0 { sections.push(advise(experiment.body.stances)) }
-  sections.join("\n\n") + "\n\n{caveat}\n"
+  sections.join("\n\n")
 }
 
 fn advise(stances: [Stance]) -> Text {
@@ -87,14 +118,54 @@ table mark(stance: Stance) -> Str {
 
 fn share_row(label: Str, count: Count, throws: Count) -> List<Text> {
   found = tally.estimate(count, throws)
-  places = max(2, "{throws}".size / 2)  // A hundred times the throws earns one more digit.
+  places = decimals(throws)
   [
     count.with_commas(),
     percent(found.share, places),
     percent(found.standard_error, places),
-    "{percent(found.low, places)} to {percent(found.high, places).pad_start(places + 4)}",
+    interval(found.low, found.high, places),
     label,
   ]
+}
+
+fn describe_results(game: Game, score: Score, findings: [Finding], places: Int) -> Text {
+  var rows: List<List<Text>> = [["Throws", "Share", "Wanted", "99.9% range", "Verdict", "Result"]]
+  for index, finding in findings {
+    rows.push([
+      score.by_result[index].with_commas(),
+      percent(finding.share, places),
+      percent(finding.wanted, places),
+      interval(finding.range.low, finding.range.high, places),
+      fit_words(finding.fit),
+      game.results[index].name,
+    ])
+  }
+
+  """
+    {unicode.format_table(rows, [:right, :right, :right, :right, :left, :left]).trim_end()}
+    Rerolled: {score.rerolled.with_commas()}
+    Unsettled: {score.unsettled.with_commas()}
+    """
+}
+
+table fit_words(fit: Fit) -> Str {
+  :within   => "within"
+  :too_high => "too high"
+  :too_low  => "too low"
+  :unsure   => "unsure"
+}
+
+table verdict_words(overall: Verdict) -> Str {
+  :meets     => "meets the wanted odds"
+  :misses    => "misses the wanted odds"
+  :cant_tell => "can't tell from these throws"
+}
+
+// A hundred times the throws earns one more digit.
+fn decimals(throws: Count) -> Int { max(2, "{throws}".size / 2) }
+
+fn interval(low: F64, high: F64, places: Int) -> Text {
+  "{percent(low, places)} to {percent(high, places).pad_start(places + 4)}"
 }
 
 fn percent(share: F64, places: Int) -> Text { "{(share * 100.0).to_fixed(places)}%" }

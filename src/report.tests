@@ -1,11 +1,15 @@
 import ./body { Body }
+import ./game { Result }
 import ./model { Outcome, Table }
 import ./samples { Sample, solid_of }
 
-fn report_of(solid: Solid, outcomes: [Outcome]) -> Text {
+fn experiment_on(solid: Solid) -> Experiment {
   table = Table { bounce: 0.25, friction: 0.5 }
-  experiment = Experiment { body: Body.new(solid, Mass.of(solid)), table, seed: 7, max_rounds: 1 }
-  write(solid, Mass.of(solid), experiment, samples.tally_of(outcomes, solid.faces.size))
+  Experiment { body: Body.new(solid, Mass.of(solid)), table, seed: 7, max_rounds: 1 }
+}
+
+fn report_of(solid: Solid, outcomes: [Outcome]) -> Text {
+  write(solid, Mass.of(solid), experiment_on(solid), samples.tally_of(outcomes, solid.faces.size))
 }
 
 test "a whole report" {
@@ -117,3 +121,61 @@ test "a needle's small moment isn't rounded away" {
 expect measurement(0.016, 0.016) == "0.01600"
 expect measurement(-1e-9, 0.016) == "0.00000"
 expect measurement(123_456.7, 1e6) == "123457"
+
+// Reports on a game of even odds between the wedge's first two faces, whose third is rerolled.
+// Takes the throws on those three on each table.
+fn game_report(tables: [[Size; 3]]) -> Text {
+  solid = Sample.wedge.solid()
+  game = Game {
+    results: [Result { name: "hit", weight: 1 }, Result { name: "miss", weight: 1 }],
+    meanings: [:result(0), :result(1), :reroll, :reroll, :reroll],
+    tables: [],
+    tolerance: 5.0,
+  }
+
+  trials = tables.map(counts => {
+    var outcomes = List<Outcome>()
+    for face in 0..3 { outcomes.grow_by(counts[face], :face(face)) }
+    Trial {
+      table_name: "felt",
+      experiment: experiment_on(solid),
+      counts: samples.tally_of(outcomes, 5),
+    }
+  })
+
+  write_game(solid, Mass.of(solid), game, trials)
+}
+
+test "a game's results follow the faces with their decimals, and the verdict is before the warning" {
+  text = game_report([[1500, 500, 98_000]])
+  expect text.contains(
+    "\n\nTable felt: 100,000 throws, with bounce 0.25, friction 0.5 and seed 7\n\n"
+  )
+  expect text.ends_with("""
+      (unsettled)
+
+    Throws    Share   Wanted         99.9% range  Verdict   Result
+     1,500  75.000%  50.000%  71.685% to 78.046%  too high  hit
+       500  25.000%  50.000%  21.954% to 28.315%  too low   miss
+    Rerolled: 98,000
+    Unsettled: 0
+
+    Verdict: misses the wanted odds
+
+    {caveat}
+
+    """)
+}
+
+test "the verdict goes by the worst table, wherever that comes" {
+  worsening: List<([Size; 3], Str)> = [
+    ([1000, 1000, 0], "meets the wanted odds"),
+    ([10, 10, 0], "can't tell from these throws"),
+    ([100, 0, 0], "misses the wanted odds"),
+  ]
+
+  (first, second) = (each(0..3), each(0..3))
+  text = game_report([worsening[first].0, worsening[second].0])
+  expect text.contains("\n\nVerdict: {worsening[max(first, second)].1}\n\n")
+  expect text.count("A die with") == 1 and text.count("Verdict: ") == 1
+}
