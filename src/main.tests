@@ -1,6 +1,6 @@
 // These tests run the real main on a simulated machine.
-import server/scenarios { CommandResult, run_command }
-import ./samples { Awkward, leaning_block }
+import server/scenarios { CommandResult, run_command, write_file }
+import ./samples { Awkward, Sample, leaning_block }
 
 const cube: Str = embed "../dice/cube.die"
 
@@ -149,5 +149,62 @@ test "the report says that unsettled throws may be on a face that barely stands"
       the model's own, so roll a prototype before you pay for a mold.
 
       """
+  })
+}
+
+// Runs the tool on a sample die and a game.
+fn play(die: Sample, game: Str, options: Str = "") -> CommandResult {
+  write_file("odds.game", game)
+  run_command("- --game odds.game {options}", input: die.file())
+}
+
+test "a game's mistake or left-out faces are named, and there's no report" with scenarios {
+  with_tool(() => {
+    expect play(:wedge, "result hit 1: A B C D\nresult miss 1: B C E F, A B E, C D F\n")
+      == refusal(1, "the game leaves out 1 face: A D E F")
+    expect play(:wedge, "result hit 1: A B C D\nresult miss 1: B C E F, A B E\n")
+      == refusal(1, "the game leaves out 2 faces: A D E F, C D F")
+    expect play(:wedge, "result hit 1: A B C D\n\nresult miss 1: B C E F, D C A\nreroll: *\n")
+      == refusal(1, "line 3 of the game: a face is listed twice: A B C D")
+    expect play(:wedge, "result hit 0: *")
+      == refusal(1, "the game needs a result whose weight is above 0")
+    expect run_command("cube.die --game x") == refusal(2, "\"x\": no such file or folder")
+  })
+}
+
+test "an option for the table is refused if the game has one, even at its default" with scenarios {
+  option = each("--bounce 0.4", "--friction 0.4")
+  with_tool(() => {
+    expect play(:cube, "result any 1: *\ntable felt 0.2 0.6\n", option)
+      == refusal(2, "--bounce and --friction can't be used if the game has a table")
+  })
+}
+
+// Returns the line about the run, the faces and any advice, from a report with no game.
+fn faces_without_game(options: Str) -> Text {
+  sections = run_command("cube.die {options}").stdout.split_text("\n\n").list()
+  sections[1..sections.size - 1].join("\n\n")
+}
+
+test "each table has the faces of a run without the game, and of the plain version" with scenarios {
+  options = each("-n 60 --seed 5", "-n 60 --max-steps 700")
+  bounce = "0.50000002980232238769531250001"  // This rounds another way if it's first made an F64.
+  game = "table z 0.7 0.2\nresult hit 1: A B C\nreroll: *\ntable a {bounce} 1"
+  with_tool(() => {
+    played = play(:cube, game, options)
+    [_, first, second] = played.stdout.split_text("\n\nTable ").list() else panic("two tables")
+    expect first.starts_with("z: " + faces_without_game("{options} --bounce 0.7 --friction 0.2"))
+    expect second.starts_with(
+      "a: " + faces_without_game("{options} --bounce {bounce} --friction 1")
+    )
+    expect play(:cube, game, "{options} --plain") == played
+  })
+}
+
+test "a game with no table is played on the options' table" with scenarios {
+  options = each("-n 30", "-n 30 --bounce 0.1", "-n 30 --friction 2")
+  with_tool(() => {
+    expect play(:cube, "result any 1: *", options).stdout
+      .contains("\n\n{faces_without_game(options)}\n\n")
   })
 }
