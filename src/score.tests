@@ -1,6 +1,9 @@
+import ./body { Body }
 import ./game { Meaning, Result }
-import ./model { Outcome }
-import ./samples
+import ./mass { Mass }
+import ./model { Experiment, Outcome }
+import ./samples { Surface }
+import ./throwing
 
 fn game_of(meanings: [Meaning]) -> Game {
   results = List.filled_by(3, index => Result { name: "r{index}", weight: 1 })
@@ -26,4 +29,17 @@ test "the score agrees with playing the throws one by one" (faces: [Choice; 3], 
   expect score.by_result == List.filled_by(3, index => played.count(choice => choice == index))
   expect score.rerolled == played.count(choice => choice == 3)
   expect score.kept() == throws.size - score.rerolled
+}
+
+test "leaving out the faces that tip over loses no throw of a finely balanced block" (seed: Int) {
+  solid = samples.random_block(seed)
+  body = Body.new(solid, Mass.of(solid))
+  game = game_of(body.stances.map(stance => if stance is :tips_over {
+    Meaning.left_out
+  } else {
+    :result(0)
+  }))
+
+  experiment = Experiment { body, table: Surface.usual.to_table(), seed, max_rounds: 100 }
+  expect Score.of(game, throwing.count_throws(experiment, :one_at_a_time, 10, 1)).kept() == 10
 }
