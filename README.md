@@ -48,9 +48,10 @@ tmp/odds dice/crystal.die --throws 100000 --bounce 0.6 --friction 0.3 --seed 7
 | `--seed` | 1 | The same seed gives the same throws |
 | `--max-steps` | 300000 | A throw is unsettled after this many moves and impulses |
 | `--plain` | | Roll one die at a time, which is slower and gives the same counts |
+| `--game` | | A file with the odds that a game needs, to judge the die against |
 
-It exits with 1 for a bad shape, with 2 for a bad option or a file that can't be read, and with 3
-if the report can't be written.
+It exits with 1 for a bad shape or game, with 2 for a bad option or a file that can't be read, and
+with 3 if the report can't be written.
 
 ## Describing a die
 Write a line for each corner, with a name and three coordinates in any unit of length. The faces
@@ -75,6 +76,53 @@ F  0 16 14
 - A die has to be at least 1/200 as thick as it is long, measured as it lies on a face. So a twisted
   wafer with four corners is accepted at about 1/400 between its crossed edges, and its two faces
   have the same name.
+
+## Judging a die against a game
+A game says what each face means, and how often each result should come up. This is dice/wedge.game:
+```
+result hit 2: A B C D
+result miss 3: B C E, A B E
+reroll: *
+table felt 0.2 0.6
+tolerance 3
+```
+
+| Line | How many | What it gives |
+|-|-|-|
+| `result` | One or more | A name, a whole-number weight from 0 to 1,000,000, and faces. Its wanted share is its weight over all the weights, whose sum has to be positive |
+| `reroll` | At most one | The faces on which players throw again |
+| `table` | Any number | A name, a bounce and a friction. With none, the options' table is used. With any, `--bounce` and `--friction` are refused |
+| `tolerance` | At most one | How many percentage points a result may be off, above 0 and up to 100. The default is 2 |
+
+- Lines come in any order. Comments, blank lines and names are as in a shape's file. No two results,
+  and no two tables, share a name.
+- A face is three or more different corners, in any order. It means the face with exactly those
+  corners, or else the only one that has them all.
+- `*`, alone after the colon and on one line at most, means all the faces that aren't listed.
+- Every face is listed exactly once, but one that tips over may be left out.
+
+```
+tmp/odds dice/wedge.die --game dice/wedge.game
+```
+Each table gets all the throws, with the same seed and step limit. Its faces are reported as usual,
+and then its results. The verdict comes after the last table.
+```
+Throws   Share  Wanted       99.9% range  Verdict  Result
+ 3,817  43.80%  40.00%  42.06% to 45.56%  unsure   hit
+ 4,897  56.20%  60.00%  54.44% to 57.94%  unsure   miss
+Rerolled: 1,286
+Unsettled: 0
+
+Verdict: can't tell from these throws
+```
+A result's share is out of the throws that weren't rerolled, including the unsettled ones. Its range
+runs from the low end of Wilson's 99.9% interval for its count, to the high end for its count plus
+the unsettled. Before rounding, it's `within` if its whole range is within the tolerance of its
+wanted share, `too high` or `too low` if its whole range is beyond that, and otherwise `unsure`.
+More throws narrow the range, but it leaves out the time step's error, which is given below.
+
+The die **misses** the wanted odds if any result on any table is too high or too low, and **meets**
+them if all are within. Otherwise the report can't tell. All three exit with 0.
 
 ## The model
 - **A throw** starts in a uniformly random orientation, with a random spin. For a die that's 20 mm
@@ -121,6 +169,12 @@ many throws it makes. Finely balanced dice often take several times as long.
   would count or start to settle, and agree with it on which dice are nearly still. That covers any
   table and any state of a die, except a tumbling die that would be counted though its rocking
   energy is NaN. What the racks then do with those dice is only tested.
+- On each of a game's tables, every throw counts once: for one result, as rerolled, or as unsettled.
+  A result's count is the sum of its faces', and so is the rerolled count. Reading which faces those
+  are from the game's file is only tested.
+- The verdict is "meets" just when all the results that it's given are within, and "misses" just
+  when one is too high or too low. A result that isn't unsure would be judged the same on any range
+  inside its own. Working out the ranges, and passing on every table's results, are only tested.
 - Every report ends with the warning about real materials.
 
 **Checked as it runs:**
@@ -129,6 +183,8 @@ many throws it makes. Finely balanced dice often take several times as long.
   inside the library that runs the jobs. If this check ever failed, the run would be counted again,
   one die at a time, so the proof above doesn't assume that it passes.
 - That the die's resting heights are within the range that the zones' proof needs.
+- That no throw rested on a face that a game left out. The die has no way to lie on one, but if this
+  check ever failed, the run would stop with no report.
 - Indexes and integer overflow that aren't proved safe.
 
 **Only tested:**
@@ -145,6 +201,10 @@ many throws it makes. Finely balanced dice often take several times as long.
 - The faces, center of mass and inertia match known solids, and flat or dented shapes are refused.
   Prisms and cut-off pyramids with up to 120 sides get exactly their own faces, and a spare corner
   on an edge doesn't change how a die can lie.
+- Each of a game's tables has the face counts of a run without `--game`, and of the plain version.
+- However the unsettled throws land, even as rerolls, no result's range widens, and "meets" or
+  "misses" stays the same. That's tried in every way for a few throws, and on drawn long runs.
+- A game's mistakes are refused, and a range that ends exactly the tolerance away is within it.
 - A cube and a dodecahedron come out fair, and the intervals match published ones.
 
 Run the scripts in test/ with `stet test --thorough --scripts`. Without `--thorough` they get an
