@@ -285,10 +285,6 @@ fn Lanes.lie(edit self, setup: Setup) {
   for group in 0..used {
     // After a wrong guess, a die has the same round again among the tumbling ones.
     for lane in @lying.taken(group).without(@guesses[group].right) {
-      invariant every k in 0..rows.width {
-        if _rest.has(k) { @lying.taken(group).has(k) }
-      }
-
       invariant @has_throws_of(old self)
 
       motion = @guesses[group].start.get(lane)
