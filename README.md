@@ -174,7 +174,8 @@ many throws it makes. Finely balanced dice often take several times as long.
   are from the game's file is only tested.
 - The verdict is "meets" just when all the results that it's given are within, and "misses" just
   when one is too high or too low. A result that isn't unsure would be judged the same on any range
-  inside its own. Working out the ranges, and passing on every table's results, are only tested.
+  inside its own. Working out the ranges and their distance from the wanted shares is only tested,
+  and so is passing on every table's results.
 - Every report ends with the warning about real materials.
 
 **Checked as it runs:**

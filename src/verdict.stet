@@ -45,8 +45,7 @@ fn Range.of(count: Count, unsettled: Count, kept: Count) -> Range {
 }
 
 // How many percentage points a share is above the wanted one. A range often ends at just 0 or 1,
-// which can be exactly the tolerance away. Dividing last rounds such a tie just as the tolerance
-// is.
+// which can be exactly the tolerance away. Dividing last keeps such a tie from being rounded apart.
 fn excess(share: F64, weight: Weight, total: Int) -> F64 {
   (share * F64(total) - F64(weight)) * 100.0 / F64(total)
 }
@@ -58,7 +57,8 @@ fn Fit.of(low: F64, high: F64, tolerance: Tolerance) -> Fit {
   if -tolerance <= low and high <= tolerance { :within } else { :unsure }
 }
 
-// Once a result has been judged, no range inside its own would be judged otherwise.
+// Once a result has been judged, no range inside its own would be judged otherwise. These
+// ranges are of the excess.
 pub proof fn narrowing_keeps_a_fit(wide: Range, narrow: Range, tolerance: Tolerance) {
   require wide.low <= narrow.low <= narrow.high <= wide.high
   claim Fit.of(wide.low, wide.high, tolerance) is :unsure

@@ -28,6 +28,7 @@ proof fn stopped_is_in_a_zone(zones: Zones, body: Body, motion: Motion) {
     // The wider zone holds both the resting zone and the still one.
     more = max(footing.lift / 2.0, body.tremor())
     zone_grows(footing, footing.lift / 2.0, more, motion.up, lower)
+
     // The prover finds the still zone's half by itself, but it's half of the argument.
     zone_grows(footing, body.tremor(), more, motion.up, lower)
   }
