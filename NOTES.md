@@ -1,8 +1,10 @@
 # Notes
 
 ## Open questions
-- Is a game's face that repeats a corner, such as `A B C A`, a mistake? It is now, since it's likely
-  a slip for another corner. The alternative is to ignore the repeat.
+- Should `--up-to` allow for judging the same throws several times? Each total that it tries is
+  another chance for a 99.9% range to be wrong, and it stops at the first clear verdict. It makes no
+  allowance now, since its report has to be that of a run without it. The alternative is wider
+  ranges, which would take more throws.
 
 ## Rules that must always hold
 1. Every throw is counted once, either for the face that it rests on or as unsettled.
@@ -19,6 +21,9 @@
 11. Each table's face counts are exactly those of a run on it without `--game`, and of the plain
     version.
 12. "Meets" and "misses" are only said if no way of landing the unsettled throws would change them.
+13. With `--up-to`, the report is exactly that of a run without it whose `--throws` is the final
+    total.
+14. `--up-to N` never goes past N throws on a table, and only ends on "can't tell" at N.
 
 ## Other rules
 - A corner's name has only ASCII letters, digits and underscores, and no two are the same.
@@ -45,8 +50,11 @@
 - A slender or finely balanced die gets shorter time steps, so it takes longer to simulate.
 - A game names corners as the report does, so a spare corner that's in no face's name matches no
   face. Two faces with the same name can only be listed by `*`.
+- A game's face that repeats a corner, such as `A B C A`, is a mistake.
 - A `reroll` line needs at least one face, or `*`.
 - Of a game's mistakes, the first bad line is reported, or else that no result has any weight, or
   else all the faces that are left out. A face that's listed twice is the later line's mistake.
 - A bad shape is reported before the game is read, and a bad game before its clash with `--bounce`
   or `--friction`. The game can't come from standard input.
+- A bad `--up-to` is reported before any file is read. If it's both too low and without `--game`,
+  the message is about `--game`. Like `--throws`, it has to be below 2^63.
