@@ -8,20 +8,22 @@ pub spec fn times_covered(batches: [Batch], number: Int) -> Int {
   batches.sum(batch => batch.copies(number))
 }
 
-// Tells whether some batches, in any order, make up a whole run.
-pub fn cover_run(batches: [Batch], throws: Int) -> Bool {
+// Tells whether some batches, in any order, make up a larger one.
+pub fn cover(batches: [Batch], whole: Batch) -> Bool {
   claim if result {
-    every n: Int { times_covered(batches, n) == Int(0 <= n < throws) }
+    every n: Int { times_covered(batches, n) == whole.copies(n) }
   }
 
   in_order = batches.sorted_by(batch => (batch.first, batch.end))
-  var next = 0
+  var next = whole.first
   for at, batch in in_order {
-    invariant every n: Int { times_covered(in_order[..at], n) == Int(0 <= n < next) }
+    invariant every n: Int {
+      times_covered(in_order[..at], n) == Int(whole.first <= n < next)
+    }
 
     if batch.first != next { return false }
     next = batch.end
   }
 
-  next == throws
+  next == whole.end
 }

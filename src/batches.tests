@@ -1,4 +1,4 @@
-test "batches make up a run only if each of its throws is in just one" {
+test "batches make up a larger one only if each of its throws is in just one" {
   var all = List<Batch>()
   for end in 1..=4 {
     for first in 0..end { all.push(Batch { first, end }) }
@@ -9,12 +9,15 @@ test "batches make up a run only if each of its throws is in just one" {
       for c in all {
         batches = [a, b, c]
         times = List.filled_by(5, n => batches.count(batch => batch.first <= n < batch.end))
-        for throws in 0..=5 {
-          expect cover_run(batches, throws) == (times == List.filled_by(5, n => Int(n < throws)))
+        for end in 0..=5 {
+          for first in 0..=end {
+            expect cover(batches, Batch { first, end })
+              == (times == List.filled_by(5, n => Int(first <= n < end)))
+          }
         }
       }
     }
   }
 }
 
-expect cover_run([], 0) and not cover_run([], 1)
+expect cover([], Batch { first: 0, end: 0 }) and not cover([], Batch { first: 0, end: 1 })

@@ -20,6 +20,11 @@ pub type Tally {
 
 pub spec fn Tally.times_counted(self, number: Int) -> Int { times_finished(@counted, number) }
 
+// Each of a run's throws is counted exactly once, and nothing else is.
+pub spec fn Tally.is_run_of(self, throws: Int) -> Bool {
+  @throws == throws and every n: Int { @times_counted(n) == Int(0 <= n < throws) }
+}
+
 pub fn Tally.of(finished: [Finish], faces: Size) -> Tally {
   claim result.counted == finished and result.by_face.size == faces
 

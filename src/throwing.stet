@@ -39,42 +39,53 @@ spec fn Agenda.copies(self, number: Int) -> Int {
 // Counts the outcomes of a run's throws, which don't depend on the number of cores.
 pub fn count_throws(experiment: Experiment, method: Method, throws: Int, cores: Int) -> Tally {
   require throws >= 0, cores >= 1
+  claim result.is_run_of(throws) and result.by_face.size == experiment.body.stances.size
 
-  // Each of the run's throws is counted exactly once, and nothing else is.
-  claim every n: Int { result.times_counted(n) == Int(0 <= n < throws) }
-  claim result.throws == throws
-  claim result.by_face.size == experiment.body.stances.size
+  count_more(experiment, method, Counts.empty(experiment).tally, throws, cores)
+}
+
+// Carries on from an earlier run until there are `throws` in all. It only makes the new ones.
+pub fn count_more(
+  experiment: Experiment,
+  method: Method,
+  earlier: Tally,
+  throws: Int,
+  cores: Int,
+) -> Tally {
+  require throws >= earlier.throws, cores >= 1
+  require earlier.by_face.size == experiment.body.stances.size
+  proved require earlier.is_run_of(earlier.throws)
+  claim result.is_run_of(throws) and result.by_face.size == experiment.body.stances.size
 
   // The prover can't see that `work_through` does each job once, so the answer doesn't rely on it.
-  var counts = count_on_cores(experiment, method, throws, cores)
-  if not is_whole_run(counts, experiment, throws) {
-    counts = Counts.one_at_a_time(experiment, Batch { first: 0, end: throws })
-  }
+  rest = Batch { first: earlier.throws, end: throws }
+  var counts = count_on_cores(experiment, method, rest, cores)
+  if not is_whole(counts, experiment, rest) { counts = Counts.one_at_a_time(experiment, rest) }
 
-  proof tally.once_each_adds_up(counts.tally, throws)
-  counts.tally
+  all = earlier.plus(counts.tally)
+  proof tally.once_each_adds_up(all, throws)
+  all
 }
 
-fn is_whole_run(counts: Counts, experiment: Experiment, throws: Int) -> Bool {
-  batches.cover_run(counts.batches, throws)
-    and counts.tally.by_face.size == experiment.body.stances.size
+fn is_whole(counts: Counts, experiment: Experiment, whole: Batch) -> Bool {
+  batches.cover(counts.batches, whole) and counts.tally.by_face.size == experiment.body.stances.size
 }
 
-fn count_on_cores(experiment: Experiment, method: Method, throws: Int, cores: Int) -> Counts {
+fn count_on_cores(experiment: Experiment, method: Method, whole: Batch, cores: Int) -> Counts {
   setup = Setup.of(experiment)
   parallel.work_through(
-    Agenda.new(experiment),
+    Agenda.new(experiment, whole.first),
     at_once: cores,
-    next: (edit agenda) => agenda.next_job(setup, method, throws, cores),
+    next: (edit agenda) => agenda.next_job(setup, method, whole.end, cores),
     run: (take job) => run(job, setup),
     finish: (edit agenda, take done) => agenda.add(done),
   ).counts
 }
 
-fn Agenda.new(experiment: Experiment) -> Agenda {
-  claim result.started == 0 and every n: Int { result.copies(n) == 0 }
+fn Agenda.new(experiment: Experiment, started: Int) -> Agenda {
+  claim result.started == started and every n: Int { result.copies(n) == 0 }
 
-  Agenda { started: 0, unfinished: [], counts: Counts.empty(experiment) }
+  Agenda { started, unfinished: [], counts: Counts.empty(experiment) }
 }
 
 fn Agenda.next_job(edit self, setup: Setup, method: Method, throws: Int, cores: Int) -> Job? {

@@ -19,7 +19,22 @@ test "batches on several cores give the counts of one plain loop over the throws
     expect_same_counts(count_throws(experiment, method, throws, 4), expected)
 
     // They didn't have to be counted again.
-    expect is_whole_run(count_on_cores(experiment, method, throws, 4), experiment, throws)
+    whole = Batch { first: 0, end: throws }
+    expect is_whole(count_on_cores(experiment, method, whole, 4), experiment, whole)
+  }
+}
+
+test "carrying on from an earlier run gives those counts too, and only makes the new throws" {
+  (first, end) = each((0, 5), (1, 2), (7, 7), (32, 64), (45, 130))
+  table = Table { bounce: 0.2, friction: 0.6 }
+  experiment = Experiment { body: Sample.wedge.body(), table, seed: 5, max_rounds: 20 }
+  expected = samples.tally_of(plain.roll(experiment, 0, end), 5)
+  for method in Method.all {
+    earlier = count_throws(experiment, method, first, 4)
+    expect_same_counts(count_more(experiment, method, earlier, end, 4), expected)
+
+    rest = Batch { first, end }
+    expect is_whole(count_on_cores(experiment, method, rest, 4), experiment, rest)
   }
 }
 
@@ -37,7 +52,7 @@ test "jobs that overlap, and end in any order, give those counts too" (
   table = Table { bounce: 0.2, friction: 0.6 }
   experiment = Experiment { body: Sample.wedge.body(), table, seed, max_rounds: 20 }
   setup = Setup.of(experiment)
-  var rng = random.new(seed), agenda = Agenda.new(experiment), running = List<Job>()
+  var rng = random.new(seed), agenda = Agenda.new(experiment, 0), running = List<Job>()
   loop {
     while running.size < cores {
       running.push(agenda.next_job(setup, method, throws, cores) else break)
@@ -47,7 +62,7 @@ test "jobs that overlap, and end in any order, give those counts too" (
     agenda.add(run(running.swap_remove(rng.below(running.size)), setup))
   }
 
-  expect is_whole_run(agenda.counts, experiment, throws)
+  expect is_whole(agenda.counts, experiment, Batch { first: 0, end: throws })
   expect_same_counts(agenda.counts.tally, samples.tally_of(plain.roll(experiment, 0, throws), 5))
 }
 
@@ -56,10 +71,10 @@ test "even the longest run has few batches, and they cover it" {
   table = Table { bounce: 0.4, friction: 0.4 }
   experiment = Experiment { body: Sample.wedge.body(), table, seed: 1, max_rounds: 1 }
   setup = Setup.of(experiment)
-  var agenda = Agenda.new(experiment), taken = List<Batch>()
+  var agenda = Agenda.new(experiment, 0), taken = List<Batch>()
   while agenda.next_job(setup, :one_at_a_time, throws, cores) is some(:roll(batch)) {
     taken.push(batch)
   }
 
-  expect batches.cover_run(taken, throws) and taken.size < 200 * cores
+  expect batches.cover(taken, Batch { first: 0, end: throws }) and taken.size < 200 * cores
 }
