@@ -7,10 +7,11 @@ import ./game { NamedTable }
 import ./game_file
 import ./mass { Mass }
 import ./model { Bounce, Experiment, Friction, Table }
-import ./report { Trial }
+import ./report
 import ./shape_file
 import ./solid { Solid }
 import ./throwing { Method }
+import ./trials { Trial }
 
 type Positive = Int where it >= 1
 

@@ -7,6 +7,7 @@ import ./pose { Stance }
 import ./score { Score }
 import ./solid { Solid }
 import ./tally { Count, Tally }
+import ./trials { Trial, verdict_on }
 import ./verdict { Finding, Fit, Verdict }
 
 const caveat = """
@@ -31,24 +32,20 @@ pub fn write(solid: Solid, mass: Mass, experiment: Experiment, counts: Tally) ->
   with_caveat([describe_die(solid, mass), describe_faces(solid, experiment, counts)])
 }
 
-// A run on one of a game's tables. The options' table has no name.
-pub data Trial { table_name: Text?, experiment: Experiment, counts: Tally }
-
 pub fn write_game(solid: Solid, mass: Mass, game: Game, trials: [Trial]) -> Text {
   require not trials.is_empty(), trials.all(trial => trial.counts.throws > 0)
   claim result.ends_with("\n\n{caveat}\n")
 
-  var sections: List<Text> = [describe_die(solid, mass)], all_findings = List<Finding>()
+  var sections: List<Text> = [describe_die(solid, mass)]
   for trial in trials {
     score = Score.of(game, trial.counts)
     findings = verdict.judge(game, score)
     title = if trial.table_name is some(name) { "Table {name}: " } else { "" }
     sections.push(title + describe_faces(solid, trial.experiment, trial.counts))
     sections.push(describe_results(game, score, findings, decimals(trial.counts.throws)))
-    all_findings.extend(findings)
   }
 
-  sections.push("Verdict: {verdict_words(Verdict.of(all_findings))}")
+  sections.push("Verdict: {verdict_words(verdict_on(game, trials))}")
   with_caveat(sections)
 }
 

@@ -1,0 +1,50 @@
+// Judges the runs on a game's tables, and lengthens them until there's a verdict.
+import ./game { Game }
+import ./model { Experiment }
+import ./score { Score }
+import ./tally { Tally }
+import ./throwing { Method }
+import ./verdict { Verdict }
+
+// A run on one of a game's tables. The options' table has no name.
+pub data Trial { table_name: Text?, experiment: Experiment, counts: Tally }
+
+pub fn verdict_on(game: Game, trials: [Trial]) -> Verdict {
+  Verdict.of(trials.flat_map(trial => verdict.judge(game, Score.of(game, trial.counts))))
+}
+
+// Doubles the throws on all of the tables together, until the verdict is clear or they reach
+// `limit`.
+pub fn double_until_clear(
+  edit trials: List<Trial>,
+  game: Game,
+  limit: Int,
+  method: Method,
+  cores: Int,
+) {
+  require not trials.is_empty(), 1 <= trials[0].counts.throws <= limit, cores >= 1
+  proved require every trial in trials { trial.counts.is_run_of(trials[0].counts.throws) }
+
+  // Every table gets the same total, and counts each of those throws once.
+  claim trials.size == (old trials).size
+  claim every trial in trials { trial.counts.is_run_of(trials[0].counts.throws) }
+
+  // It never goes past the limit, and only ends on "can't tell" there.
+  claim (old trials)[0].counts.throws <= trials[0].counts.throws <= limit
+  claim trials[0].counts.throws == limit or verdict_on(game, trials) is not :cant_tell
+
+  var total = trials[0].counts.throws
+  while total < limit and verdict_on(game, trials) is :cant_tell {
+    total = next_total(total, limit)
+    for edit trial in trials {
+      trial.counts = throwing.count_more(trial.experiment, method, trial.counts, total, cores)
+    }
+  }
+}
+
+fn next_total(total: Int, limit: Int) -> Int {
+  require 1 <= total < limit
+  claim result == min(2 * total, limit)
+
+  total + min(total, limit - total)
+}
