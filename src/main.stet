@@ -11,7 +11,7 @@ import ./report
 import ./shape_file
 import ./solid { Solid }
 import ./throwing { Method }
-import ./trials { Trial }
+import ./trials { Trial, double_until_clear }
 
 type Positive = Int where it >= 1
 
@@ -27,7 +27,10 @@ data Options {
   max_steps: Positive = 300_000,  // call a throw unsettled after this many moves and impulses
   plain: Bool,  // roll one die at a time, which is slower and gives the same counts
   game: cli.File?,  // judge the die against a game, with lines such as `result hit 2: A B C`
+  up_to: Int?,  // with --game, double the throws until the verdict is clear, or they reach N
 }
+  where up_to is none or game is not none, "--up-to can't be used without --game",
+    (up_to else throws) >= throws, "--up-to can't be less than --throws"
 
 Options is cli.Cli {
   file as "FILE", throws as "-n --throws", game as "--game FILE"
@@ -47,11 +50,20 @@ fn run(options: Options) -> Text {
   }
 
   game = game_file.parse(io.reader(file.path()).read_all().utf8_lossy(), die, body.stances)
-  report.write_game(die, die_mass, game, options.throw_onto_each(game.tables, body))
+  var trials = options.throw_onto_each(game.tables, body)
+  if options.up_to is some(limit) {
+    double_until_clear(edit trials, game, limit, options.method(), cores.count())
+  }
+
+  report.write_game(die, die_mass, game, trials)
 }
 
 fn Options.table(self) -> Table {
   Table { bounce: @bounce else 0.4, friction: @friction else 0.4 }
+}
+
+fn Options.method(self) -> Method {
+  if @plain { :one_at_a_time } else { :in_lanes }
 }
 
 fn Options.throw_onto_each(self, tables: [NamedTable], body: Body) -> List<Trial> {
@@ -63,8 +75,7 @@ fn Options.throw_onto_each(self, tables: [NamedTable], body: Body) -> List<Trial
 fn Options.throw_onto(self, table: Table, body: Body, table_name: Text? = none) -> Trial {
   max_rounds = @max_steps.ceil_div(model.ticks_per_round)
   experiment = Experiment { body, table, seed: @seed, max_rounds }
-  method: Method = if @plain { :one_at_a_time } else { :in_lanes }
-  counts = throwing.count_throws(experiment, method, @throws, cores.count())
+  counts = throwing.count_throws(experiment, @method(), @throws, cores.count())
   Trial { table_name, experiment, counts }
 }
 

@@ -208,3 +208,51 @@ test "a game with no table is played on the options' table" with scenarios {
       .contains("\n\n{faces_without_game(options)}\n\n")
   })
 }
+
+test "--up-to prints the report of a run of the total that it ended on" with scenarios {
+  (odds, options, total, verdict) = each(
+    ("result any 1: *\ntolerance 50", "-n 20 --up-to 9223372036854775807", 20, "meets"),
+    ("result any 1: *\ntolerance 15", "-n 5 --up-to 1000", 80, "meets"),
+    ("result any 1: *\ntolerance 15", "-n 5 --up-to 70", 70, "meets"),
+    ("result any 1: *\ntolerance 15", "-n 5 --up-to 41", 41, "can't tell"),
+    ("result any 1: *\ntolerance 15", "-n 5 --up-to 5", 5, "can't tell"),
+    ("result any 1: *\nresult none 1: A B C", "-n 5 --up-to 1000", 40, "misses"),
+    ("result any 1: A B C\nreroll: *", "-n 1 --up-to 3", 3, "can't tell"),
+  )
+  game = "{odds}\ntable felt 0.2 0.6\ntable glass 0.5 0.3"
+  with_tool(() => {
+    played = play(:cube, game, "{options} {each("", "--plain")}")
+    expect played.exit_code == 0 and played.stdout.contains("\nVerdict: {verdict}")
+    expect played == play(:cube, game, "-n {total}")
+  })
+}
+
+test "--up-to has to be a whole number that's no less than --throws" with scenarios {
+  too_low = "can't be less than --throws"
+  (options, reason) = each(
+    ("--up-to 9999", too_low),
+    ("--up-to 19 -n 20", too_low),
+    ("-n 20000 --up-to 19999", too_low),
+    ("-n 1 --up-to 0", too_low),
+    ("--up-to -20000", too_low),
+    ("--up-to 20000.5", "has to be an integer"),
+    ("--up-to 1e6", "has to be an integer"),
+    ("--up-to 9223372036854775808", "is out of range"),
+  )
+  with_tool(() => {
+    expect play(
+      :cube,
+      "result low 1: A B C, A B F, A D H\nresult high 1: *\ntolerance 7\n",
+      options,
+    ) == refusal(2, "--up-to {reason} (see --help)")
+  })
+}
+
+test "--up-to needs a game, and one with no mistake" with scenarios {
+  with_tool(() => {
+    expect run_command("cube.die --up-to {each(20_000, 5)}")
+      == refusal(2, "--up-to can't be used without --game (see --help)")
+    expect play(:wedge, "result hit 1: A B C A\nresult miss 1: *\n", "--up-to 20000")
+      == refusal(1, "line 1 of the game: a face has to be three or more different corners: A B C A")
+  })
+}
