@@ -1,5 +1,5 @@
 import ./game { Result }
-import ./model { Table }
+import ./model { Outcome, Table }
 import ./samples { Sample }
 
 // Wants even odds between the wedge's base and its other faces.
@@ -56,6 +56,14 @@ test "a table that was within early is thrown on until the other is too" {
   double_until_clear(edit trials, game, Int.max_value(), :in_lanes, 4)
   expect verdict_on(game, trials) is :meets
   expect all_counts(trials) == all_counts(trials_of(20, 1))
+}
+
+// Making them again would give the same report, but in twice the time.
+test "the earlier throws aren't made again" {
+  made_up = samples.tally_of(List.filled(50, Outcome.face(2)), 5)
+  var trials = trials_of(50, 1).map(trial => Trial { ..trial, counts: made_up })
+  double_until_clear(edit trials, game_within(1.0), 60, each(Method.all), 4)
+  expect trials.all(trial => trial.counts.throws == 60 and trial.counts.by_face[2] >= 50)
 }
 
 expect next_total(3, 7) == 6 and next_total(4, 8) == 8 and next_total(4, 7) == 7
