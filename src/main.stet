@@ -67,6 +67,10 @@ fn Options.method(self) -> Method {
 }
 
 fn Options.throw_onto_each(self, tables: [NamedTable], body: Body) -> List<Trial> {
+  claim if succeeds {
+    every trial in result { trial.counts.is_run_of(@throws) }
+  }
+
   if tables.is_empty() { return [@throw_onto(@table(), body)] }
   if @bounce is not none or @friction is not none { fail TwoTables {} }
   tables.map(named => @throw_onto(named.table, body, named.name))
