@@ -49,6 +49,7 @@ tmp/odds dice/crystal.die --throws 100000 --bounce 0.6 --friction 0.3 --seed 7
 | `--max-steps` | 300000 | A throw is unsettled after this many moves and impulses |
 | `--plain` | | Roll one die at a time, which is slower and gives the same counts |
 | `--game` | | A file with the odds that a game needs, to judge the die against |
+| `--up-to` | | With `--game`, double the throws until the verdict is clear, or they reach this many |
 
 It exits with 1 for a bad shape or game, with 2 for a bad option or a file that can't be read, and
 with 3 if the report can't be written.
@@ -124,6 +125,25 @@ More throws narrow the range, but it leaves out the time step's error, which is 
 The die **misses** the wanted odds if any result on any table is too high or too low, and **meets**
 them if all are within. Otherwise the report can't tell. All three exit with 0.
 
+### Throwing until there's a verdict
+```
+tmp/odds dice/wedge.die --game dice/wedge.game --up-to 1000000
+```
+This starts with `--throws` throws on each table, and doubles that total until the verdict is
+"meets" or "misses". A doubling that would pass the limit goes to the limit instead, and the run
+ends there even if it can't tell. Every table gets the same total. There's one report, which is
+exactly that of a run whose `--throws` is the final total: here, 80,000. The limit is a whole number
+that's no less than `--throws`.
+
+Each doubling keeps the throws so far, so a long run takes about as long as one run of its final
+total. But each also waits for its slowest throw on each table, which shows if the totals are small:
+on 1,000 tables, going from 100 throws to 3,200 takes 7 s, against 4 s for 3,200 at once.
+
+**A known limit.** Each total that's tried is another chance for a 99.9% range to be wrong, and the
+ranges aren't widened for that. The default start and a limit of a million give up to eight tries.
+That matters most for a share that's very near the edge of the tolerance, so confirm a close verdict
+with another `--seed`.
+
 ## The model
 - **A throw** starts in a uniformly random orientation, with a random spin. For a die that's 20 mm
   across, it's 5 to 10 cm up, moving sideways at 0.3 to 0.9 m/s and turning 2.5 to 15 times a
@@ -176,6 +196,9 @@ many throws it makes. Finely balanced dice often take several times as long.
   when one is too high or too low. A result that isn't unsure would be judged the same on any range
   inside its own. Working out the ranges and their distance from the wanted shares is only tested,
   and so is passing on every table's results.
+- With `--up-to`, every table ends on the same total, and each of those throws is counted once. The
+  doubling never passes the limit that it's given, and only ends on "can't tell" at that limit.
+  Passing it the option's value, and printing that verdict, are only tested.
 - Every report ends with the warning about real materials.
 
 **Checked as it runs:**
@@ -203,6 +226,8 @@ many throws it makes. Finely balanced dice often take several times as long.
   Prisms and cut-off pyramids with up to 120 sides get exactly their own faces, and a spare corner
   on an edge doesn't change how a die can lie.
 - Each of a game's tables has the face counts of a run without `--game`, and of the plain version.
+- `--up-to` stops at the first of its totals that has a clear verdict, and keeps the earlier throws.
+  Its report is exactly that of a run whose `--throws` is that total.
 - However the unsettled throws land, even as rerolls, no result's range widens, and "meets" or
   "misses" stays the same. That's tried in every way for a few throws, and on drawn long runs.
 - A game's mistakes are refused, and a range that ends exactly the tolerance away is within it.
