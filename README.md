@@ -179,34 +179,33 @@ many throws it makes. Finely balanced dice often take several times as long.
 
 ## What's proved and what's tested
 **Proved,** for any run that ends in a report:
-- Every throw is counted exactly once, with or without `--plain` and on any number of cores. That
-  goes by each throw's number, so one can't be counted twice in place of another.
-- Each face has a count, which is the number of throws whose outcome names it, and likewise for the
-  unsettled ones. Together they add up to the throws that were asked for.
-- No throw is lost or doubled as it moves between racks, and none is left in a core's lanes at the
-  end. This follows the throw's number. That the right die goes with the number is only tested.
-- The zones, which pick out dice near rest (src/zones.stet), miss no die that the plain version
-  would count or start to settle, and agree with it on which dice are nearly still. That covers any
-  table and any state of a die, except a tumbling die that would be counted though its rocking
-  energy is NaN. What the racks then do with those dice is only tested.
+- Every throw is counted exactly once, for the face that the simulation gave it or as unsettled, and
+  the counts add up to the throws that were asked for. That holds with or without `--plain`, and on
+  any number of cores.
+- No throw is lost or doubled as it moves between racks, and none is left behind at the end.
+- The lanes' quick test for rest (src/zones.stet) misses no die that the plain version would count
+  or start to settle, unless that die's energy of rocking is NaN. The two agree on which dice are
+  nearly still.
 - On each of a game's tables, every throw counts once: for one result, as rerolled, or as unsettled.
-  A result's count is the sum of its faces', and so is the rerolled count. Reading which faces those
-  are from the game's file is only tested.
-- The verdict is "meets" just when all the results that it's given are within, and "misses" just
-  when one is too high or too low. A result that isn't unsure would be judged the same on any range
-  inside its own. Working out the ranges and their distance from the wanted shares is only tested,
-  and so is passing on every table's results.
+  A result's count is the sum of its faces' counts, and so is the rerolled count.
+- The verdict is "meets" just when every result is marked `within`, and "misses" just when one is
+  marked `too high` or `too low`. A narrower range, inside a result's own, would keep any of those
+  three marks. That a result gets the right mark, from its range, its wanted share and the
+  tolerance, is only tested.
 - With `--up-to`, every table ends on the same total, and each of those throws is counted once. The
-  doubling never passes the limit that it's given, and only ends on "can't tell" at that limit.
-  Passing it the option's value, and printing that verdict, are only tested.
+  total never passes the limit, and the run only ends on "can't tell" at the limit.
 - Every report ends with the warning about real materials.
+
+The proofs don't say that the odds are right. They follow each throw by its number, and which face
+it gets, or whether it settles, is only tested. So is the code around them, which reads the files
+and options, passes on every table's results, and prints the counts and the verdict.
 
 **Checked as it runs:**
 - That the batches which come back from the cores cover each throw's number once. Handing out,
   running and collecting a job are each proved to lose or double none, but the prover can't see
   inside the library that runs the jobs. If this check ever failed, the run would be counted again,
   one die at a time, so the proof above doesn't assume that it passes.
-- That the die's resting heights are within the range that the zones' proof needs.
+- That the die's resting heights are in the range for which the quick test for rest is proved.
 - That no throw rested on a face that a game left out. The die has no way to lie on one, but if this
   check ever failed, the run would stop with no report.
 - Indexes and integer overflow that aren't proved safe.
@@ -222,9 +221,11 @@ many throws it makes. Finely balanced dice often take several times as long.
 - A die that has stopped on a face is counted for it, unless the face barely stands. The marks
   "tips over" and "barely stands" agree with setting the die down on each three of a face's corners.
 - A die that's tilted and let go never rocks higher, and slender spikes come to rest in time.
-- The faces, center of mass and inertia match known solids, and flat or dented shapes are refused.
-  Prisms and cut-off pyramids with up to 120 sides get exactly their own faces, and a spare corner
-  on an edge doesn't change how a die can lie.
+- The faces, center of mass and inertia match known solids. Prisms and cut-off pyramids with up to
+  120 sides get exactly their own faces, and a spare corner on an edge doesn't change how a die can
+  lie.
+- A shape is refused if it's flat, or has a corner inside it. A notch that runs right through it, as
+  in an L-shaped block, isn't noticed, and the die is thrown as if the notch were filled in.
 - Each of a game's tables has the face counts of a run without `--game`, and of the plain version.
 - `--up-to` stops at the first of its totals that has a clear verdict, and keeps the earlier throws.
   Its report is exactly that of a run whose `--throws` is that total.
