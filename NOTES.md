@@ -48,6 +48,8 @@
 - `--max-steps` is rounded up to a multiple of 32. A time step of a die that's nearly still uses
   four of them.
 - A slender or finely balanced die gets shorter time steps, so it takes longer to simulate.
+- `--fine` gives any die the shortest time steps that a finely balanced die of its size and inertia
+  could get. Those of a nearly still die, and the default `--max-steps`, are the same with it.
 - A game names corners as the report does, so a spare corner that's in no face's name matches no
   face. Two faces with the same name can only be listed by `*`.
 - A game's face that repeats a corner, such as `A B C A`, is a mistake.
