@@ -47,6 +47,7 @@ tmp/odds dice/crystal.die --throws 100000 --bounce 0.6 --friction 0.3 --seed 7
 | `--friction` | 0.4 | The coefficient of friction, 0 or more |
 | `--seed` | 1 | The same seed gives the same throws |
 | `--max-steps` | 300000 | A throw is unsettled after this many moves and impulses |
+| `--fine` | | Take the shortest time steps, which is slower but more exact, to confirm a verdict |
 | `--plain` | | Roll one die at a time, which is slower and gives the same counts |
 | `--game` | | A file with the odds that a game needs, to judge the die against |
 | `--up-to` | | With `--game`, double the throws until the verdict is clear, or they reach this many |
@@ -125,6 +126,8 @@ More throws narrow the range, but it leaves out the time step's error, which is 
 The die **misses** the wanted odds if any result on any table is too high or too low, and **meets**
 them if all are within. Otherwise the report can't tell. All three exit with 0.
 
+**Confirm a verdict with `--fine`,** since the time step's error can be enough to decide one.
+
 ### Throwing until there's a verdict
 ```
 tmp/odds dice/wedge.die --game dice/wedge.game --up-to 1000000
@@ -158,9 +161,14 @@ with another `--seed`.
   solved together, until it stops or tips away (src/settling.stet). Friction then also slows a die
   that spins on the spot, as if a corner touched a patch a hundredth of the die's radius in size.
 
-The time step has an error of its own, which the report's errors leave out. In trials, steps a
-quarter as long moved the samples' shares by up to 0.7 of a percentage point. On other tables the
-error can exceed two points: a share of awkward/chip.die moved by 2.4 with bounce 0.8 and friction 1.
+**The time step has an error of its own,** which the report's errors leave out. Without `--fine`,
+even on the default table, about one die in 25 has a share that's over a percentage point out, and
+four and a half points has been seen.
+
+`--fine` throws any die with the shortest steps that a finely balanced die of its size and inertia
+gets, which are up to eight times shorter. It works with every other option, and the report doesn't
+mention it. A throw then uses more of its `--max-steps`, so a slender die may leave many more throws
+unsettled unless you raise that too.
 
 ## Speed
 Throws run side by side, one in each vector lane, with exactly the plain version's results. Each

@@ -52,7 +52,10 @@ const min_slow_step = 0.005
 // stop. Only the slenderest spikes would ask for them.
 const min_time_step = 1.5e-4
 
-pub fn Body.new(solid: Solid, mass: Mass) -> Body {
+// Whether a die gets the time steps that its faces call for, or the shortest that any faces could.
+pub type Steps = usual | fine
+
+pub fn Body.new(solid: Solid, mass: Mass, steps: Steps = :usual) -> Body {
   points = solid.points.map(point => mass.along_axes(point - mass.center))
   radius = points.map(point => point.length()).max() else panic("a solid has corners")
   inertia = mass.moments / (radius * radius)
@@ -64,11 +67,16 @@ pub fn Body.new(solid: Solid, mass: Mass) -> Body {
   }
 
   longest = longest_step(inertia)
+  time_step = match steps {
+    :usual => choose_time_step(longest, poses.flat_map(on_face => pose.broad(on_face)))
+    :fine => shortest_step(longest)
+  }
+
   Body {
     corners: corners.map(corner => corner.to_f32()),
     inertia: inertia.to_f32(),
     inverse_inertia: (vec3(1.0, 1.0, 1.0) / inertia).to_f32(),
-    time_step: F32(choose_time_step(longest, poses.flat_map(on_face => pose.broad(on_face)))),
+    time_step: F32(time_step),
     slow_step: F32(max(longest, min_slow_step)),
     stances: poses.map(on_face => pose.stance(on_face)),
     footings: footings.filter(footing => footing.lift > min_lift * footing.height),
@@ -84,11 +92,13 @@ fn longest_step(inertia: Vec3<F64>) -> F64 {
   min(inertia.x, min(inertia.y, inertia.z)).sqrt() / 16.0
 }
 
+fn shortest_step(longest: F64) -> F64 { max(longest / 8.0, min_time_step) }
+
 // A finely balanced face needs shorter steps too, or their errors would tip the die off it.
 fn choose_time_step(longest: F64, poses: [Pose]) -> F64 {
   var time_step = longest
   for found in poses { time_step = min(time_step, found.lift().sqrt()) }
-  max(time_step, max(longest / 8.0, min_time_step))
+  max(time_step, shortest_step(longest))
 }
 
 pub fn Body.kinetic_energy(self, velocity: Vector, spin: Vector) -> F32 {

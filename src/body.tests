@@ -77,3 +77,15 @@ test "a die's farthest corner is 1 from its center" (seed: Int, proportions: Pro
   lengths = samples.drawn_body(seed, proportions).corners.map(corner => corner.length())
   expect lengths.max() is some(farthest) and farthest.is_near(1.0, 1e-6)
 }
+
+test "fine steps are those that a die gets anyway if it's balanced finely enough" {
+  solid = samples.solid_of(each(samples.leaning_block(9.99), samples.frustum(3, 0.0, 2900.0)))
+  expect Body.new(solid, Mass.of(solid), :fine) == Body.new(solid, Mass.of(solid))
+}
+
+test "fine steps are never longer, and change nothing else about a die" (seed: Int) {
+  solid = samples.random_solid(seed) else return
+  (usual, fine) = (Body.new(solid, Mass.of(solid)), Body.new(solid, Mass.of(solid), :fine))
+  expect usual.time_step / 8.0 <= fine.time_step <= usual.time_step
+  expect Body { ..fine, time_step: usual.time_step } == usual
+}

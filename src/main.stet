@@ -25,6 +25,7 @@ data Options {
   friction: Friction?,
   seed: Int = 1,  // the same seed gives the same throws
   max_steps: Positive = 300_000,  // call a throw unsettled after this many moves and impulses
+  fine: Bool,  // take the shortest time steps, which is slower but more exact, to confirm a verdict
   plain: Bool,  // roll one die at a time, which is slower and gives the same counts
   game: cli.File?,  // judge the die against a game, with lines such as `result hit 2: A B C`
   up_to: Int?,  // with --game, double the throws until the verdict is clear, or they reach N
@@ -43,7 +44,7 @@ fn run(options: Options) -> Text {
   input = io.reader_or_stdin(options.file.path()).read_all()
   die = Solid.new(shape_file.parse(input.utf8_lossy()))
   die_mass = Mass.of(die)
-  body = Body.new(die, die_mass)
+  body = Body.new(die, die_mass, if options.fine { :fine } else { :usual })
   file = options.game else {
     trial = options.throw_onto(options.table(), body)
     return report.write(die, die_mass, trial.experiment, trial.counts)

@@ -41,7 +41,7 @@ fn counts(arguments: Str) -> List<Int> {
 }
 
 test "each setting changes the counts, which still add up to the throws" with scenarios {
-  setting = each("--seed -2", "--bounce 0.8", "--friction 1.5", "--max-steps 400")
+  setting = each("--seed -2", "--bounce 0.8", "--friction 1.5", "--max-steps 400", "--fine")
   with_tool(() => {
     changed = counts("cube.die -n 100 {setting}")
     expect changed.size == 7 and changed.sum() == 100
@@ -50,8 +50,17 @@ test "each setting changes the counts, which still add up to the throws" with sc
 }
 
 test "--plain prints the same report" with scenarios {
+  options = each("-n 100", "-n 20 --fine")
   with_tool(() => {
-    expect run_command("cube.die -n 100 --plain") == run_command("cube.die -n 100")
+    expect run_command("cube.die {options} --plain") == run_command("cube.die {options}")
+  })
+}
+
+test "--help describes --fine" with scenarios {
+  with_tool(() => {
+    expect run_command("--help").stdout
+      .lines()
+      .any(line => line.contains("--fine") and line.contains("shortest time steps"))
   })
 }
 
@@ -187,7 +196,7 @@ fn faces_without_game(options: Str) -> Text {
 }
 
 test "each table has the faces of a run without the game, and of the plain version" with scenarios {
-  options = each("-n 60 --seed 5", "-n 60 --max-steps 700")
+  options = each("-n 60 --seed 5", "-n 60 --max-steps 700", "-n 10 --fine")
   bounce = "0.50000002980232238769531250001"  // This rounds another way if it's first made an F64.
   game = "table z 0.7 0.2\nresult hit 1: A B C\nreroll: *\ntable a {bounce} 1"
   with_tool(() => {
