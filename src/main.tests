@@ -181,6 +181,21 @@ test "a game's mistake or left-out faces are named, and there's no report" with 
   })
 }
 
+test "a game can name a flat face that's one degree from the next" with scenarios {
+  with_tool(() => {
+    write_file("drafted.die", samples.drafted)
+    write_file("odds.game", "result a 1: A B D E\nresult b 1: A C D F\nreroll: *\n")
+    played = run_command("drafted.die --game odds.game -n 1")
+    expect played.exit_code == 0 and not played.stdout.contains("(tips over)")
+
+    // Three of its corners mean the same face.
+    write_file("odds.game", "result a 1: A B D E\nresult b 1: A B D\nreroll: *\n")
+    refused = run_command("drafted.die --game odds.game")
+    expect refused.exit_code == 1 and refused.stdout == ""
+    expect refused.stderr.starts_with("odds: line 2 of the game: a face is listed twice: A B D E")
+  })
+}
+
 test "an option for the table is refused if the game has one, even at its default" with scenarios {
   option = each("--bounce 0.4", "--friction 0.4")
   with_tool(() => {

@@ -37,6 +37,19 @@ pub fn leaning_block(lean: F64) -> Text {
 // Both of its faces have all four corners.
 pub const twisted_wafer = "A 0 0 0\nB 100 0 0.3\nC 100 100 0\nD 0 100 0.3"
 
+// A three-sided barrel with a mold's draft of half a degree each way from its middle.
+pub const drafted = """
+  A 9.860370 0 -8
+  B -4.930185 8.539331 -8
+  C -4.930185 -8.539331 -8
+  D 10 0 0
+  E -5 8.660254 0
+  F -5 -8.660254 0
+  G 9.860370 0 8
+  H -4.930185 8.539331 8
+  I -4.930185 -8.539331 8
+  """
+
 // A die with two regular polygons as its ends. The base has a radius of 10, and its corners are a0,
 // a1 and so on, below b0, b1 and so on.
 pub fn frustum(sides: Int, top_radius: F64, height: F64) -> Text {
