@@ -56,7 +56,7 @@ pub fn frustum(sides: Int, top_radius: F64, height: F64) -> Text {
   polygon("a", sides, 10.0, 0.0) + polygon("b", sides, top_radius, height)
 }
 
-fn polygon(name: Str, sides: Int, radius: F64, z: F64) -> Text {
+pub fn polygon(name: Str, sides: Int, radius: F64, z: F64) -> Text {
   List
     .filled_by(sides, index => {
       angle = F64.to_radians(360.0 * F64(index) / F64(sides))

@@ -73,6 +73,76 @@ test "a flat face is never divided between two faces" (seed: Int) {
   }
 }
 
+// Makes a barrel from rings of corners, whose sides turn by `degrees` at each ring.
+fn barrel(edit rng: Rng, sides: Int, bands: Int, degrees: F64) -> List<Corner> {
+  var radius = 10.0, z = 0.0, rings = samples.polygon("r0_", sides, radius, z)
+  for band in 0..bands {
+    slope = F64.to_radians(degrees * (F64(band) - F64(bands - 1) / 2.0))
+    height = 3.0 + 5.0 * rng.float()
+    radius -= height * slope.tan() / F64.to_radians(180.0 / F64(sides)).cos()
+    z += height
+    rings += samples.polygon("r{band + 1}_", sides, radius, z)
+  }
+
+  shape_file.parse(rings)
+}
+
+// Turns a die any way at all, and rounds its coordinates as a file would.
+fn turned_and_rounded(edit rng: Rng, corners: [Corner], decimals: Int) -> Solid {
+  x = vec3(rng.normal(), rng.normal(), rng.normal()).normalize_or_zero()
+  y = x.cross(vec3(rng.normal(), rng.normal(), rng.normal())).normalize_or_zero()
+  lines = corners.map(corner => {
+    coordinates = [x, y, x.cross(y)].map(axis => axis.dot(corner.position).to_fixed(decimals))
+    "{corner.name} {coordinates.join(" ")}"
+  })
+
+  solid_of(lines.join("\n"))
+}
+
+// Takes the corners of a face that was flat until they were rounded.
+fn expect_whole(solid: Solid, flat: [Int]) {
+  holders = solid.faces.filter(face => {
+    face.triangles.any(triangle => triangle.corners().all(corner => flat.has(corner)))
+  })
+
+  expect holders.size == 1 and flat.all(corner => holders[0].corners.has(corner))
+}
+
+// Any limit on an angle is likely to be a round number, so some faces are made exactly that far
+// apart, whether or not they're neighbors.
+test "a flat face stays whole at any angle to the others, however it's turned and rounded" (
+  seed: Int,
+) {
+  var rng = random.new(seed)
+  (sides, bands) = (rng.between(3, 8), rng.between(2, 6))
+  round_angle = F64(rng.between(1, 3)) / F64(rng.between(1, 4))
+  degrees = if rng.chance(0.8) { round_angle } else { any_size(edit rng, 0.1, 5.0) }
+  corners = barrel(edit rng, sides, bands, degrees)
+  decimals = rng.between(4, 12)
+  solid = turned_and_rounded(edit rng, corners, decimals)
+
+  for end in [0, bands] {
+    expect_whole(solid, List.filled_by(sides, side => end * sides + side))
+  }
+
+  for ring in 0..bands * sides by sides {
+    for side in 0..sides {
+      (first, next) = (ring + side, ring + (side + 1) % sides)
+      expect_whole(solid, [first, next, first + sides, next + sides])
+    }
+  }
+}
+
+test "so does each side of a cylinder, if they're one degree apart" {
+  set_time_limit(120s)
+  var rng = random.new(1)
+  solid = turned_and_rounded(edit rng, shape_file.parse(samples.frustum(360, 10.0, 12.0)), 12)
+  for side in 0..360 {
+    next = (side + 1) % 360
+    expect_whole(solid, [side, next, side + 360, next + 360])
+  }
+}
+
 fn normals(solid: Solid, face: Face) -> List<Vec3<F64>> {
   face.triangles.filter_map(triangle => {
     a = solid.points[triangle.a]
