@@ -24,6 +24,7 @@
 13. With `--up-to`, the report is exactly that of a run without it whose `--throws` is the final
     total.
 14. `--up-to N` never goes past N throws on a table, and only ends on "can't tell" at N.
+15. A flat face is never divided. It's either a face by itself, or joined whole to its neighbors.
 
 ## Other rules
 - A corner's name has only ASCII letters, digits and underscores, and no two are the same.
@@ -32,9 +33,11 @@
 - A die is refused if, laid on some face, it's less than 1/200 as high as it is long, or if a corner
   is inside it by more than 1/1000 of its length. A corner that's repeated, or is on an edge or a
   face, is accepted.
-- A flat face is never divided. A face may be bent by one degree. It may also be out of flat by
-  1/1000 of the die's length, if its edges are three times as sharp as its bend. Beyond that it's
-  reported as several faces.
+- A face may be bent by about one degree. It may also be out of flat by 1/1000 of the die's length,
+  if its edges are three times as sharp as its bend. Beyond that it's reported as several faces.
+- Rounded coordinates bend every face a little. One counts as flat if it's bent by under a degree,
+  and by at most a third of its angle to any other. Faces that are just one degree apart may be
+  joined or not, as the rounding falls.
 - A bevel or tip that's narrower than 1/667 of the die's length may be joined to a face beside it.
 - A die may have several ways to lie on a bent face. The face barely stands if the die barely stands
   in any of them. Rocking over a ridge to another of them isn't tipping off the face, and balancing

@@ -232,6 +232,8 @@ and options, passes on every table's results, and prints the counts and the verd
 - The faces, center of mass and inertia match known solids. Prisms and cut-off pyramids with up to
   120 sides get exactly their own faces, and a spare corner on an edge doesn't change how a die can
   lie.
+- A flat face is never divided. That's tried on turned barrels with four decimals or more, whose
+  faces are often just one degree apart.
 - A shape is refused if it's flat, or has a corner inside it. A notch that runs right through it, as
   in an L-shaped block, isn't noticed, and the die is thrown as if the notch were filled in.
 - Each of a game's tables has the face counts of a run without `--game`, and of the plain version.

@@ -91,15 +91,13 @@ pub fn Solid.faces_meant_by(self, names: [Str]) -> List<Size> {
   if exact.is_empty() { larger } else { exact }
 }
 
-// Triangles that face the same way, to within `max_bend` of the largest. Rounded coordinates tilt
-// that one's plane the least.
+// Flat faces that face the same way, to within `max_bend` of their largest triangle. Rounded
+// coordinates tilt that one's plane the least.
 data Facet { largest: Triangle, outward: Vec3<F64>, triangles: List<Triangle>, is_sliver: Bool }
 
 // The facet with the largest triangle comes first.
 fn find_facets(points: [Vec3<F64>], surface: Hull, length: F64) -> List<Facet> {
-  by_area = surface.triangles.sorted_by(triangle => surface.area_vector(triangle).length())
-  var remaining = by_area.map(triangle => (triangle, surface.normal(triangle)))
-  var facets = List<Facet>()
+  var remaining = with_flat_normals(surface), facets = List<Facet>()
   min_cosine = max_bend.to_radians().cos()
   while remaining.last() is some((largest, outward)) {
     alike = take_where(edit remaining, ((_, normal)) => normal.dot(outward) > min_cosine)
@@ -109,6 +107,40 @@ fn find_facets(points: [Vec3<F64>], surface: Hull, length: F64) -> List<Facet> {
   }
 
   facets
+}
+
+// Lists the triangles from the smallest up, and gives all those of a flat face the normal of its
+// largest. Their own differ by rounding, so any limit on an angle could fall between them.
+fn with_flat_normals(surface: Hull) -> List<(Triangle, Vec3<F64>)> {
+  by_area = surface.triangles.sorted_by(triangle => surface.area_vector(triangle).length())
+  normals = by_area.map(triangle => surface.normal(triangle))
+  var flat_normals = List<Vec3<F64>?>.filled(normals.size, none)
+  for largest, outward in reverse normals {
+    if flat_normals[largest] is not none { continue }
+
+    angles = normals.map(normal => (normal - outward).length())  // The chord is near enough.
+    bend = flat_bend(angles)
+    for index, angle in angles {
+      if angle <= bend { flat_normals[index] = flat_normals[index] else outward }
+    }
+  }
+
+  List.filled_by(by_area.size, index => {
+    (by_area[index], flat_normals[index] else panic("a triangle is in its own flat face"))
+  })
+}
+
+// Takes the angles from one triangle to all of them, and returns the widest that's still in its
+// flat face. That goes by a gap, where the next is much wider, since a fixed limit could cut one.
+fn flat_bend(angles: [F64]) -> F64 {
+  limit = max_bend.to_radians()
+  near = angles.filter(angle => angle < min_edge_contrast * limit).sorted()
+  for index, angle in reverse near {
+    next = near.get(index + 1) else F64.infinity()
+    if angle < limit and next >= min_edge_contrast * angle { return angle }
+  }
+
+  0.0
 }
 
 // Measures a triangle across its longest side.
