@@ -225,3 +225,138 @@ Unsettled: 0
 
 Verdict: can't tell from these throws
 END
+
+# One throw can't show that a fair die is unfair.
+cat > odds.game <<'END'
+result r1 1: A B C
+result r2 1: A B H
+result r3 1: A C G
+result r4 1: A F G
+result r5 1: A F H
+result r6 1: B C I
+result r7 1: B D H
+result r8 1: B D I
+result r9 1: C E G
+result r10 1: C E I
+result r11 1: D H L
+result r12 1: D I J
+result r13 1: D J L
+result r14 1: E G K
+result r15 1: E I J
+result r16 1: E J K
+result r17 1: F G K
+result r18 1: F H L
+result r19 1: F K L
+result r20 1: J K L
+END
+expect_report d20.die --game odds.game -n 1 <<'END'
+A die with 12 corners and 20 faces
+Volume: 17.45
+Center of mass: 0.000, 0.000, 0.000
+Principal moments of inertia, per unit of mass: 1.047, 1.047, 1.047
+
+1 throw, with bounce 0.4, friction 0.4 and seed 1
+
+Throws    Share  Std. error       95% interval  Face down
+     1  100.00%       0.00%  20.65% to 100.00%  A B C
+     0    0.00%       0.00%    0.00% to 79.35%  A B H
+     0    0.00%       0.00%    0.00% to 79.35%  A C G
+     0    0.00%       0.00%    0.00% to 79.35%  A F G
+     0    0.00%       0.00%    0.00% to 79.35%  A F H
+     0    0.00%       0.00%    0.00% to 79.35%  B C I
+     0    0.00%       0.00%    0.00% to 79.35%  B D H
+     0    0.00%       0.00%    0.00% to 79.35%  B D I
+     0    0.00%       0.00%    0.00% to 79.35%  C E G
+     0    0.00%       0.00%    0.00% to 79.35%  C E I
+     0    0.00%       0.00%    0.00% to 79.35%  D H L
+     0    0.00%       0.00%    0.00% to 79.35%  D I J
+     0    0.00%       0.00%    0.00% to 79.35%  D J L
+     0    0.00%       0.00%    0.00% to 79.35%  E G K
+     0    0.00%       0.00%    0.00% to 79.35%  E I J
+     0    0.00%       0.00%    0.00% to 79.35%  E J K
+     0    0.00%       0.00%    0.00% to 79.35%  F G K
+     0    0.00%       0.00%    0.00% to 79.35%  F H L
+     0    0.00%       0.00%    0.00% to 79.35%  F K L
+     0    0.00%       0.00%    0.00% to 79.35%  J K L
+     0    0.00%       0.00%    0.00% to 79.35%  (unsettled)
+
+Throws    Share  Wanted       99.9% range  Verdict  Result
+     1  100.00%   5.00%  8.45% to 100.00%  unsure   r1
+     0    0.00%   5.00%   0.00% to 91.55%  unsure   r2
+     0    0.00%   5.00%   0.00% to 91.55%  unsure   r3
+     0    0.00%   5.00%   0.00% to 91.55%  unsure   r4
+     0    0.00%   5.00%   0.00% to 91.55%  unsure   r5
+     0    0.00%   5.00%   0.00% to 91.55%  unsure   r6
+     0    0.00%   5.00%   0.00% to 91.55%  unsure   r7
+     0    0.00%   5.00%   0.00% to 91.55%  unsure   r8
+     0    0.00%   5.00%   0.00% to 91.55%  unsure   r9
+     0    0.00%   5.00%   0.00% to 91.55%  unsure   r10
+     0    0.00%   5.00%   0.00% to 91.55%  unsure   r11
+     0    0.00%   5.00%   0.00% to 91.55%  unsure   r12
+     0    0.00%   5.00%   0.00% to 91.55%  unsure   r13
+     0    0.00%   5.00%   0.00% to 91.55%  unsure   r14
+     0    0.00%   5.00%   0.00% to 91.55%  unsure   r15
+     0    0.00%   5.00%   0.00% to 91.55%  unsure   r16
+     0    0.00%   5.00%   0.00% to 91.55%  unsure   r17
+     0    0.00%   5.00%   0.00% to 91.55%  unsure   r18
+     0    0.00%   5.00%   0.00% to 91.55%  unsure   r19
+     0    0.00%   5.00%   0.00% to 91.55%  unsure   r20
+Rerolled: 0
+Unsettled: 0
+
+Verdict: can't tell from these throws
+END
+
+# It takes 1,000 throws to say that a die misses, however far off it is.
+cat > odds.game <<'END'
+result hit 1: A B C D
+result miss 1: *
+END
+expect_report wedge.die --game odds.game -n 999 <<'END'
+A die with 6 corners and 5 faces
+Volume: 2688
+Center of mass: 8.00, 8.00, 4.67
+Principal moments of inertia, per unit of mass: 28.69, 42.89, 56.87
+
+999 throws, with bounce 0.4, friction 0.4 and seed 1
+
+Throws   Share  Std. error      95% interval  Face down
+   375  37.54%       1.53%  34.59% to 40.58%  A B C D
+    61   6.11%       0.76%   4.78% to  7.77%  A B E
+    83   8.31%       0.87%   6.75% to 10.18%  A D E F
+   412  41.24%       1.56%  38.23% to 44.32%  B C E F
+    68   6.81%       0.80%   5.40% to  8.54%  C D F
+     0   0.00%       0.00%   0.00% to  0.38%  (unsettled)
+
+Throws   Share  Wanted       99.9% range  Verdict  Result
+   375  37.54%  50.00%  32.66% to 42.69%  unsure   hit
+   624  62.46%  50.00%  57.31% to 67.34%  unsure   miss
+Rerolled: 0
+Unsettled: 0
+
+Verdict: can't tell from these throws
+END
+expect_report wedge.die --game odds.game -n 1000 <<'END'
+A die with 6 corners and 5 faces
+Volume: 2688
+Center of mass: 8.00, 8.00, 4.67
+Principal moments of inertia, per unit of mass: 28.69, 42.89, 56.87
+
+1,000 throws, with bounce 0.4, friction 0.4 and seed 1
+
+Throws   Share  Std. error      95% interval  Face down
+   376  37.60%       1.53%  34.65% to 40.64%  A B C D
+    61   6.10%       0.76%   4.78% to  7.76%  A B E
+    83   8.30%       0.87%   6.75% to 10.17%  A D E F
+   412  41.20%       1.56%  38.19% to 44.28%  B C E F
+    68   6.80%       0.80%   5.40% to  8.53%  C D F
+     0   0.00%       0.00%   0.00% to  0.38%  (unsettled)
+
+Throws   Share  Wanted       99.9% range  Verdict   Result
+   376  37.60%  50.00%  32.72% to 42.75%  too low   hit
+   624  62.40%  50.00%  57.25% to 67.28%  too high  miss
+Rerolled: 0
+Unsettled: 0
+
+Verdict: misses the wanted odds
+END
