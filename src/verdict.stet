@@ -16,6 +16,11 @@ pub data Range { low: F64, high: F64 }
 pub fn judge(game: Game, score: Score) -> List<Finding> {
   require game.total_weight() > 0, score.by_result.size == game.results.size
 
+  // A few throws never condemn a die.
+  claim if score.kept() + score.rerolled < 1000 {
+    every finding in result { finding.fit is :within | :unsure }
+  }
+
   total = game.total_weight()
   kept = score.kept()
   List.filled_by(game.results.size, index => {

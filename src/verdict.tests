@@ -100,3 +100,19 @@ test "a die with just the wanted odds all but never misses them" {
 
   expect misses <= 6
 }
+
+// Each result has its own chance in 1,000 of being wrongly judged, and this allows twice that.
+test "nor does a fair die with many faces, however few its throws" {
+  set_time_limit(120s)
+  (faces, throws) = (each(6, 20, 120), each(1, 2, 10, 100, 1000))
+  game = game_of(List.filled(faces, 1), 30.0 / F64(faces))
+  var rng = random.new(1), misses = 0
+  for _ in 0..200 {
+    var counts = List<Count>.filled(faces, 0)
+    for _ in 0..throws { counts[rng.below(faces)] += 1 }
+    score = Score { by_result: counts, rerolled: 0, unsettled: 0 }
+    misses += Int(Verdict.of(judge(game, score)) is :misses)
+  }
+
+  expect misses <= 200 * faces * 2 / 1000
+}
