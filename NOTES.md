@@ -25,6 +25,7 @@
     total.
 14. `--up-to N` never goes past N throws on a table, and only ends on "can't tell" at N.
 15. A flat face is never divided. It's either a face by itself, or joined whole to its neighbors.
+16. No result is too high or too low with fewer than 1,000 throws on each table.
 
 ## Other rules
 - A corner's name has only ASCII letters, digits and underscores, and no two are the same.

@@ -121,7 +121,9 @@ A result's share is out of the throws that weren't rerolled, including the unset
 runs from the low end of Wilson's 99.9% interval for its count, to the high end for its count plus
 the unsettled. Before rounding, it's `within` if its whole range is within the tolerance of its
 wanted share, `too high` or `too low` if its whole range is beyond that, and otherwise `unsure`.
-More throws narrow the range, but it leaves out the time step's error, which is given below.
+With fewer than 1,000 throws on each table, counting the rerolled and unsettled ones, a result that
+would be `too high` or `too low` is `unsure` too. More throws narrow the range, but it leaves out
+the time step's error, which is given below.
 
 The die **misses** the wanted odds if any result on any table is too high or too low, and **meets**
 them if all are within. Otherwise the report can't tell. All three exit with 0.
@@ -200,6 +202,7 @@ many throws it makes. Finely balanced dice often take several times as long.
   marked `too high` or `too low`. A narrower range, inside a result's own, would keep any of those
   three marks. That a result gets the right mark, from its range, its wanted share and the
   tolerance, is only tested.
+- With fewer than 1,000 throws on a table, no result there is marked `too high` or `too low`.
 - With `--up-to`, every table ends on the same total, and each of those throws is counted once. The
   total never passes the limit, and the run only ends on "can't tell" at the limit.
 - Every report ends with the warning about real materials.

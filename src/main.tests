@@ -234,13 +234,15 @@ test "a game with no table is played on the options' table" with scenarios {
 }
 
 test "--up-to prints the report of a run of the total that it ended on" with scenarios {
+  set_time_limit(120s)
   (odds, options, total, verdict) = each(
     ("result any 1: *\ntolerance 50", "-n 20 --up-to 9223372036854775807", 20, "meets"),
     ("result any 1: *\ntolerance 15", "-n 5 --up-to 1000", 80, "meets"),
     ("result any 1: *\ntolerance 15", "-n 5 --up-to 70", 70, "meets"),
     ("result any 1: *\ntolerance 15", "-n 5 --up-to 41", 41, "can't tell"),
     ("result any 1: *\ntolerance 15", "-n 5 --up-to 5", 5, "can't tell"),
-    ("result any 1: *\nresult none 1: A B C", "-n 5 --up-to 1000", 40, "misses"),
+    ("result any 1: *\nresult none 1: A B C", "-n 5 --up-to 60", 60, "can't tell"),
+    ("result any 1: *\nresult none 1: A B C", "-n 250 --up-to 5000", 1000, "misses"),
     ("result any 1: A B C\nreroll: *", "-n 1 --up-to 3", 3, "can't tell"),
   )
   game = "{odds}\ntable felt 0.2 0.6\ntable glass 0.5 0.3"

@@ -171,7 +171,7 @@ test "the verdict goes by the worst table, wherever that comes" {
   worsening: List<([Size; 3], Str)> = [
     ([1000, 1000, 0], "meets the wanted odds"),
     ([10, 10, 0], "can't tell from these throws"),
-    ([100, 0, 0], "misses the wanted odds"),
+    ([1000, 0, 0], "misses the wanted odds"),
   ]
 
   (first, second) = (each(0..3), each(0..3))

@@ -5,6 +5,10 @@ import ./tally { Count }
 
 const z = 3.290527  // for 99.9% confidence
 
+// Wilson's range is far less sure than it says if a result is only expected once or so. So a table
+// needs this many throws, of any outcome, for a result to be too high or too low.
+const min_throws_to_miss = 1000
+
 pub type Fit = within | too_high | too_low | unsure
 
 // What the throws on one table say about one result. The floats are shares of 1.
@@ -34,6 +38,7 @@ pub fn judge(game: Game, score: Score) -> List<Finding> {
         excess(range.low, weight, total),
         excess(range.high, weight, total),
         game.tolerance,
+        kept + score.rerolled,
       ),
     }
   })
@@ -56,18 +61,25 @@ fn excess(share: F64, weight: Weight, total: Int) -> F64 {
 }
 
 // Takes the excess at each end of a range.
-fn Fit.of(low: F64, high: F64, tolerance: Tolerance) -> Fit {
-  if low > tolerance { return :too_high }
-  if high < -tolerance { return :too_low }
+fn Fit.of(low: F64, high: F64, tolerance: Tolerance, throws: Count) -> Fit {
+  may_miss = throws >= min_throws_to_miss
+  if may_miss and low > tolerance { return :too_high }
+  if may_miss and high < -tolerance { return :too_low }
   if -tolerance <= low and high <= tolerance { :within } else { :unsure }
 }
 
 // Once a result has been judged, no range inside its own would be judged otherwise. These
 // ranges are of the excess.
-pub proof fn narrowing_keeps_a_fit(wide: Range, narrow: Range, tolerance: Tolerance) {
+pub proof fn narrowing_keeps_a_fit(
+  wide: Range,
+  narrow: Range,
+  tolerance: Tolerance,
+  throws: Count,
+) {
   require wide.low <= narrow.low <= narrow.high <= wide.high
-  claim Fit.of(wide.low, wide.high, tolerance) is :unsure
-    or Fit.of(narrow.low, narrow.high, tolerance) == Fit.of(wide.low, wide.high, tolerance)
+  claim Fit.of(wide.low, wide.high, tolerance, throws) is :unsure
+    or Fit.of(narrow.low, narrow.high, tolerance, throws)
+      == Fit.of(wide.low, wide.high, tolerance, throws)
 }
 
 pub type Verdict = meets | misses | cant_tell

@@ -7,8 +7,9 @@ fn game_of(weights: [Weight], tolerance: Tolerance) -> Game {
   Game { results, meanings: [], tables: [], tolerance }
 }
 
+// It has enough rerolls that a result may be too high or too low.
 fn score_of(by_result: [Count], unsettled: Count = 0) -> Score {
-  Score { by_result, rerolled: 7, unsettled }
+  Score { by_result, rerolled: 1000, unsettled }
 }
 
 fn fits(game: Game, score: Score) -> List<Fit> { judge(game, score).map(finding => finding.fit) }
@@ -36,6 +37,16 @@ test "a result is judged by its whole range, before rounding" {
     (5.56, [Fit.within, :within]),
   )
   expect fits(game_of([2, 3], tolerance), score_of([3817, 4897])) == expected
+}
+
+test "it takes 1,000 throws of any outcome to be too high or too low, but not to be within" {
+  game = game_of([1, 8, 1], 10.0)
+  (rerolled, unsettled) = each((499, 0), (489, 10))
+  few = Score { by_result: [450, 0, 50], rerolled, unsettled }
+  enough = Score { ..few, rerolled: rerolled + 1 }
+  expect fits(game, few) == [:unsure, :unsure, :within]
+  expect fits(game, enough) == [:too_high, :too_low, :within]
+  expect judge(game, few).map(found => found.range) == judge(game, enough).map(found => found.range)
 }
 
 test "a range that ends exactly the tolerance away is within it" {

@@ -144,19 +144,19 @@ Volume: 2688
 Center of mass: 8.00, 8.00, 4.67
 Principal moments of inertia, per unit of mass: 28.69, 42.89, 56.87
 
-600 throws, with bounce 0.4, friction 0.4 and seed 429
+1,200 throws, with bounce 0.4, friction 0.4 and seed 429
 
 Throws   Share  Std. error      95% interval  Face down
-   207  34.50%       1.94%  30.81% to 38.39%  A B C D
-    43   7.17%       1.05%   5.36% to  9.51%  A B E
-    37   6.17%       0.98%   4.51% to  8.38%  A D E F
-   270  45.00%       2.03%  41.06% to 49.00%  B C E F
-    43   7.17%       1.05%   5.36% to  9.51%  C D F
-     0   0.00%       0.00%   0.00% to  0.64%  (unsettled)
+   433  36.08%       1.39%  33.41% to 38.84%  A B C D
+    81   6.75%       0.72%   5.46% to  8.31%  A B E
+    81   6.75%       0.72%   5.46% to  8.31%  A D E F
+   520  43.33%       1.43%  40.56% to 46.15%  B C E F
+    85   7.08%       0.74%   5.76% to  8.68%  C D F
+     0   0.00%       0.00%   0.00% to  0.32%  (unsettled)
 
 Throws   Share  Wanted       99.9% range  Verdict   Result
-   207  34.50%  50.00%  28.44% to 41.11%  too low   hit
-   393  65.50%  50.00%  58.89% to 71.56%  too high  miss
+   433  36.08%  50.00%  31.66% to 40.75%  too low   hit
+   767  63.92%  50.00%  59.25% to 68.34%  too high  miss
 Rerolled: 0
 Unsettled: 0
 
