@@ -195,3 +195,40 @@ Unsettled: 2,662
 
 Verdict: can't tell from these throws
 END
+
+# `low` is just within its tolerance. At 8,000 throws, its usual range happens to be beyond it.
+cat > odds.game <<'END'
+result low 2: A B C, A B F, A D H
+result high 3: *
+tolerance 10
+END
+expect_report cube.die --game odds.game -n 1000 --up-to 32000 --seed 1151 <<'END'
+A die with 8 corners and 6 faces
+Volume: 4096
+Center of mass: 8.00, 8.00, 8.00
+Principal moments of inertia, per unit of mass: 42.67, 42.67, 42.67
+
+32,000 throws, with bounce 0.4, friction 0.4 and seed 1151
+
+Throws   Share  Std. error      95% interval  Face down
+ 5,389  16.84%       0.21%  16.43% to 17.25%  A B C D
+ 5,424  16.95%       0.21%  16.54% to 17.37%  A B E F
+ 5,409  16.90%       0.21%  16.50% to 17.32%  A D E H
+ 5,151  16.10%       0.21%  15.70% to 16.50%  B C F G
+ 5,296  16.55%       0.21%  16.15% to 16.96%  C D G H
+ 5,331  16.66%       0.21%  16.26% to 17.07%  E F G H
+     0   0.00%       0.00%   0.00% to  0.01%  (unsettled)
+
+Throws   Share  Wanted       99.9% range  Verdict  Result
+16,222  50.69%  40.00%  49.77% to 51.61%  unsure   low
+15,778  49.31%  60.00%  48.39% to 50.23%  unsure   high
+Rerolled: 0
+Unsettled: 0
+
+Verdict: can't tell from these throws
+END
+
+# If that's the limit, the usual verdict stands.
+"$PROGRAM" "$dice/cube.die" --game odds.game -n 1000 --up-to 8000 --seed 1151 > report
+"$PROGRAM" "$dice/cube.die" --game odds.game -n 8000 --seed 1151 | diff - report
+grep -q '^Verdict: misses' report
