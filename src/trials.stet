@@ -4,13 +4,13 @@ import ./model { Experiment }
 import ./score { Score }
 import ./tally { Tally }
 import ./throwing { Method }
-import ./verdict { Verdict }
+import ./verdict { Ranges, Verdict }
 
 // A run on one of a game's tables. The options' table has no name.
 pub data Trial { table_name: Text?, experiment: Experiment, counts: Tally }
 
-pub fn verdict_on(game: Game, trials: [Trial]) -> Verdict {
-  Verdict.of(trials.flat_map(trial => verdict.judge(game, Score.of(game, trial.counts))))
+pub fn verdict_on(game: Game, trials: [Trial], ranges: Ranges = :usual) -> Verdict {
+  Verdict.of(trials.flat_map(trial => verdict.judge(game, Score.of(game, trial.counts), ranges)))
 }
 
 // Doubles the throws on all of the tables together, until the verdict is clear or they reach
@@ -32,6 +32,10 @@ pub fn double_until_clear(
   // It never goes past the limit, and only ends on "can't tell" there.
   claim (old trials)[0].counts.throws <= trials[0].counts.throws <= limit
   claim trials[0].counts.throws == limit or verdict_on(game, trials) is not :cant_tell
+
+  // A verdict that ends it early is one that the wide ranges give too.
+  claim trials[0].counts.throws == limit
+    or verdict_on(game, trials, :wide) == verdict_on(game, trials)
 
   var total = trials[0].counts.throws
   while total < limit and verdict_on(game, trials) is :cant_tell {

@@ -3,7 +3,11 @@ import ./game { Game, Tolerance, Weight }
 import ./score { Score }
 import ./tally { Count }
 
-const z = 3.290527  // for 99.9% confidence
+// How many standard errors a range reaches each way. A report's ranges are 99.9% sure.
+pub table Ranges | z: F64 {
+  usual          | 3.290527
+  wide           | 4.5
+}
 
 // Wilson's range is far less sure than it says if a result is only expected once or so. So a table
 // needs this many throws, of any outcome, for a result to be too high or too low.
@@ -17,7 +21,7 @@ pub data Finding { share: F64, wanted: F64, range: Range, fit: Fit }
 pub data Range { low: F64, high: F64 }
 
 // Returns a finding for each of the game's results.
-pub fn judge(game: Game, score: Score) -> List<Finding> {
+pub fn judge(game: Game, score: Score, ranges: Ranges = :usual) -> List<Finding> {
   require game.total_weight() > 0, score.by_result.size == game.results.size
 
   // A few throws never condemn a die.
@@ -29,7 +33,7 @@ pub fn judge(game: Game, score: Score) -> List<Finding> {
   kept = score.kept()
   List.filled_by(game.results.size, index => {
     (count, weight) = (score.by_result[index], game.results[index].weight)
-    range = Range.of(count, score.unsettled, kept)
+    range = Range.of(count, score.unsettled, kept, ranges.z)
     Finding {
       share: if kept == 0 { 0.0 } else { F64(count) / F64(kept) },
       wanted: F64(weight) / F64(total),
@@ -46,7 +50,7 @@ pub fn judge(game: Game, score: Score) -> List<Finding> {
 
 // The ends suppose that none of the unsettled throws would land on the result, and that all would.
 // Rerolling some of them instead gives a range that's inside this one.
-fn Range.of(count: Count, unsettled: Count, kept: Count) -> Range {
+fn Range.of(count: Count, unsettled: Count, kept: Count, z: F64) -> Range {
   if kept == 0 { return Range { low: 0.0, high: 1.0 } }
   Range {
     low: tally.estimate(count, kept, z).low,

@@ -127,3 +127,8 @@ test "nor does a fair die with many faces, however few its throws" {
 
   expect misses <= 200 * faces * 2 / 1000
 }
+
+test "the wide ranges are Wilson's with a z of 4.5" {
+  [hit, _] = judge(game_of([2, 3], 2.0), score_of([3817, 4897]), :wide) else panic("two results")
+  expect hit.range.low.is_near(0.414284, 5e-7) and hit.range.high.is_near(0.462064, 5e-7)
+}
