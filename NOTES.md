@@ -1,10 +1,8 @@
 # Notes
 
 ## Open questions
-- Should `--up-to` allow for judging the same throws several times? Each total that it tries is
-  another chance for a 99.9% range to be wrong, and it stops at the first clear verdict. It makes no
-  allowance now, since its report has to be that of a run without it. The alternative is wider
-  ranges, which would take more throws.
+- Should the 1,000 throws that it takes to miss leave out the rerolled ones? They count now, as the
+  ticket asked. So if nearly every throw is rerolled, a few kept ones can still condemn a fair die.
 
 ## Rules that must always hold
 1. Every throw is counted once, either for the face that it rests on or as unsettled.
@@ -26,6 +24,7 @@
 14. `--up-to N` never goes past N throws on a table, and only ends on "can't tell" at N.
 15. A flat face is never divided. It's either a face by itself, or joined whole to its neighbors.
 16. No result is too high or too low with fewer than 1,000 throws on each table.
+17. Below N, `--up-to N` only stops on a verdict that ranges with z = 4.5 would give too.
 
 ## Other rules
 - A corner's name has only ASCII letters, digits and underscores, and no two are the same.

@@ -135,19 +135,18 @@ them if all are within. Otherwise the report can't tell. All three exit with 0.
 tmp/odds dice/wedge.die --game dice/wedge.game --up-to 1000000
 ```
 This starts with `--throws` throws on each table, and doubles that total until the verdict is
-"meets" or "misses". A doubling that would pass the limit goes to the limit instead, and the run
-ends there even if it can't tell. Every table gets the same total. There's one report, which is
-exactly that of a run whose `--throws` is the final total: here, 80,000. The limit is a whole number
-that's no less than `--throws`.
+"meets" or "misses". Each total is another chance for a 99.9% range to be wrong. So below the limit,
+it stops only if the verdict would still be clear with the wider ranges of z = 4.5, in place of
+3.290527. A doubling that would pass the limit goes to the limit instead, and the run ends there
+with the usual verdict, even if that's "can't tell".
+
+Every table gets the same total. There's one report, with the usual ranges, which is exactly that of
+a run whose `--throws` is the final total: here, 80,000. The limit is a whole number that's no less
+than `--throws`.
 
 Each doubling keeps the throws so far, so a long run takes about as long as one run of its final
 total. But each also waits for its slowest throw on each table, which shows if the totals are small:
 on 1,000 tables, going from 100 throws to 3,200 takes 7 s, against 4 s for 3,200 at once.
-
-**A known limit.** Each total that's tried is another chance for a 99.9% range to be wrong, and the
-ranges aren't widened for that. The default start and a limit of a million give up to eight tries.
-That matters most for a share that's very near the edge of the tolerance, so confirm a close verdict
-with another `--seed`.
 
 ## The model
 - **A throw** starts in a uniformly random orientation, with a random spin. For a die that's 20 mm
@@ -204,7 +203,8 @@ many throws it makes. Finely balanced dice often take several times as long.
   tolerance, is only tested.
 - With fewer than 1,000 throws on a table, no result there is marked `too high` or `too low`.
 - With `--up-to`, every table ends on the same total, and each of those throws is counted once. The
-  total never passes the limit, and the run only ends on "can't tell" at the limit.
+  total never passes the limit, and the run only ends on "can't tell" at the limit. Below the limit,
+  it only ends on a verdict that the wider ranges give too. Working out a range is only tested.
 - Every report ends with the warning about real materials.
 
 The proofs don't say that the odds are right. They follow each throw by its number, and which face
@@ -240,8 +240,8 @@ and options, passes on every table's results, and prints the counts and the verd
 - A shape is refused if it's flat, or has a corner inside it. A notch that runs right through it, as
   in an L-shaped block, isn't noticed, and the die is thrown as if the notch were filled in.
 - Each of a game's tables has the face counts of a run without `--game`, and of the plain version.
-- `--up-to` stops at the first of its totals that has a clear verdict, and keeps the earlier throws.
-  Its report is exactly that of a run whose `--throws` is that total.
+- `--up-to` stops at the first of its totals whose verdict is clear with the wider ranges, and keeps
+  the earlier throws. Its report is exactly that of a run whose `--throws` is that total.
 - However the unsettled throws land, even as rerolls, no result's range widens, and "meets" or
   "misses" stays the same. That's tried in every way for a few throws, and on drawn long runs.
 - A game's mistakes are refused, and a range that ends exactly the tolerance away is within it.

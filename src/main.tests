@@ -236,8 +236,9 @@ test "a game with no table is played on the options' table" with scenarios {
 test "--up-to prints the report of a run of the total that it ended on" with scenarios {
   set_time_limit(120s)
   (odds, options, total, verdict) = each(
-    ("result any 1: *\ntolerance 50", "-n 20 --up-to 9223372036854775807", 20, "meets"),
-    ("result any 1: *\ntolerance 15", "-n 5 --up-to 1000", 80, "meets"),
+    ("result any 1: *\ntolerance 50", "-n 21 --up-to 9223372036854775807", 21, "meets"),
+    ("result any 1: *\ntolerance 50", "-n 20 --up-to 9223372036854775807", 40, "meets"),
+    ("result any 1: *\ntolerance 15", "-n 5 --up-to 1000", 160, "meets"),
     ("result any 1: *\ntolerance 15", "-n 5 --up-to 70", 70, "meets"),
     ("result any 1: *\ntolerance 15", "-n 5 --up-to 41", 41, "can't tell"),
     ("result any 1: *\ntolerance 15", "-n 5 --up-to 5", 5, "can't tell"),

@@ -13,8 +13,15 @@ pub fn verdict_on(game: Game, trials: [Trial], ranges: Ranges = :usual) -> Verdi
   Verdict.of(trials.flat_map(trial => verdict.judge(game, Score.of(game, trial.counts), ranges)))
 }
 
-// Doubles the throws on all of the tables together, until the verdict is clear or they reach
-// `limit`.
+// Each total that's tried is another chance for a range to be wrong. So a verdict only ends a run
+// early if the wide ranges give it too.
+fn may_stop_early(game: Game, trials: [Trial]) -> Bool {
+  usual = verdict_on(game, trials)
+  usual is not :cant_tell and verdict_on(game, trials, :wide) == usual
+}
+
+// Doubles the throws on all of the tables together, until the verdict is clear enough to stop on or
+// they reach `limit`.
 pub fn double_until_clear(
   edit trials: List<Trial>,
   game: Game,
@@ -38,7 +45,7 @@ pub fn double_until_clear(
     or verdict_on(game, trials, :wide) == verdict_on(game, trials)
 
   var total = trials[0].counts.throws
-  while total < limit and verdict_on(game, trials) is :cant_tell {
+  while total < limit and not may_stop_early(game, trials) {
     total = next_total(total, limit)
     for edit trial in trials {
       trial.counts = throwing.count_more(trial.experiment, method, trial.counts, total, cores)

@@ -55,7 +55,7 @@ test "a table that was within early is thrown on until the other is too" {
 
   double_until_clear(edit trials, game, Int.max_value(), :in_lanes, 4)
   expect verdict_on(game, trials) is :meets
-  expect all_counts(trials) == all_counts(trials_of(20, 1))
+  expect all_counts(trials) == all_counts(trials_of(40, 1))
 }
 
 // Making them again would give the same report, but in twice the time.

@@ -51,7 +51,7 @@ Unsettled: 0
 Verdict: misses the wanted odds
 END
 
-# It stops at the first total with a clear verdict.
+# It stops at the first total whose verdict is clear with the wider ranges.
 cat > odds.game <<'END'
 result low 1: A B C, A B F, A D H
 result high 1: *
