@@ -109,6 +109,14 @@ test "a face only tips over if the die can't stand on it, even if it's bent" wit
   })
 }
 
+test "a slender die with a short ridge stands on the sides beside it" with scenarios {
+  with_tool(() => {
+    expect labels(unsettled_report(samples.roof))
+      == "A B C D, A C E (tips over), A D E (tips over), B C F (tips over), B D F (tips over), "
+        + "C E F, D E F"
+  })
+}
+
 test "a block stands on its ends, then barely stands, then tips over as it leans" with scenarios {
   (lean, mark) = each((9.9, ""), (9.96, " (barely stands)"), (10.1, " (tips over)"))
   with_tool(() => {

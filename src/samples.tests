@@ -28,6 +28,8 @@ pub fn Awkward.file(self) -> Text {
   bytes.utf8_lossy()
 }
 
+pub const roof: Str = embed "../dice/awkward/roof.die"
+
 // A block 10 wide and 16 high, whose top is `lean` to one side. At 10, it's balanced on an edge.
 pub fn leaning_block(lean: F64) -> Text {
   far = (lean + 10.0).to_fixed(4)

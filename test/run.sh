@@ -58,3 +58,18 @@ done
 # The same limit holds for a spike that's about as slender as is accepted.
 printf 'A -5 8.7 0\nB -5 -8.7 0\nC 10 0 0\nD 0 0 2950\n' | "$PROGRAM" - > report
 test "$(counts report | tail -n 1)" -le 10
+
+# It also holds for a slender die that rocks on a short ridge, and for two more like it.
+expect_share roof.die 'C E F' 2600 2900
+count=$(grep '%  D E F$' report | counts -)
+test "$count" -ge 2600
+test "$count" -le 2900
+
+expect_roof_settles() {
+  printf 'A -10 0 0\nB 10 0 0\nC 0 %s 0\nD 0 -%s 0\nE -%s 0 %s\nF %s 0 %s\n' $1 $1 $2 $3 $2 $3 |
+    "$PROGRAM" - > report
+  test "$(counts report | tail -n 1)" -le 10 || { cat report; exit 1; }
+}
+
+expect_roof_settles 1.9 0.19 1.8
+expect_roof_settles 0.15 0.01 2
