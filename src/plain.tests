@@ -213,6 +213,18 @@ test "so does any spike" (seed: Int) {
   expect outcome is :face(_)
 }
 
+test "so does any die that rocks on a short keel" (seed: Int) {
+  set_time_limit(120s)
+  experiment = Experiment {
+    body: samples.rocker(seed),
+    table: table_of(4, 2),
+    seed,
+    max_rounds: 9375,
+  }
+
+  expect not roll(experiment, 0, 3).has(:unsettled)
+}
+
 test "a die is unsettled if it slides for ever, or its time runs out" {
   cube = Experiment { body: Sample.cube.body(), table: table_of(5, 2), seed: 1, max_rounds: 100 }
   expect not roll(cube, 0, 5).has(:unsettled)

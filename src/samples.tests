@@ -177,6 +177,39 @@ pub fn finely_balanced_solid(seed: Int, build: Build) -> Solid {
   }
 }
 
+// Draws evenly from the orders of magnitude between two numbers.
+pub fn any_size(edit rng: Rng, low: F64, high: F64) -> F64 { low * (high / low).pow(rng.float()) }
+
+// Makes a die that's 20 long, and can rock on a keel whose corners are close together in the middle
+// of its length. It has up to 18 corners, and none of its faces barely stands.
+pub fn rocker(seed: Int) -> Body {
+  var rng = random.new(seed)
+  loop {
+    (depth, width) = (any_size(edit rng, 0.1, 4.0), any_size(edit rng, 0.1, 10.0))
+    keel_length = min(depth, width) * any_size(edit rng, 0.005, 0.5)
+    curve = any_size(edit rng, 0.02, 1.0) / depth
+    count = rng.between(2, 7)
+    keel = List.filled_by(count, index => {
+      x = keel_length * (F64(index) / F64(count - 1) - 0.5)
+      vec3(x, 0.0, curve * x * x)
+    })
+
+    // It's either a prism with that outline, or comes to a point at each side.
+    outline = keel + [vec3(-10.0, 0.0, depth), vec3(10.0, 0.0, depth)]
+    side = vec3(0.0, width, 0.0)
+    points = if rng.chance(0.5) {
+      outline.map(point => point - side) + outline.map(point => point + side)
+    } else {
+      outline + [vec3(0.0, -width, depth), vec3(0.0, width, depth)]
+    }
+
+    corners = List.filled_by(points.size, at => Corner { name: "c{at}", position: points[at] })
+    solid = Solid.new(corners) catch :too_thin { continue }
+    body = Body.new(solid, Mass.of(solid))
+    if not body.stances.has(:barely_stands) { return body }
+  }
+}
+
 // Makes a block that leans to within a degree or two of its balance, with slightly bent faces.
 pub fn random_block(seed: Int) -> Solid {
   var rng = random.new(seed)

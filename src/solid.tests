@@ -1,6 +1,6 @@
 import random { Rng }
 import vectors { vec3 }
-import ./samples { Sample, solid_of }
+import ./samples { Sample, any_size, solid_of }
 
 fn face_names(solid: Solid) -> List<Text> { solid.faces.map(face => solid.face_name(face)) }
 
@@ -53,9 +53,6 @@ test "a face keeps a narrow strip that lies in the plane of the next" {
     expect names.any(name => side.words().all(corner => name.contains(corner)))
   }
 }
-
-// Draws evenly from the orders of magnitude between two numbers.
-fn any_size(edit rng: Rng, low: F64, high: F64) -> F64 { low * (high / low).pow(rng.float()) }
 
 test "a flat face is never divided between two faces" (seed: Int) {
   var rng = random.new(seed)
