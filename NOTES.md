@@ -25,6 +25,8 @@
 15. A flat face is never divided. It's either a face by itself, or joined whole to its neighbors.
 16. No result is too high or too low with fewer than 1,000 throws on each table.
 17. Below N, `--up-to N` only stops on a verdict that ranges with z = 4.5 would give too.
+18. On the default table, without `--fine`, a die with up to twenty corners leaves at most 10 throws
+    in 10,000 unsettled, unless a face barely stands.
 
 ## Other rules
 - A corner's name has only ASCII letters, digits and underscores, and no two are the same.
@@ -42,8 +44,6 @@
 - A die may have several ways to lie on a bent face. The face barely stands if the die barely stands
   in any of them. Rocking over a ridge to another of them isn't tipping off the face, and balancing
   on a tiny bevel or tip that's part of the face doesn't count.
-- On the default table, a die with up to twenty corners leaves at most 10 throws in 10,000
-  unsettled, unless a face barely stands.
 - Throws on a face that barely stands are still counted, down to a tilt of about 0.06 degrees.
 - A face's share is out of all the throws, including the unsettled ones. A result's is out of those
   that weren't rerolled.

@@ -6,6 +6,7 @@
 // results, so it doesn't matter which throws meet there, or in what order they finish.
 import ./body { Body }
 import ./corners { Corners }
+import ./lingering
 import ./lying { Guesses }
 import ./model { Experiment, Finish, Outcome, times_finished }
 import ./plain { Die }
@@ -96,14 +97,14 @@ pub fn Lanes.start(edit self, setup: Setup, first: Int, count: Size) {
     @copies(n) == (old self).copies(n) + Int(first <= n < first + count)
   }
 
-  Experiment { seed, max_rounds, .. } = setup.experiment
+  spell = setup.experiment.spell_after(0)
   for number in first..first + count {
     invariant every n: Int {
       @copies(n) == (old self).copies(n) + Int(first <= n < number)
     }
 
-    motion = model.launch(seed, number)
-    throw = Throw { number, rounds_left: max_rounds, motion }
+    motion = model.launch(setup.experiment.seed, number)
+    throw = Throw { number, rounds_left: spell, spell_end: spell, motion }
     if vector_dice.is_airborne(motion, setup.experiment.body) {
       @waiting_to_fly.push(throw)
     } else {
@@ -202,7 +203,7 @@ fn Lanes.tumble_alone(edit self, experiment: Experiment, throw: Throw) {
     if @stop(experiment.body, Throw { ..throw, rounds_left, motion: die.motion }) { return }
   }
 
-  @finish(throw, :unsettled)
+  @end_spell(experiment, Throw { ..throw, motion: die.motion, impulses: die.impulses })
 }
 
 fn Lanes.throws_in(self, phase: Phase) -> Int {
@@ -232,7 +233,7 @@ fn Lanes.fly(edit self, setup: Setup) {
         if _rest.has(k) { @airborne.taken(group).has(k) }
       }
 
-      @send(@airborne.remove(group, lane), :tumbling)
+      @send(setup.experiment, @airborne.remove(group, lane), :tumbling)
     }
   }
 }
@@ -265,7 +266,7 @@ fn Lanes.tumble(edit self, setup: Setup) {
         :tumbling
       }
 
-      @send(throw, phase)
+      @send(setup.experiment, throw, phase)
     }
   }
 }
@@ -298,7 +299,7 @@ fn Lanes.lie(edit self, setup: Setup) {
       }
 
       throw = @lying.remove(group, lane)
-      if not @stop(body, throw) { @send(throw, :tumbling) }
+      if not @stop(body, throw) { @send(setup.experiment, throw, :tumbling) }
     }
   }
 }
@@ -315,7 +316,7 @@ fn Lanes.settle(edit self, setup: Setup) {
       @copies(n) + copies_in(leaving[at..], n) == (old self).copies(n)
     }
 
-    @send(throw, :tumbling)
+    @send(setup.experiment, throw, :tumbling)
   }
 }
 
@@ -337,12 +338,12 @@ fn Lanes.stop(edit self, body: Body, throw: Throw) -> Bool {
   true
 }
 
-// Has a throw wait for its next round, unless it has none left.
-fn Lanes.send(edit self, throw: Throw, phase: Phase) {
+// Has a throw wait for its next round, unless its spell is over.
+fn Lanes.send(edit self, experiment: Experiment, throw: Throw, phase: Phase) {
   claim every n: Int { @copies(n) == (old self).copies(n) + Int(n == throw.number) }
 
   if throw.rounds_left == 0 {
-    @finish(throw, :unsettled)
+    @end_spell(experiment, throw)
     return
   }
 
@@ -350,6 +351,25 @@ fn Lanes.send(edit self, throw: Throw, phase: Phase) {
     :airborne => @waiting_to_fly.push(throw)
     :lying => @waiting_to_lie[throw.impulses].push(throw)
     :tumbling => @waiting_to_tumble.push(throw)
+  }
+}
+
+// Hurries a throw and has it wait for its next spell, unless it has used all its rounds.
+fn Lanes.end_spell(edit self, experiment: Experiment, throw: Throw) {
+  claim every n: Int { @copies(n) == (old self).copies(n) + Int(n == throw.number) }
+
+  spell = experiment.spell_after(throw.spell_end)
+  if spell == 0 {
+    @finish(throw, :unsettled)
+    return
+  }
+
+  motion = lingering.hurry(throw.motion, experiment.body)
+  next = Throw { ..throw, rounds_left: spell, spell_end: throw.spell_end + spell, motion }
+  if experiment.body.is_nearly_still(motion) {
+    @waiting_to_settle.push(next)
+  } else {
+    @waiting_to_tumble.push(next)
   }
 }
 

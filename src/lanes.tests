@@ -67,7 +67,39 @@ test "that holds for dice that have to settle before they're counted" (
   expect roll(experiment, 0, 20) == plain.roll(experiment, 0, 20)
 }
 
-test "that holds when the throws just fill the lanes, or just fail to" {
+type LateRounds = Int where -2 <= it <= 1500
+
+// Some of these dice are tumbling at the end of a spell and some are settling. With only two, each
+// tumbles alone.
+test "that holds for dice that rock until they're hurried" (seed: Int, late: LateRounds) {
+  set_time_limit(120s)
+  table = Table { bounce: 0.4, friction: 0.4 }
+  experiment = Experiment { body: samples.rocker(seed), table, seed, max_rounds: 4096 + late }
+  expected = plain.roll(experiment, 0, 4)
+  expect roll(experiment, 0, 4) == expected and roll(experiment, 0, 2) == expected[..2]
+}
+
+test "a rocking die is counted in the very round that the plain version counts it" {
+  set_time_limit(120s)
+  (width, ridge, height) = each((1.0, 0.1, 1.0), (1.9, 0.19, 1.8), (0.15, 0.01, 2.0))
+  body = samples.body_of(
+    "A -10 0 0\nB 10 0 0\nC 0 {width} 0\nD 0 -{width} 0\nE -{ridge} 0 {height}\nF {ridge} 0 {height}"
+  )
+  table = Table { bounce: 0.4, friction: 0.4 }
+  var too_few = 4096, enough = 9375
+  while enough - too_few > 1 {
+    max_rounds = (too_few + enough) / 2
+    outcome = plain.roll_one(Experiment { body, table, seed: 1, max_rounds }, 0)
+    if outcome is :unsettled { too_few = max_rounds } else { enough = max_rounds }
+  }
+
+  for count in [1, 4] {
+    expect roll(Experiment { body, table, seed: 1, max_rounds: too_few }, 0, count)[0] is :unsettled
+    expect roll(Experiment { body, table, seed: 1, max_rounds: enough }, 0, count)[0] is :face(_)
+  }
+}
+
+test "each throw ends as it does in the plain version when they just fill the lanes, or just fail to" {
   set_time_limit(120s)
   count = each(0, 1, rows.width - 1, rows.width, rows.width + 1, rack.capacity, 5 * rows.width + 3)
   table = Table { bounce: 0.4, friction: 0.4 }

@@ -1,6 +1,7 @@
-// Rolls one die at a time. With the settling module, this is the definition of the contact model.
+// Rolls one die at a time. With the settling and lingering modules, this defines the contact model.
 import vectors { vec3 }
 import ./body { Body, Motion, Vector }
+import ./lingering
 import ./model { Experiment, Outcome, Table }
 import ./settling { Support }
 
@@ -15,12 +16,17 @@ pub fn roll_one(experiment: Experiment, throw: Int) -> Outcome {
 
 // Follows a die from a given start, until it's at rest or its rounds run out.
 pub fn roll_from(experiment: Experiment, motion: Motion) -> Outcome {
-  var die = Die { motion }
-  for _ in 0..experiment.max_rounds {
-    if die.run_round(experiment.body, experiment.table) is some(face) { return :face(face) }
-  }
+  var die = Die { motion }, rounds_used = 0
+  loop {
+    spell = experiment.spell_after(rounds_used)
+    for _ in 0..spell {
+      if die.run_round(experiment.body, experiment.table) is some(face) { return :face(face) }
+    }
 
-  :unsettled
+    rounds_used += spell
+    if rounds_used == experiment.max_rounds { return :unsettled }
+    die.motion = lingering.hurry(die.motion, experiment.body)
+  }
 }
 
 pub data Die {

@@ -1,13 +1,15 @@
 // Keeps track of which throw is in which lane.
 import masks
 import ./body { Motion }
+import ./model { Experiment }
 import ./rows { Lane, LaneSet }
 import ./vector_dice { Dice }
 
 // A throw that's between two rounds.
 pub data Throw {
   number: Int,
-  rounds_left: Int,
+  rounds_left: Int,  // in its current spell
+  spell_end: Int,    // how many rounds it will have used by then
   motion: Motion,
   impulses: Int = 0,  // how many the die has taken since it last moved
 }
@@ -22,6 +24,7 @@ pub type Seats {
   pub readonly taken: LaneSet,
   numbers: [Int; rows.width],
   rounds_left: [Int; rows.width],
+  spell_ends: [Int; rows.width],
 }
 
 pub spec fn Seats.copies(self, number: Int) -> Int {
@@ -40,7 +43,12 @@ spec fn Seats.holds(self, lane: Int, number: Int) -> Bool {
 pub fn Seats.new() -> Seats {
   claim every n: Int { result.copies(n) == 0 }
 
-  Seats { taken: LaneSet.empty(), numbers: [0; rows.width], rounds_left: [0; rows.width] }
+  Seats {
+    taken: LaneSet.empty(),
+    numbers: [0; rows.width],
+    rounds_left: [0; rows.width],
+    spell_ends: [0; rows.width],
+  }
 }
 
 pub fn Seats.size(self) -> Int {
@@ -61,6 +69,7 @@ pub fn Seats.take_up(edit self, lane: Lane, throw: Throw) {
   @taken = @taken.either(LaneSet.only(lane))
   @numbers[lane] = throw.number
   @rounds_left[lane] = throw.rounds_left
+  @spell_ends[lane] = throw.spell_end
   proof one_more_seat(before, self, lane)
 }
 
@@ -72,7 +81,13 @@ pub fn Seats.give_up(edit self, lane: Lane, motion: Motion, impulses: Int) -> Th
   spec before = self
   @taken = @taken.without(LaneSet.only(lane))
   proof one_more_seat(self, before, lane)
-  Throw { number: @numbers[lane], rounds_left: @rounds_left[lane], motion, impulses }
+  Throw {
+    number: @numbers[lane],
+    rounds_left: @rounds_left[lane],
+    spell_end: @spell_ends[lane],
+    motion,
+    impulses,
+  }
 }
 
 proof fn one_more_seat(fewer: Seats, more: Seats, lane: Lane) {
@@ -88,7 +103,7 @@ proof fn one_more_seat(fewer: Seats, more: Seats, lane: Lane) {
   }
 }
 
-// Charges a round to some of the lanes, and returns those of them that have no more.
+// Charges a round to some of the lanes, and returns those of them whose spells are over.
 pub simd fn Seats.spend_round(edit self, lanes: LaneSet) -> LaneSet {
   claim @taken == old @taken
   claim every n: Int { @copies(n) == (old self).copies(n) }
@@ -98,6 +113,17 @@ pub simd fn Seats.spend_round(edit self, lanes: LaneSet) -> LaneSet {
 
   for lane in 0..rows.width { @rounds_left[lane] -= Int(lanes.has(lane)) }
   LaneSet { bits: masks.bitmask_x32(lane => @rounds_left[lane] == 0) }.both(lanes)
+}
+
+// Gives a lane's throw its next spell. Returns false if it has used all its rounds.
+pub fn Seats.start_spell(edit self, lane: Lane, experiment: Experiment) -> Bool {
+  claim @taken == old @taken
+  claim every n: Int { @copies(n) == (old self).copies(n) }
+
+  spell = experiment.spell_after(@spell_ends[lane])
+  @rounds_left[lane] = spell
+  @spell_ends[lane] += spell
+  spell > 0
 }
 
 // Two groups are enough to keep the processor busy.
@@ -170,7 +196,7 @@ fn Rack.fill_group(edit self, group: Group, edit waiting: List<Throw>) {
   }
 }
 
-// Charges a group for a round. Returns the lanes whose throws are `leaving` or have no more rounds.
+// Charges a group for a round. Returns the lanes whose throws are `leaving` or have ended a spell.
 pub fn Rack.end_round(edit self, group: Group, leaving: LaneSet) -> LaneSet {
   claim every n: Int { @copies(n) == (old self).copies(n) }
   claim every k in 0..rows.width {

@@ -86,8 +86,9 @@ pub fn SettlingRack.advance(
 
   going_on = rounded.both(@seats.taken)
   if not going_on.is_empty() {
+    out_of_rounds = @end_round(going_on, experiment)
     tipping = going_on.without(zones.nearly_still(@supports.dice, body))
-    for lane in @seats.spend_round(going_on).either(tipping) {
+    for lane in out_of_rounds.either(tipping) {
       invariant every k in 0..rows.width {
         if _rest.has(k) { @seats.taken.has(k) }
       }
@@ -102,6 +103,27 @@ pub fn SettlingRack.advance(
   }
 
   @supports.step(held_up.both(@seats.taken), body, table)
+}
+
+// Charges some lanes for a round, and returns those that have no more. A die starts its next spell
+// in its lane, since it would lose its contacts if it left.
+fn SettlingRack.end_round(edit self, lanes: LaneSet, experiment: Experiment) -> LaneSet {
+  claim @seats.taken == (old @seats).taken
+  claim every n: Int { @copies(n) == (old self).copies(n) }
+  claim every k in 0..rows.width {
+    if result.has(k) { lanes.has(k) }
+  }
+
+  var out_of_rounds = LaneSet.empty()
+  for lane in @seats.spend_round(lanes) {
+    if @seats.start_spell(lane, experiment) {
+      @supports.hurry(lane, experiment.body)
+    } else {
+      out_of_rounds = out_of_rounds.either(LaneSet.only(lane))
+    }
+  }
+
+  out_of_rounds.both(lanes)
 }
 
 // Returns the lanes that have finished a step, and those of them that have finished a round.

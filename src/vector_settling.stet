@@ -6,6 +6,7 @@
 import ./body { Body, Motion, Vector }
 import ./contacts { Contacts }
 import ./corners { Corners }
+import ./lingering
 import ./model { Table }
 import ./motions { Motions }
 import ./rows { Lane, LaneSet, Row, Row3 }
@@ -27,6 +28,10 @@ pub fn Supports.start(edit self, lane: Lane, motion: Motion, body: Body) {
   @dice.set(lane, Motion { ..motion, height: settling.height_above_table(motion, body) })
   @passes.lanes[lane] = 0.0
   for edit contact in @contacts { contact.clear(lane) }
+}
+
+pub fn Supports.hurry(edit self, lane: Lane, body: Body) {
+  @dice.set(lane, lingering.hurry(@dice.get(lane), body))
 }
 
 // Works on the given lanes' impulses, and returns the lanes whose impulses are now final.
