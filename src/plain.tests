@@ -225,6 +225,14 @@ test "so does any die that rocks on a short keel" (seed: Int) {
   expect not roll(experiment, 0, 3).has(:unsettled)
 }
 
+test "a die doesn't stay on a face whose edge is right below its center" {
+  set_time_limit(120s)
+  body = samples.body_of(samples.balanced)
+  expect not body.stances.has(:barely_stands)
+  expect not roll(Experiment { body, table: table_of(4, 2), seed: 1, max_rounds: 9375 }, 0, 60)
+    .has(:unsettled)
+}
+
 test "a die is unsettled if it slides for ever, or its time runs out" {
   cube = Experiment { body: Sample.cube.body(), table: table_of(5, 2), seed: 1, max_rounds: 100 }
   expect not roll(cube, 0, 5).has(:unsettled)

@@ -36,6 +36,9 @@ pub fn leaning_block(lean: F64) -> Text {
   "A 0 0 0\nB 10 0 0\nC 10 12 0\nD 0 12 0\nE {lean} 0 16\nF {far} 0 16\nG {far} 12 16\nH {lean} 12 16"
 }
 
+// On A B D or B C D, its center is right above an edge.
+pub const balanced = "A 0 10 1\nB 20 10 0\nC 10 5 1\nD 10 10 0"
+
 // Both of its faces have all four corners.
 pub const twisted_wafer = "A 0 0 0\nB 100 0 0.3\nC 100 100 0\nD 0 100 0.3"
 
