@@ -233,6 +233,23 @@ test "a die doesn't stay on a face whose edge is right below its center" {
     .has(:unsettled)
 }
 
+test "a die that's set down on any face ends up counted, unless one barely stands" (seed: Int) {
+  set_time_limit(120s)
+  solid = samples.whole_number_solid(seed)
+  body = Body.new(solid, Mass.of(solid))
+  experiment = Experiment { body, table: table_of(4, 2), seed, max_rounds: 9375 }
+  for pole in samples.poles(solid) {
+    start = Motion {
+      height: 1.0 / pole.length(),
+      up: -pole / pole.length(),
+      velocity: still,
+      spin: still,
+    }
+
+    expect roll_from(experiment, start) is :face(face) and body.stances[face] == :stands
+  }
+}
+
 test "a die is unsettled if it slides for ever, or its time runs out" {
   cube = Experiment { body: Sample.cube.body(), table: table_of(5, 2), seed: 1, max_rounds: 100 }
   expect not roll(cube, 0, 5).has(:unsettled)

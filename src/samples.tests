@@ -213,6 +213,22 @@ pub fn rocker(seed: Int) -> Body {
   }
 }
 
+// Makes a flattish die with small whole-number corners, whose center is often right above an edge.
+// None of its faces barely stands.
+pub fn whole_number_solid(seed: Int) -> Solid {
+  var rng = random.new(seed)
+  loop {
+    scale = vec3(F64(rng.between(3, 10)), F64(rng.between(1, 10)), 1.0)
+    corners = List.filled_by(rng.between(4, 7), index => {
+      cell = vec3(F64(rng.below(3)), F64(rng.below(3)), F64(rng.below(3)))
+      Corner { name: "c{index}", position: cell * scale }
+    })
+
+    solid = Solid.new(corners) catch _ { continue }
+    if not Body.new(solid, Mass.of(solid)).stances.has(:barely_stands) { return solid }
+  }
+}
+
 // Makes a block that leans to within a degree or two of its balance, with slightly bent faces.
 pub fn random_block(seed: Int) -> Solid {
   var rng = random.new(seed)
