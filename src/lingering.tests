@@ -1,5 +1,13 @@
 import ./body { Vector }
+import ./mass { Mass }
 import ./samples { Sample }
+import ./solid { Solid }
+
+fn lying_on(solid: Solid, face: Size) -> Motion {
+  pole = samples.poles(solid)[face]
+  (up, still) = (-pole / pole.length(), Vector.zero())
+  Motion { height: 1.0 / pole.length(), up, velocity: still, spin: still }
+}
 
 test "a die is only slowed if it's rocking slowly on the table" {
   body = Sample.cube.body()
@@ -21,4 +29,25 @@ test "a die is only slowed if it's rocking slowly on the table" {
     Motion { ..rocking, spin: across },
   )
   expect hurry(other, body) == other
+}
+
+test "a die that has stopped is only tilted on a face that tips over, and never raised" (
+  seed: Int,
+) {
+  solid = samples.whole_number_solid(seed)
+  body = Body.new(solid, Mass.of(solid))
+  for face, stance in body.stances {
+    lying = lying_on(solid, face)
+    hurried = hurry(lying, body)
+    expect (hurried != lying) == (stance is :tips_over)
+    expect hurried.height <= lying.height + 2.0 * F32.epsilon()
+  }
+}
+
+test "a die is left alone in the air, and on a face that barely stands" {
+  (lean, gap) = each((10.0, F32(0.01)), (9.999, F32(0.0)))
+  solid = samples.solid_of(samples.leaning_block(lean))
+  lying = lying_on(solid, 0)
+  motion = Motion { ..lying, height: lying.height + gap }
+  expect hurry(motion, Body.new(solid, Mass.of(solid))) == motion
 }

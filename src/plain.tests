@@ -238,14 +238,11 @@ test "a die that's set down on any face ends up counted, unless one barely stand
   solid = samples.whole_number_solid(seed)
   body = Body.new(solid, Mass.of(solid))
   experiment = Experiment { body, table: table_of(4, 2), seed, max_rounds: 9375 }
-  for pole in samples.poles(solid) {
-    start = Motion {
-      height: 1.0 / pole.length(),
-      up: -pole / pole.length(),
-      velocity: still,
-      spin: still,
-    }
 
+  // No throw is perfectly symmetrical. With no spin at all, a die could topple onto a knife edge.
+  spin = model.launch(seed, 0).spin * 1e-7
+  for pole in samples.poles(solid) {
+    start = Motion { height: 1.0 / pole.length(), up: -pole / pole.length(), velocity: still, spin }
     expect roll_from(experiment, start) is :face(face) and body.stances[face] == :stands
   }
 }

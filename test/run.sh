@@ -73,3 +73,9 @@ expect_roof_settles() {
 
 expect_roof_settles 1.9 0.19 1.8
 expect_roof_settles 0.15 0.01 2
+
+# And for a die that often stops with its center right above an edge.
+printf 'A 0 10 1\nB 20 10 0\nC 10 5 1\nD 10 10 0\n' > balanced.die
+"$PROGRAM" balanced.die > report
+test "$(counts report | tail -n 1)" -le 10
+"$PROGRAM" balanced.die --plain | diff report -
