@@ -79,3 +79,21 @@ printf 'A 0 10 1\nB 20 10 0\nC 10 5 1\nD 10 10 0\n' > balanced.die
 "$PROGRAM" balanced.die > report
 test "$(counts report | tail -n 1)" -le 10
 "$PROGRAM" balanced.die --plain | diff report -
+
+# And for one that spins on a blunt point, and wobbles too much to be nearly still.
+"$PROGRAM" - > report <<'END'
+c0 -10.000000 0.000000 1.611795
+c1 10.000000 0.000000 1.611795
+c2 0.000000 36.945408 1.611795
+c3 0.000000 -36.945408 1.611795
+c4 -0.349290 0.000000 0.007522
+c5 -0.261967 0.000000 0.004231
+c6 -0.174645 0.000000 0.001880
+c7 -0.087322 0.000000 0.000470
+c8 0.000000 0.000000 0.000000
+c9 0.087322 0.000000 0.000470
+c10 0.174645 0.000000 0.001880
+c11 0.261967 0.000000 0.004231
+c12 0.349290 0.000000 0.007522
+END
+test "$(counts report | tail -n 1)" -le 10 || { cat report; exit 1; }
