@@ -225,6 +225,18 @@ test "so does any die that rocks on a short keel" (seed: Int) {
   expect not roll(experiment, 0, 3).has(:unsettled)
 }
 
+test "it does even if it spins on its keel, and wobbles as it spins" (seed: Int) {
+  set_time_limit(120s)
+  body = samples.rocker(seed)
+  footing = body.footings.min_by(footing => footing.lift) else panic("no footings")
+  nudge = model.launch(seed, 0)
+  up = (nudge.up * 0.05 - footing.down).normalize_or_zero()
+  spin = up * nudge.spin.length() + nudge.spin * 0.05
+  height = body.corners.map(corner => -corner.dot(up)).max() else panic("no corners")
+  experiment = Experiment { body, table: table_of(4, 2), seed, max_rounds: 9375 }
+  expect roll_from(experiment, Motion { height, up, velocity: still, spin }) is :face(_)
+}
+
 test "a die doesn't stay on a face whose edge is right below its center" {
   set_time_limit(120s)
   body = samples.body_of(samples.balanced)
