@@ -162,7 +162,7 @@ on 1,000 tables, going from 100 throws to 3,200 takes 7 s, against 4 s for 3,200
   solved together, until it stops or tips away (src/settling.stet). Friction then also slows a die
   that spins on the spot, as if a corner touched a patch a hundredth of the die's radius in size.
 - **Lingering.** A die can rock on a short ridge like a seesaw, and lose almost nothing in each
-  swing. So once a throw has taken 131,072 steps, a die that's slowly rocking has its spin halved
+  swing. So once a throw has taken 131,072 steps, a die that's slowly rocking or wobbling has its spin halved
   every 2,048 (src/lingering.stet). By then its face is usually decided. If it's still rocking across
   several, their shares can move by a few points. A die that has stopped with its center right above
   an edge is tipped over it then, unless one of its faces barely stands.
@@ -237,7 +237,7 @@ and options, passes on every table's results, and prints the counts and the verd
 - A die that has stopped on a face is counted for it, unless the face barely stands. The marks
   "tips over" and "barely stands" agree with setting the die down on each three of a face's corners.
 - A die that's tilted and let go never rocks higher, and slender spikes come to rest in time. So do
-  dice that rock on a short keel, or stop with their center right above an edge.
+  dice that rock or spin on a short keel, or stop with their center right above an edge.
 - The faces, center of mass and inertia match known solids. Prisms and cut-off pyramids with up to
   120 sides get exactly their own faces, and a spare corner on an edge doesn't change how a die can
   lie.

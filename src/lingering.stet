@@ -27,10 +27,15 @@ pub fn hurry(motion: Motion, body: Body) -> Motion {
   if is_rocking(motion, body) { Motion { ..motion, spin: motion.spin * 0.5 } } else { motion }
 }
 
-// A die that's mostly sliding, or turning on the spot, is left to friction.
+// A die that's mostly sliding is left to friction, and so is one that turns while it lies flat.
+// Friction doesn't slow the turn of one that wobbles or spins on a point, so that counts as
+// rocking.
 fn is_rocking(motion: Motion, body: Body) -> Bool {
-  other_speeds = motion.velocity.length() + motion.spin.dot(motion.up).abs()
-  other_speeds < motion.rocking().length() < max_rocking_speed
+  (rocking, turning) = (motion.rocking().length(), motion.spin.dot(motion.up).abs())
+  lies_flat = body.is_nearly_still(Motion { ..motion, velocity: Vec3.zero() })
+  speed = if lies_flat { rocking - turning } else { rocking + turning }
+  motion.velocity.length() < speed
+    and rocking < max_rocking_speed
     and body.corners.any(corner => motion.height + corner.dot(motion.up) < body.tremor())
 }
 

@@ -31,6 +31,13 @@ test "a die is only slowed if it's rocking slowly on the table" {
   expect hurry(other, body) == other
 }
 
+test "a die that turns on the spot is slowed too, if it wobbles" {
+  body = Sample.cube.body()
+  lying = lying_on(Sample.cube.solid(), 0)
+  wobbling = Motion { ..lying, spin: lying.up + lying_on(Sample.cube.solid(), 1).up * 0.4 }
+  expect hurry(wobbling, body).spin == wobbling.spin * 0.5
+}
+
 test "a die that has stopped is only tilted on a face that tips over, and never raised" (
   seed: Int,
 ) {
