@@ -45,6 +45,7 @@
   in any of them. Rocking over a ridge to another of them isn't tipping off the face, and balancing
   on a tiny bevel or tip that's part of the face doesn't count.
 - Throws on a face that barely stands are still counted, down to a tilt of about 0.06 degrees.
+- A face whose edge is right below the die's center is marked "tips over", and gets no throws.
 - A face's share is out of all the throws, including the unsettled ones. A result's is out of those
   that weren't rerolled.
 - With no friction a die slides for ever, so every throw is unsettled.

@@ -71,10 +71,15 @@ E  0  0 14
 F  0 16 14
 ```
 
-**Two limits on shapes.**
+**Limits on shapes.**
+- A notch that runs right through a die, as in an L-shaped block, isn't noticed. The die is thrown
+  as if the notch were filled in, with no warning, so check the volume in the report.
 - Nearly level sides are joined into one face, so that a slightly wrong corner doesn't split a face.
   Sides that are under a degree apart, or narrower than 1/667 of the die's length, may be joined in
   uneven groups. So a fair die, such as a 360-sided coin or a nearly flat pyramid, can look unfair.
+  A flat face is always joined whole.
+- A cylinder with hundreds of sides is slow, and may leave throws unsettled. With 360 sides, a run
+  takes most of a minute.
 - A die has to be at least 1/200 as thick as it is long, measured as it lies on a face. So a twisted
   wafer with four corners is accepted at about 1/400 between its crossed edges, and its two faces
   have the same name.
@@ -148,6 +153,10 @@ Each doubling keeps the throws so far, so a long run takes about as long as one 
 total. But each also waits for its slowest throw on each table, which shows if the totals are small:
 on 1,000 tables, going from 100 throws to 3,200 takes 7 s, against 4 s for 3,200 at once.
 
+**A known limit.** If the throws don't settle, as on a table with no friction, no total gives a
+verdict. `--up-to` still goes on to its limit, and prints nothing until then. Those throws use all
+their steps, so a million can take ten minutes. Try the game without `--up-to` first.
+
 ## The model
 - **A throw** starts in a uniformly random orientation, with a random spin. For a die that's 20 mm
   across, it's 5 to 10 cm up, moving sideways at 0.3 to 0.9 m/s and turning 2.5 to 15 times a
@@ -162,10 +171,10 @@ on 1,000 tables, going from 100 throws to 3,200 takes 7 s, against 4 s for 3,200
   solved together, until it stops or tips away (src/settling.stet). Friction then also slows a die
   that spins on the spot, as if a corner touched a patch a hundredth of the die's radius in size.
 - **Lingering.** A die can rock on a short ridge like a seesaw, and lose almost nothing in each
-  swing. So once a throw has taken 131,072 steps, a die that's slowly rocking or wobbling has its spin halved
-  every 2,048 (src/lingering.stet). By then its face is usually decided. If it's still rocking across
-  several, their shares can move by a few points. A die that has stopped with its center right above
-  an edge is tipped over it then, unless one of its faces barely stands.
+  swing. So once a throw has taken 131,072 steps, a die that's slowly rocking or wobbling has its
+  spin halved every 2,048 (src/lingering.stet). By then its face is usually decided. If it's still
+  rocking across several, their shares can move by a few points. A die that has stopped with its
+  center right above an edge is tipped over it then, unless one of its faces barely stands.
 
 **The time step has an error of its own,** which the report's errors leave out. Without `--fine`,
 even on the default table, about one die in 25 has a share that's over a percentage point out, and
@@ -173,7 +182,7 @@ four and a half points has been seen.
 
 `--fine` throws any die with the shortest steps that a finely balanced die of its size and inertia
 gets, which are up to eight times shorter. It works with every other option, and the report doesn't
-mention it. A throw then uses more of its `--max-steps`, so a slender die may leave many more throws
+mention it. A throw then uses more of its `--max-steps`, so a slender die may leave more throws
 unsettled unless you raise that too.
 
 ## Speed
@@ -234,17 +243,19 @@ and options, passes on every table's results, and prints the counts and the verd
   margin, on dice as low as it allows, and the lying rack's guesses, on corners that all but tie.
 - A die stays on the face that it was counted for. The table only pushes a die that touches it, and
   adds no energy beyond a time step's error. Flight, bounce and friction match textbook cases.
+- `--fine` gives a die the steps that it would get if it were balanced finely enough.
 - A die that has stopped on a face is counted for it, unless the face barely stands. The marks
   "tips over" and "barely stands" agree with setting the die down on each three of a face's corners.
-- A die that's tilted and let go never rocks higher, and slender spikes come to rest in time. So do
-  dice that rock or spin on a short keel, or stop with their center right above an edge.
+- A die that's tilted and let go never rocks higher.
+- On the default table, without `--fine`, a die with up to twenty corners leaves at most 10 throws
+  in 10,000 unsettled, unless a face barely stands. That's tried on finely balanced dice, on slender
+  spikes, and on dice that rock or spin on a short keel, or stop with their center above an edge.
 - The faces, center of mass and inertia match known solids. Prisms and cut-off pyramids with up to
   120 sides get exactly their own faces, and a spare corner on an edge doesn't change how a die can
   lie.
 - A flat face is never divided. That's tried on turned barrels with four decimals or more, whose
   faces are often just one degree apart.
-- A shape is refused if it's flat, or has a corner inside it. A notch that runs right through it, as
-  in an L-shaped block, isn't noticed, and the die is thrown as if the notch were filled in.
+- A shape is refused if it's flat, or has a corner inside it.
 - Each of a game's tables has the face counts of a run without `--game`, and of the plain version.
 - `--up-to` stops at the first of its totals whose verdict is clear with the wider ranges, and keeps
   the earlier throws. Its report is exactly that of a run whose `--throws` is that total.
