@@ -58,42 +58,3 @@ done
 # The same limit holds for a spike that's about as slender as is accepted.
 printf 'A -5 8.7 0\nB -5 -8.7 0\nC 10 0 0\nD 0 0 2950\n' | "$PROGRAM" - > report
 test "$(counts report | tail -n 1)" -le 10
-
-# It also holds for a slender die that rocks on a short ridge, and for two more like it.
-expect_share roof.die 'C E F' 2600 2900
-count=$(grep '%  D E F$' report | counts -)
-test "$count" -ge 2600
-test "$count" -le 2900
-
-expect_roof_settles() {
-  printf 'A -10 0 0\nB 10 0 0\nC 0 %s 0\nD 0 -%s 0\nE -%s 0 %s\nF %s 0 %s\n' $1 $1 $2 $3 $2 $3 |
-    "$PROGRAM" - > report
-  test "$(counts report | tail -n 1)" -le 10 || { cat report; exit 1; }
-}
-
-expect_roof_settles 1.9 0.19 1.8
-expect_roof_settles 0.15 0.01 2
-
-# And for a die that often stops with its center right above an edge.
-printf 'A 0 10 1\nB 20 10 0\nC 10 5 1\nD 10 10 0\n' > balanced.die
-"$PROGRAM" balanced.die > report
-test "$(counts report | tail -n 1)" -le 10
-"$PROGRAM" balanced.die --plain | diff report -
-
-# And for one that spins on a blunt point, and wobbles too much to be nearly still.
-"$PROGRAM" - > report <<'END'
-c0 -10.000000 0.000000 1.611795
-c1 10.000000 0.000000 1.611795
-c2 0.000000 36.945408 1.611795
-c3 0.000000 -36.945408 1.611795
-c4 -0.349290 0.000000 0.007522
-c5 -0.261967 0.000000 0.004231
-c6 -0.174645 0.000000 0.001880
-c7 -0.087322 0.000000 0.000470
-c8 0.000000 0.000000 0.000000
-c9 0.087322 0.000000 0.000470
-c10 0.174645 0.000000 0.001880
-c11 0.261967 0.000000 0.004231
-c12 0.349290 0.000000 0.007522
-END
-test "$(counts report | tail -n 1)" -le 10 || { cat report; exit 1; }

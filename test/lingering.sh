@@ -1,0 +1,49 @@
+#!/bin/sh
+# These dice's throws go on for long, and still have to leave at most 10 in 10,000 unsettled.
+set -eu
+dice=$(dirname "$0")/../dice
+
+# Takes a label in the report, and the fewest and the most throws that it may have.
+expect_count() {
+  count=$(grep "%  $1\$" report | awk '{ gsub(",", "", $1); print $1 }')
+  test "$count" -ge "$2" && test "$count" -le "$3" || { cat report; exit 1; }
+}
+
+expect_settles() {
+  "$PROGRAM" "$1" > report
+  expect_count '(unsettled)' 0 10
+}
+
+# A slender die that rocks on a short ridge, and two more like it.
+expect_settles "$dice/awkward/roof.die"
+expect_count 'C E F' 2600 2900
+expect_count 'D E F' 2600 2900
+"$PROGRAM" "$dice/awkward/roof.die" --plain | diff report -
+
+printf 'A -10 0 0\nB 10 0 0\nC 0 1.9 0\nD 0 -1.9 0\nE -0.19 0 1.8\nF 0.19 0 1.8\n' > roof.die
+expect_settles roof.die
+printf 'A -10 0 0\nB 10 0 0\nC 0 0.15 0\nD 0 -0.15 0\nE -0.01 0 2\nF 0.01 0 2\n' > roof.die
+expect_settles roof.die
+
+# A die that often stops with its center right above an edge.
+printf 'A 0 10 1\nB 20 10 0\nC 10 5 1\nD 10 10 0\n' > balanced.die
+expect_settles balanced.die
+"$PROGRAM" balanced.die --plain | diff report -
+
+# A die that spins on a blunt point, and wobbles too much to be nearly still.
+cat > top.die <<'END'
+c0 -10.000000 0.000000 1.611795
+c1 10.000000 0.000000 1.611795
+c2 0.000000 36.945408 1.611795
+c3 0.000000 -36.945408 1.611795
+c4 -0.349290 0.000000 0.007522
+c5 -0.261967 0.000000 0.004231
+c6 -0.174645 0.000000 0.001880
+c7 -0.087322 0.000000 0.000470
+c8 0.000000 0.000000 0.000000
+c9 0.087322 0.000000 0.000470
+c10 0.174645 0.000000 0.001880
+c11 0.261967 0.000000 0.004231
+c12 0.349290 0.000000 0.007522
+END
+expect_settles top.die
