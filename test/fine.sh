@@ -1,12 +1,7 @@
 #!/bin/sh
 # With --fine, a die and the same die with 0.02 mm off one tip get the same odds.
 set -eu
-
-# Takes a die and its options. Standard input has the report, as far as the closing warning.
-expect_report() {
-  "$PROGRAM" "$@" > report < /dev/null
-  { cat; echo; "$PROGRAM" "$1" -n 1 < /dev/null | tail -n 3; } | diff - report
-}
+. "$(dirname "$0")/helpers.sh"
 
 cat > flint.die <<'END'
 A 9.4 -0.3 -4.6

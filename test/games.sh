@@ -1,17 +1,9 @@
 #!/bin/sh
 # Whole reports on games, which take too many throws for an unoptimized test.
 set -eu
-dice=$(dirname "$0")/../dice
+. "$(dirname "$0")/helpers.sh"
 
-# Takes a die and its options. Standard input has the report, as far as the closing warning.
-expect_report() {
-  die=$1
-  shift
-  "$PROGRAM" "$dice/$die" "$@" > report < /dev/null
-  { cat; echo; "$PROGRAM" "$dice/$die" -n 1 < /dev/null | tail -n 3; } | diff - report
-}
-
-expect_report wedge.die --game "$dice/wedge.game" <<'END'
+expect_report "$dice/wedge.die" --game "$dice/wedge.game" <<'END'
 A die with 6 corners and 5 faces
 Volume: 2688
 Center of mass: 8.00, 8.00, 4.67
@@ -46,7 +38,7 @@ result blank 2: C B A, G I K  # both ends
 result shield 1: A B G H, J K D E
 tolerance 5
 END
-expect_report barrel.die --game odds.game <<'END'
+expect_report "$dice/barrel.die" --game odds.game <<'END'
 A die with 12 corners and 8 faces
 Volume: 2524
 Center of mass: 0.00, 0.00, 6.00
@@ -101,7 +93,7 @@ result common 86: *
 table felt 0.2 0.6
 table glass 0.6 0.25
 END
-expect_report crystal.die --game odds.game -n 100000 <<'END'
+expect_report "$dice/crystal.die" --game odds.game -n 100000 <<'END'
 A die with 12 corners and 15 faces
 Volume: 2363
 Center of mass: 0.15, -0.01, 0.81
@@ -167,7 +159,8 @@ result broad 5: A D E H, B C F G
 result narrow 1: A B E F, C D G H
 result never 0: A B C D
 END
-expect_report leaning.die --game odds.game -n 2000 --max-steps 640 --bounce 0.3 --seed 7 --plain <<'END'
+expect_report "$dice/leaning.die" --game odds.game -n 2000 --max-steps 640 \
+  --bounce 0.3 --seed 7 --plain <<'END'
 A die with 8 corners and 6 faces
 Volume: 1920
 Center of mass: 12.00, 6.00, 8.00
@@ -201,7 +194,7 @@ cat > odds.game <<'END'
 reroll: A B C, A B E, A D E, B C F, C D G, E F G
 result any 1: *
 END
-expect_report cube.die --game odds.game -n 20 <<'END'
+expect_report "$dice/cube.die" --game odds.game -n 20 <<'END'
 A die with 8 corners and 6 faces
 Volume: 4096
 Center of mass: 8.00, 8.00, 8.00
@@ -249,7 +242,7 @@ result r18 1: F H L
 result r19 1: F K L
 result r20 1: J K L
 END
-expect_report d20.die --game odds.game -n 1 <<'END'
+expect_report "$dice/d20.die" --game odds.game -n 1 <<'END'
 A die with 12 corners and 20 faces
 Volume: 17.45
 Center of mass: 0.000, 0.000, 0.000
@@ -312,7 +305,7 @@ cat > odds.game <<'END'
 result hit 1: A B C D
 result miss 1: *
 END
-expect_report wedge.die --game odds.game -n 999 <<'END'
+expect_report "$dice/wedge.die" --game odds.game -n 999 <<'END'
 A die with 6 corners and 5 faces
 Volume: 2688
 Center of mass: 8.00, 8.00, 4.67
@@ -336,7 +329,7 @@ Unsettled: 0
 
 Verdict: can't tell from these throws
 END
-expect_report wedge.die --game odds.game -n 1000 <<'END'
+expect_report "$dice/wedge.die" --game odds.game -n 1000 <<'END'
 A die with 6 corners and 5 faces
 Volume: 2688
 Center of mass: 8.00, 8.00, 4.67

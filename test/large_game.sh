@@ -1,6 +1,7 @@
 #!/bin/sh
 # A game has no limit on its results or tables.
 set -eu
+. "$(dirname "$0")/helpers.sh"
 
 # A die with about 2,000 faces, each of which is a result of its own.
 awk 'BEGIN {
@@ -21,7 +22,7 @@ awk 'BEGIN {
   print "result tip 1: tip I J, tip H I\nreroll: A B F, D E I\nresult other 3: *"
   for (table = 0; table < 1000; table++) print "table t" table, table % 11 / 10, table % 7 / 4
 }' > tables.game
-"$PROGRAM" "$(dirname "$0")/../dice/crystal.die" --game tables.game -n 50 --max-steps 2000 | awk '
+"$PROGRAM" "$dice/crystal.die" --game tables.game -n 50 --max-steps 2000 | awk '
   /(within|too high|too low|unsure) +(tip|other)$/ { total += $1 }
   /^Rerolled:/ { total += $2 }
   /^Unsettled:/ { whole += (total + $2 == 50); total = 0 }

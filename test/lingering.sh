@@ -1,13 +1,7 @@
 #!/bin/sh
 # These dice's throws go on for long, and still have to leave at most 10 in 10,000 unsettled.
 set -eu
-dice=$(dirname "$0")/../dice
-
-# Takes a label in the report, and the fewest and the most throws that it may have.
-expect_count() {
-  count=$(grep "%  $1\$" report | awk '{ gsub(",", "", $1); print $1 }')
-  test "$count" -ge "$2" && test "$count" -le "$3" || { cat report; exit 1; }
-}
+. "$(dirname "$0")/helpers.sh"
 
 expect_settles() {
   "$PROGRAM" "$1" > report
@@ -18,7 +12,7 @@ expect_settles() {
 expect_settles "$dice/awkward/roof.die"
 expect_count 'C E F' 2600 2900
 expect_count 'D E F' 2600 2900
-"$PROGRAM" "$dice/awkward/roof.die" --plain | diff report -
+expect_same_when_plain "$dice/awkward/roof.die"
 
 printf 'A -10 0 0\nB 10 0 0\nC 0 1.9 0\nD 0 -1.9 0\nE -0.19 0 1.8\nF 0.19 0 1.8\n' > roof.die
 expect_settles roof.die
@@ -28,7 +22,7 @@ expect_settles roof.die
 # A die that often stops with its center right above an edge.
 printf 'A 0 10 1\nB 20 10 0\nC 10 5 1\nD 10 10 0\n' > balanced.die
 expect_settles balanced.die
-"$PROGRAM" balanced.die --plain | diff report -
+expect_same_when_plain balanced.die
 
 # A die that spins on a blunt point, and wobbles too much to be nearly still.
 cat > top.die <<'END'

@@ -1,13 +1,13 @@
 #!/bin/sh
 # A seed's counts mustn't change from one build to the next, however the lanes are tuned.
 set -eu
-dice=$(dirname "$0")/../dice
+. "$(dirname "$0")/helpers.sh"
 
 # Takes each face's count and then the unsettled throws, followed by a die and its options.
 expect_counts() {
   expected=$1 die=$2
   shift 2
-  found=$("$PROGRAM" "$dice/$die" "$@" | awk '$2 ~ /%$/ { gsub(",", "", $1); print $1 }' | xargs)
+  found=$("$PROGRAM" "$dice/$die" "$@" | counts | xargs)
   if [ "$found" != "$expected" ]; then
     echo "$die $*: expected $expected, but found $found"
     exit 1

@@ -1,15 +1,7 @@
 #!/bin/sh
 # Whole reports with --up-to, which take too many throws for an unoptimized test.
 set -eu
-dice=$(dirname "$0")/../dice
-
-# Takes a die and its options. Standard input has the report, as far as the closing warning.
-expect_report() {
-  die=$1
-  shift
-  "$PROGRAM" "$dice/$die" "$@" > report < /dev/null
-  { cat; echo; "$PROGRAM" "$dice/$die" -n 1 < /dev/null | tail -n 3; } | diff - report
-}
+. "$(dirname "$0")/helpers.sh"
 
 # The sample game can't be told until its third doubling.
 "$PROGRAM" "$dice/wedge.die" --game "$dice/wedge.game" --up-to 1000000 > report
@@ -26,7 +18,7 @@ result hit 1: A B C D
 result miss 2: B C E, A B E
 reroll: *
 END
-expect_report wedge.die --game odds.game --up-to 1000000000 <<'END'
+expect_report "$dice/wedge.die" --game odds.game --up-to 1000000000 <<'END'
 A die with 6 corners and 5 faces
 Volume: 2688
 Center of mass: 8.00, 8.00, 4.67
@@ -57,7 +49,7 @@ result low 1: A B C, A B F, A D H
 result high 1: *
 tolerance 7
 END
-expect_report cube.die --game odds.game -n 300 --up-to 1000000 --seed 182 <<'END'
+expect_report "$dice/cube.die" --game odds.game -n 300 --up-to 1000000 --seed 182 <<'END'
 A die with 8 corners and 6 faces
 Volume: 4096
 Center of mass: 8.00, 8.00, 8.00
@@ -91,7 +83,7 @@ table felt 0.2 0.6
 table glass 0.6 0.3
 tolerance 6
 END
-expect_report wedge.die --game odds.game -n 500 --up-to 7000 <<'END'
+expect_report "$dice/wedge.die" --game odds.game -n 500 --up-to 7000 <<'END'
 A die with 6 corners and 5 faces
 Volume: 2688
 Center of mass: 8.00, 8.00, 4.67
@@ -138,7 +130,7 @@ result hit 1: A B C D
 result miss 1: *
 tolerance 2
 END
-expect_report wedge.die --game odds.game -n 150 --up-to 50000 --seed 429 --plain <<'END'
+expect_report "$dice/wedge.die" --game odds.game -n 150 --up-to 50000 --seed 429 --plain <<'END'
 A die with 6 corners and 5 faces
 Volume: 2688
 Center of mass: 8.00, 8.00, 4.67
@@ -168,7 +160,7 @@ cat > odds.game <<'END'
 result broad 4: A B C D, B C E F
 result side 1: *
 END
-expect_report wedge.die --game odds.game -n 1000 --up-to 5000 --max-steps 640 <<'END'
+expect_report "$dice/wedge.die" --game odds.game -n 1000 --up-to 5000 --max-steps 640 <<'END'
 A die with 6 corners and 5 faces
 Volume: 2688
 Center of mass: 8.00, 8.00, 4.67
@@ -202,7 +194,7 @@ result low 2: A B C, A B F, A D H
 result high 3: *
 tolerance 10
 END
-expect_report cube.die --game odds.game -n 1000 --up-to 32000 --seed 1151 <<'END'
+expect_report "$dice/cube.die" --game odds.game -n 1000 --up-to 32000 --seed 1151 <<'END'
 A die with 8 corners and 6 faces
 Volume: 4096
 Center of mass: 8.00, 8.00, 8.00
