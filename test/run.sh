@@ -29,28 +29,3 @@ options='-n 3000 --seed 9 --bounce 0.9 --friction 0.1 --max-steps 2000'
 "$PROGRAM" "$dice/crystal.die" $options > report
 expect_same_when_plain "$dice/crystal.die" $options
 expect_count '(unsettled)' 1 3000
-
-# A face that's easily tipped off gets its share, and at most 10 throws in 10,000 are unsettled.
-expect_share() {
-  "$PROGRAM" "$dice/awkward/$1" > report
-  count=$(grep "%  $2\$" report | counts)
-  if [ "$count" -lt "$3" ] || [ "$count" -gt "$4" ] || [ "$(counts < report | tail -n 1)" -gt 10 ]; then
-    cat report
-    exit 1
-  fi
-
-  "$PROGRAM" "$dice/awkward/$1" --plain | diff report -
-}
-
-expect_share shard.die 'A D G' 1400 1900
-expect_share chip.die 'A F G' 1100 1500
-expect_share blade.die 'A B G H' 400 800
-
-for die in lens.die spindle.die; do
-  "$PROGRAM" "$dice/awkward/$die" > report
-  test "$(counts < report | tail -n 1)" -le 10
-done
-
-# The same limit holds for a spike that's about as slender as is accepted.
-printf 'A -5 8.7 0\nB -5 -8.7 0\nC 10 0 0\nD 0 0 2950\n' | "$PROGRAM" - > report
-test "$(counts < report | tail -n 1)" -le 10

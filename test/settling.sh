@@ -1,5 +1,5 @@
 #!/bin/sh
-# These dice's throws go on for long, and still have to leave at most 10 in 10,000 unsettled.
+# These dice are hard to settle, and still have to leave at most 10 throws in 10,000 unsettled.
 set -eu
 . "$(dirname "$0")/helpers.sh"
 
@@ -7,6 +7,25 @@ expect_settles() {
   "$PROGRAM" "$1" > report
   expect_count '(unsettled)' 0 10
 }
+
+# A face that's easily tipped off gets its share.
+expect_settles "$dice/awkward/shard.die"
+expect_count 'A D G' 1400 1900
+expect_same_when_plain "$dice/awkward/shard.die"
+
+expect_settles "$dice/awkward/chip.die"
+expect_count 'A F G' 1100 1500
+expect_same_when_plain "$dice/awkward/chip.die"
+
+expect_settles "$dice/awkward/blade.die"
+expect_count 'A B G H' 400 800
+expect_same_when_plain "$dice/awkward/blade.die"
+
+expect_settles "$dice/awkward/lens.die"
+expect_settles "$dice/awkward/spindle.die"
+
+# A spike that's about as slender as is accepted.
+printf 'A -5 8.7 0\nB -5 -8.7 0\nC 10 0 0\nD 0 0 2950\n' | expect_settles -
 
 # A slender die that rocks on a short ridge, and two more like it.
 expect_settles "$dice/awkward/roof.die"
