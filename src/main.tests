@@ -32,6 +32,44 @@ test "a file that's missing or has a mistake is refused" with scenarios {
   })
 }
 
+test "a die that's too thin, or only slightly dented, is refused" with scenarios {
+  with_tool(() => {
+    expect run_command("-", input: "A 0 0 0\nB 100 0 0\nC 0 100 0\nD 0 0 0.4\n")
+      == refusal(1, "the die is flat: it has to be at least 1/200 as thick as it is long")
+    expect run_command("-", input: cube + "X 8 8 0.1")
+      == refusal(1, "corner X is inside the die, which has to be convex")
+  })
+}
+
+test "a cube with one high corner has six faces, in a file from a Windows editor" with scenarios {
+  die = "# One corner is a little high.\r\n\r\nA 0 0 0\r\nB 16 0 0\r\nC 16 16 0\r\nD 0 16 0\r\n"
+    + "E 0 0 16\r\nF 16 0 16\r\nG 16 16 16.05  # here\r\nH 0 16 16\r\n"
+  with_tool(() => {
+    expect run_command("- -n 600", input: die).stdout == """
+      A die with 8 corners and 6 faces
+      Volume: 4100
+      Center of mass: 8.00, 8.00, 8.01
+      Principal moments of inertia, per unit of mass: 42.65, 42.71, 42.72
+
+      600 throws, with bounce 0.4, friction 0.4 and seed 1
+
+      Throws   Share  Std. error      95% interval  Face down
+         109  18.17%       1.57%  15.29% to 21.45%  A B C D
+          94  15.67%       1.48%  12.98% to 18.79%  A B E F
+         117  19.50%       1.62%  16.53% to 22.86%  A D E H
+          88  14.67%       1.44%  12.06% to 17.72%  B C F G
+         106  17.67%       1.56%  14.82% to 20.92%  C D G H
+          86  14.33%       1.43%  11.76% to 17.36%  E F G H
+           0   0.00%       0.00%   0.00% to  0.64%  (unsettled)
+
+      Real materials may behave differently. These are the odds of a rigid die of even density, with
+      sharp corners, on a simulated table. The errors above are only those of sampling, and leave out
+      the model's own, so roll a prototype before you pay for a mold.
+
+      """
+  })
+}
+
 // Returns the first column of the table: a count for each face, and then the unsettled throws.
 fn counts(arguments: Str) -> List<Int> {
   report = run_command(arguments).stdout

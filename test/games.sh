@@ -353,3 +353,34 @@ Unsettled: 0
 
 Verdict: misses the wanted odds
 END
+
+# Rerolled throws count toward the 1,000, so a die can miss on the few that are kept.
+cat > odds.game <<'END'
+result hit 1: A B E
+result miss 9: C D F
+reroll: *
+END
+expect_report "$dice/wedge.die" --game odds.game -n 1000 <<'END'
+A die with 6 corners and 5 faces
+Volume: 2688
+Center of mass: 8.00, 8.00, 4.67
+Principal moments of inertia, per unit of mass: 28.69, 42.89, 56.87
+
+1,000 throws, with bounce 0.4, friction 0.4 and seed 1
+
+Throws   Share  Std. error      95% interval  Face down
+   376  37.60%       1.53%  34.65% to 40.64%  A B C D
+    61   6.10%       0.76%   4.78% to  7.76%  A B E
+    83   8.30%       0.87%   6.75% to 10.17%  A D E F
+   412  41.20%       1.56%  38.19% to 44.28%  B C E F
+    68   6.80%       0.80%   5.40% to  8.53%  C D F
+     0   0.00%       0.00%   0.00% to  0.38%  (unsettled)
+
+Throws   Share  Wanted       99.9% range  Verdict   Result
+    61  47.29%  10.00%  33.60% to 61.39%  too high  hit
+    68  52.71%  90.00%  38.61% to 66.40%  too low   miss
+Rerolled: 871
+Unsettled: 0
+
+Verdict: misses the wanted odds
+END
