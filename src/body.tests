@@ -60,7 +60,9 @@ test "any shape is either refused or has its center inside every face" (
 
   solid = Solid.new(corners) catch _ { return }
   mass = Mass.of(solid)
-  for face in solid.faces { expect face.normal.dot(face.center - mass.center) > 0.0 }
+  for face in samples.face_averages(solid) {
+    expect face.normal.dot(face.center - mass.center) > 0.0
+  }
 
   die = Body.new(solid, mass)
   expect die.time_step > 0.0

@@ -2,6 +2,7 @@
 import random { Rng }
 import vectors { Vec3, vec3 }
 import ./body { Body, Vector }
+import ./hull { Hull }
 import ./mass { Mass }
 import ./model { Finish, Outcome, Table }
 import ./shape_file { Corner }
@@ -76,13 +77,33 @@ pub fn solid_of(text: Str) -> Solid { Solid.new(shape_file.parse(text)) }
 
 pub fn Sample.body(self) -> Body { body_of(@file()) }
 
+// The averages over a face's triangles, by their areas. The normal points out of the solid.
+pub data Average { normal: Vec3<F64>, center: Vec3<F64> }
+
+pub fn face_averages(solid: Solid) -> List<Average> {
+  surface = Hull.of(solid.points) else panic("a solid has a hull")
+  solid.faces.map(face => {
+    var outward = Vec3.zero<F64>(), weighted_center = Vec3.zero<F64>(), area = 0.0
+    for triangle in face.triangles {
+      part = surface.area_vector(triangle)
+      middle = (solid.points[triangle.a] + solid.points[triangle.b] + solid.points[triangle.c]) / 3
+      outward += part
+      weighted_center += middle * part.length()
+      area += part.length()
+    }
+
+    normal = outward.normalize() else panic("a face has an area")
+    Average { normal, center: weighted_center / area }
+  })
+}
+
 // Returns each face's normal, divided by its distance from the center, in the body's axes and
 // units. A ray from the center leaves through the face whose pole has the largest dot product with
 // it.
 pub fn poles(solid: Solid) -> List<Vector> {
   mass = Mass.of(solid)
   radius = solid.points.map(point => (point - mass.center).length()).max() else panic("no corners")
-  solid.faces.map(face => {
+  face_averages(solid).map(face => {
     (mass.along_axes(face.normal) * (radius / face.normal.dot(face.center - mass.center))).to_f32()
   })
 }

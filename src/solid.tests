@@ -7,8 +7,9 @@ fn face_names(solid: Solid) -> List<Text> { solid.faces.map(face => solid.face_n
 test "a wedge has five faces" {
   wedge = Sample.wedge.solid()
   expect face_names(wedge) == ["A B C D", "A B E", "A D E F", "B C E F", "C D F"]
-  expect wedge.faces[0].normal == vec3(0.0, 0.0, -1.0)
-  expect wedge.faces[0].center == vec3(12.0, 8.0, 0.0)
+  base = samples.face_averages(wedge)[0]
+  expect base.normal == vec3(0.0, 0.0, -1.0)
+  expect base.center == vec3(12.0, 8.0, 0.0)
 }
 
 test "a dodecahedron with rounded coordinates has twelve pentagons" {
@@ -37,7 +38,7 @@ test "a sliver between corners that are nearly in line faces outward" {
     F 2 2 2
     G 0.001 -0.0007 0.0004
     """)
-  for face in solid.faces {
+  for face in samples.face_averages(solid) {
     for point in solid.points { expect face.normal.dot(point - face.center) < 0.01 }
   }
 }
@@ -138,6 +139,20 @@ test "so does each side of a cylinder, if they're one degree apart" {
     next = (side + 1) % 360
     expect_whole(solid, [side, next, side + 360, next + 360])
   }
+}
+
+// Either answer would keep the rules, but a game names a die's faces, so they mustn't change.
+test "two faces that are one degree apart to the last bit stay as they've been reported" {
+  names = face_names(solid_of("""
+    A -9.175294897 1.974234027 -3.452008626
+    B 2.688121481 -9.433665866 1.944209668
+    C 0.077800112 -8.795104829 9.481083121
+    D -10.572272698 -6.393701524 9.726175496
+    E -1.249032609 -8.399768689 13.233845340
+    F -12.802703980 -5.596619938 16.314782554
+    G 2.891332623 -0.100366505 21.284586816
+    """))
+  expect names.has("C D E") and names.has("D E F")
 }
 
 fn normals(solid: Solid, face: Face) -> List<Vec3<F64>> {
