@@ -4,13 +4,13 @@
 // rack, which does no more than they need. After each round, a die that has started to do something
 // else leaves its lane, and waits for one in another rack. Every rack gives the plain version's
 // results, so it doesn't matter which throws meet there, or in what order they finish.
-import ./body { Body }
+import ./body { Body, Motion }
 import ./corners { Corners }
 import ./lingering
 import ./lying { Guesses }
 import ./model { Experiment, Finish, Outcome, times_finished }
 import ./plain { Die }
-import ./rack { Rack, Throw, copies_in }
+import ./rack { Due, Rack, Throw, copies_in }
 import ./rows { LaneSet }
 import ./settling_rack { SettlingRack }
 import ./vector_dice { Dice }
@@ -31,6 +31,10 @@ type Phase =
   | airborne  // too high to touch the table in this round
   | lying     // likely to take all the impulses that it may, in every step
   | tumbling  // doing anything at all
+  | settling  // nearly still
+
+// The phases whose rounds are made of ticks.
+const moving_phases: [Phase; 3] = [:airborne, :lying, :tumbling]
 
 // The throws that have started, each of which is in one rack or one list.
 pub type Lanes {
@@ -97,14 +101,13 @@ pub fn Lanes.start(edit self, setup: Setup, first: Int, count: Size) {
     @copies(n) == (old self).copies(n) + Int(first <= n < first + count)
   }
 
-  spell = setup.experiment.spell_after(0)
   for number in first..first + count {
     invariant every n: Int {
       @copies(n) == (old self).copies(n) + Int(first <= n < number)
     }
 
     motion = model.launch(setup.experiment.seed, number)
-    throw = Throw { number, rounds_left: spell, spell_end: spell, motion }
+    throw = Throw { number, rounds_used: 0, motion }
     if vector_dice.is_airborne(motion, setup.experiment.body) {
       @waiting_to_fly.push(throw)
     } else {
@@ -123,7 +126,7 @@ pub fn Lanes.finish_all(edit self, setup: Setup) {
   loop {
     invariant @has_throws_of(old self)
 
-    moving = Phase.all.sum(phase => @throws_in(phase))
+    moving = moving_phases.sum(phase => @throws_in(phase))
     if moving > max_alone {
       _ = @take_turns(setup, 1)
     } else if moving > 0 {
@@ -135,7 +138,7 @@ pub fn Lanes.finish_all(edit self, setup: Setup) {
 
         @tumble_alone(setup.experiment, throw)
       }
-    } else if @throws_settling() > 0 {
+    } else if @throws_in(:settling) > 0 {
       @settle(setup)
     } else {
       return
@@ -160,20 +163,27 @@ fn Lanes.take_turns(edit self, setup: Setup, crowd: Int) -> Bool {
   claim @has_throws_of(old self)
 
   var has_run = false
-  for phase in Phase.all {
+  for phase in moving_phases {
     if @throws_in(phase) < crowd { continue }
 
     has_run = true
-    match phase {
-      :airborne => @fly(setup)
-      :lying => @lie(setup)
-      :tumbling => @tumble(setup)
-    }
+    @run_round(setup, phase)
   }
 
-  while @throws_settling() >= settling_rack.capacity { @settle(setup) }
+  while @throws_in(:settling) >= settling_rack.capacity { @run_round(setup, :settling) }
 
   has_run
+}
+
+fn Lanes.run_round(edit self, setup: Setup, phase: Phase) {
+  claim @has_throws_of(old self)
+
+  match phase {
+    :airborne => @fly(setup)
+    :lying => @lie(setup)
+    :tumbling => @tumble(setup)
+    :settling => @settle(setup)
+  }
 }
 
 // Takes out every throw that isn't settling.
@@ -192,18 +202,21 @@ fn Lanes.empty_racks(edit self) -> List<Throw> {
   throws
 }
 
+// Runs a throw's rounds until there's something else to do with it.
 fn Lanes.tumble_alone(edit self, experiment: Experiment, throw: Throw) {
   claim every n: Int { @copies(n) == (old self).copies(n) + Int(n == throw.number) }
 
-  var die = Die { motion: throw.motion, impulses: throw.impulses }
-  for rounds_left in reverse 0..throw.rounds_left {
-    invariant @has_throws_of(old self)
-
-    die.tumble(experiment.body, experiment.table)
-    if @stop(experiment.body, Throw { ..throw, rounds_left, motion: die.motion }) { return }
+  Experiment { body, table, max_rounds, .. } = experiment
+  var die = Die { motion: throw.motion, impulses: throw.impulses }, rounds_used = throw.rounds_used
+  loop {
+    die.tumble(body, table)
+    rounds_used += 1
+    has_stopped = body.resting_face(die.motion) is not none or body.is_nearly_still(die.motion)
+    if has_stopped or Due.after(rounds_used, max_rounds) is not :carry_on { break }
   }
 
-  @end_spell(experiment, Throw { ..throw, motion: die.motion, impulses: die.impulses })
+  tumbled = Throw { ..throw, rounds_used, motion: die.motion, impulses: die.impulses }
+  @count_or_send(experiment, tumbled, :tumbling)
 }
 
 fn Lanes.throws_in(self, phase: Phase) -> Int {
@@ -215,20 +228,19 @@ fn Lanes.throws_in(self, phase: Phase) -> Int {
       @lying.size() + max(@waiting_to_lie[@lying_impulses].size, all_waiting.ceil_div(3))
     }
     :tumbling => @tumbling.size() + @waiting_to_tumble.size
+    :settling => @settling.size() + @waiting_to_settle.size
   }
 }
-
-fn Lanes.throws_settling(self) -> Int { @settling.size() + @waiting_to_settle.size }
 
 fn Lanes.fly(edit self, setup: Setup) {
   claim @has_throws_of(old self)
 
-  body = setup.experiment.body
+  Experiment { body, max_rounds, .. } = setup.experiment
   used = @airborne.fill(edit @waiting_to_fly)
   vector_dice.fly(edit @airborne.groups[..used], body)
   for group in 0..used {
     landing = LaneSet.all().without(@airborne.groups[group].airborne(body))
-    for lane in @airborne.end_round(group, landing) {
+    for lane in @airborne.end_round(group, landing, max_rounds) {
       invariant every k in 0..rows.width {
         if _rest.has(k) { @airborne.taken(group).has(k) }
       }
@@ -241,22 +253,20 @@ fn Lanes.fly(edit self, setup: Setup) {
 fn Lanes.tumble(edit self, setup: Setup) {
   claim @has_throws_of(old self)
 
-  Experiment { body, table, .. } = setup.experiment
+  Experiment { body, table, max_rounds, .. } = setup.experiment
   used = @tumbling.fill(edit @waiting_to_tumble)
   vector_dice.tumble(edit @tumbling.groups[..used], body, table, setup.corners)
   for group in 0..used {
     near_rest = setup.zones.near_rest(@tumbling.groups[group].motions, body)
     airborne = @tumbling.groups[group].airborne(body)
     steady = LaneSet.all().without(@tumbling.groups[group].unsteady)
-    for lane in @tumbling.end_round(group, near_rest.either(airborne).either(steady)) {
+    leaving = near_rest.either(airborne).either(steady)
+    for lane in @tumbling.end_round(group, leaving, max_rounds) {
       invariant every k in 0..rows.width {
         if _rest.has(k) { @tumbling.taken(group).has(k) }
       }
 
       invariant @has_throws_of(old self)
-
-      throw = @tumbling.remove(group, lane)
-      if near_rest.has(lane) and @stop(body, throw) { continue }
 
       phase: Phase = if airborne.has(lane) {
         :airborne
@@ -266,7 +276,12 @@ fn Lanes.tumble(edit self, setup: Setup) {
         :tumbling
       }
 
-      @send(setup.experiment, throw, phase)
+      throw = @tumbling.remove(group, lane)
+      if near_rest.has(lane) {
+        @count_or_send(setup.experiment, throw, phase)
+      } else {
+        @send(setup.experiment, throw, phase)
+      }
     }
   }
 }
@@ -274,7 +289,7 @@ fn Lanes.tumble(edit self, setup: Setup) {
 fn Lanes.lie(edit self, setup: Setup) {
   claim @has_throws_of(old self)
 
-  Experiment { body, table, .. } = setup.experiment
+  Experiment { body, table, max_rounds, .. } = setup.experiment
   if @lying.size() == 0 {
     @lying_impulses = @waiting_to_lie.find_max_by(waiting => waiting.size) else panic("no lists")
   }
@@ -293,13 +308,12 @@ fn Lanes.lie(edit self, setup: Setup) {
     }
 
     near_rest = setup.zones.near_rest(@lying.groups[group].motions, body)
-    for lane in @lying.end_round(group, near_rest) {
+    for lane in @lying.end_round(group, near_rest, max_rounds) {
       invariant every k in 0..rows.width {
         if _rest.has(k) { @lying.taken(group).has(k) }
       }
 
-      throw = @lying.remove(group, lane)
-      if not @stop(body, throw) { @send(setup.experiment, throw, :tumbling) }
+      @count_or_send(setup.experiment, @lying.remove(group, lane), :tumbling)
     }
   }
 }
@@ -308,68 +322,49 @@ fn Lanes.settle(edit self, setup: Setup) {
   claim @has_throws_of(old self)
 
   Setup { experiment, corners, zones } = setup
-  var leaving = List<Throw>()
   @settling.fill(edit @waiting_to_settle, experiment.body)
-  @settling.advance(experiment, corners, zones, edit @finished, edit leaving)
-  for at, throw in leaving {
-    invariant every n: Int {
-      @copies(n) + copies_in(leaving[at..], n) == (old self).copies(n)
-    }
-
-    @send(setup.experiment, throw, :tumbling)
-  }
+  @settling.advance(experiment, corners, zones, edit @finished, edit @waiting_to_tumble)
 }
 
-// Tests a die that has had a round of ticks. Returns false if it's neither at rest nor ready to
-// settle.
-fn Lanes.stop(edit self, body: Body, throw: Throw) -> Bool {
-  claim every n: Int {
-    @copies(n) == (old self).copies(n) + Int(result and n == throw.number)
-  }
+// Takes a throw that has just had a round of ticks, and may be at rest or nearly still. If it's
+// neither, it's in `phase`.
+fn Lanes.count_or_send(edit self, experiment: Experiment, throw: Throw, phase: Phase) {
+  claim every n: Int { @copies(n) == (old self).copies(n) + Int(n == throw.number) }
 
-  if body.resting_face(throw.motion) is some(face) {
+  if experiment.body.resting_face(throw.motion) is some(face) {
     @finish(throw, :face(face))
-  } else if throw.rounds_left > 0 and body.is_nearly_still(throw.motion) {
-    @waiting_to_settle.push(throw)
   } else {
-    return false
+    @send(experiment, throw, settling_or(phase, throw.motion, experiment.body))
   }
-
-  true
 }
 
-// Has a throw wait for its next round, unless its spell is over.
+// Takes a throw that has just had a round of ticks, and isn't at rest.
 fn Lanes.send(edit self, experiment: Experiment, throw: Throw, phase: Phase) {
   claim every n: Int { @copies(n) == (old self).copies(n) + Int(n == throw.number) }
 
-  if throw.rounds_left == 0 {
-    @end_spell(experiment, throw)
-    return
+  match Due.after(throw.rounds_used, experiment.max_rounds) {
+    :carry_on => @wait(throw, phase)
+    :hurry => {
+      motion = lingering.hurry(throw.motion, experiment.body)
+      @wait(Throw { ..throw, motion }, settling_or(:tumbling, motion, experiment.body))
+    }
+    :give_up => @finish(throw, :unsettled)
   }
+}
+
+fn settling_or(otherwise: Phase, motion: Motion, body: Body) -> Phase {
+  if body.is_nearly_still(motion) { :settling } else { otherwise }
+}
+
+// Has a throw wait for its next round.
+fn Lanes.wait(edit self, throw: Throw, phase: Phase) {
+  claim every n: Int { @copies(n) == (old self).copies(n) + Int(n == throw.number) }
 
   match phase {
     :airborne => @waiting_to_fly.push(throw)
     :lying => @waiting_to_lie[throw.impulses].push(throw)
     :tumbling => @waiting_to_tumble.push(throw)
-  }
-}
-
-// Hurries a throw and has it wait for its next spell, unless it has used all its rounds.
-fn Lanes.end_spell(edit self, experiment: Experiment, throw: Throw) {
-  claim every n: Int { @copies(n) == (old self).copies(n) + Int(n == throw.number) }
-
-  spell = experiment.spell_after(throw.spell_end)
-  if spell == 0 {
-    @finish(throw, :unsettled)
-    return
-  }
-
-  motion = lingering.hurry(throw.motion, experiment.body)
-  next = Throw { ..throw, rounds_left: spell, spell_end: throw.spell_end + spell, motion }
-  if experiment.body.is_nearly_still(motion) {
-    @waiting_to_settle.push(next)
-  } else {
-    @waiting_to_tumble.push(next)
+    :settling => @waiting_to_settle.push(throw)
   }
 }
 

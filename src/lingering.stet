@@ -7,6 +7,11 @@
 import vectors { Vec3 }
 import ./body { Body, Motion }
 
+// A throw's rounds come in spells, and it's hurried between them. The first is long, so that most
+// throws are left alone, and hurrying has little say in the odds.
+const first_spell = 4096
+const later_spell = 64
+
 // A die that turns faster than this is rolling or tumbling, which ends soon enough by itself.
 const max_rocking_speed: F32 = 0.5
 
@@ -20,6 +25,10 @@ const max_gap = 1e-6
 // tips a die out of any pose that's too finely balanced to be counted, and not off a face that
 // stands.
 const tilt = 0.0025
+
+pub inline fn ends_spell(rounds_used: Int) -> Bool {
+  rounds_used >= first_spell and (rounds_used - first_spell) % later_spell == 0
+}
 
 // Returns the motion with which a die starts its next spell.
 pub fn hurry(motion: Motion, body: Body) -> Motion {

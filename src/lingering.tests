@@ -1,5 +1,6 @@
 import ./body { Vector }
 import ./mass { Mass }
+import ./model
 import ./samples { Sample }
 import ./solid { Solid }
 
@@ -7,6 +8,11 @@ fn lying_on(solid: Solid, face: Size) -> Motion {
   pole = samples.poles(solid)[face]
   (up, still) = (-pole / pole.length(), Vector.zero())
   Motion { height: 1.0 / pole.length(), up, velocity: still, spin: still }
+}
+
+test "the first spell ends after 131,072 steps, and another after every 2,048" {
+  ends = List.filled_by(4300, rounds => rounds).filter(rounds => ends_spell(rounds))
+  expect ends.map(rounds => rounds * model.ticks_per_round) == [131_072, 133_120, 135_168, 137_216]
 }
 
 test "a die is only slowed if it's rocking slowly on the table" {

@@ -29,18 +29,6 @@ pub spec fn times_finished(finished: [Finish], number: Int) -> Int {
 // for rest after each round of ticks. A die that's nearly still spends its round settling instead.
 pub const ticks_per_round = 32
 
-// A throw's rounds come in spells, and the lingering module hurries it between them. The first is
-// long, so that most throws are left alone, and hurrying has little say in the odds.
-const first_spell = 4096
-const later_spell = 64
-
-// Returns how many rounds the next spell has, which is 0 once a throw has used them all.
-pub fn Experiment.spell_after(self, rounds_used: Int) -> Int {
-  require 0 <= rounds_used <= @max_rounds
-
-  min(if rounds_used == 0 { first_spell } else { later_spell }, @max_rounds - rounds_used)
-}
-
 // A die moves on after this many impulses in a row. What they left undone is mended by the next.
 pub const max_impulses = 4
 

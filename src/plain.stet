@@ -16,17 +16,16 @@ pub fn roll_one(experiment: Experiment, throw: Int) -> Outcome {
 
 // Follows a die from a given start, until it's at rest or its rounds run out.
 pub fn roll_from(experiment: Experiment, motion: Motion) -> Outcome {
-  var die = Die { motion }, rounds_used = 0
-  loop {
-    spell = experiment.spell_after(rounds_used)
-    for _ in 0..spell {
-      if die.run_round(experiment.body, experiment.table) is some(face) { return :face(face) }
+  var die = Die { motion }
+  for rounds_used in 0..experiment.max_rounds {
+    if lingering.ends_spell(rounds_used) {
+      die.motion = lingering.hurry(die.motion, experiment.body)
     }
 
-    rounds_used += spell
-    if rounds_used == experiment.max_rounds { return :unsettled }
-    die.motion = lingering.hurry(die.motion, experiment.body)
+    if die.run_round(experiment.body, experiment.table) is some(face) { return :face(face) }
   }
+
+  :unsettled
 }
 
 pub data Die {

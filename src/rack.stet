@@ -1,17 +1,25 @@
 // Keeps track of which throw is in which lane.
 import masks
 import ./body { Motion }
-import ./model { Experiment }
+import ./lingering
+import ./model { Rounds }
 import ./rows { Lane, LaneSet }
 import ./vector_dice { Dice }
 
 // A throw that's between two rounds.
 pub data Throw {
   number: Int,
-  rounds_left: Int,  // in its current spell
-  spell_end: Int,    // how many rounds it will have used by then
+  rounds_used: Int,
   motion: Motion,
   impulses: Int = 0,  // how many the die has taken since it last moved
+}
+
+// What's due to a throw that has just had a round, and isn't at rest.
+pub type Due = carry_on | hurry | give_up
+
+pub inline fn Due.after(rounds_used: Int, max_rounds: Rounds) -> Due {
+  if rounds_used == max_rounds { return :give_up }
+  if lingering.ends_spell(rounds_used) { :hurry } else { :carry_on }
 }
 
 // The claims follow a throw by its number, and count its copies in each place that it could be.
@@ -23,8 +31,7 @@ pub spec fn copies_in(throws: [Throw], number: Int) -> Int {
 pub type Seats {
   pub readonly taken: LaneSet,
   numbers: [Int; rows.width],
-  rounds_left: [Int; rows.width],
-  spell_ends: [Int; rows.width],
+  rounds_used: [Int; rows.width],
 }
 
 pub spec fn Seats.copies(self, number: Int) -> Int {
@@ -43,12 +50,7 @@ spec fn Seats.holds(self, lane: Int, number: Int) -> Bool {
 pub fn Seats.new() -> Seats {
   claim every n: Int { result.copies(n) == 0 }
 
-  Seats {
-    taken: LaneSet.empty(),
-    numbers: [0; rows.width],
-    rounds_left: [0; rows.width],
-    spell_ends: [0; rows.width],
-  }
+  Seats { taken: LaneSet.empty(), numbers: [0; rows.width], rounds_used: [0; rows.width] }
 }
 
 pub fn Seats.size(self) -> Int {
@@ -68,8 +70,7 @@ pub fn Seats.take_up(edit self, lane: Lane, throw: Throw) {
   spec before = self
   @taken = @taken.either(LaneSet.only(lane))
   @numbers[lane] = throw.number
-  @rounds_left[lane] = throw.rounds_left
-  @spell_ends[lane] = throw.spell_end
+  @rounds_used[lane] = throw.rounds_used
   proof one_more_seat(before, self, lane)
 }
 
@@ -81,13 +82,7 @@ pub fn Seats.give_up(edit self, lane: Lane, motion: Motion, impulses: Int) -> Th
   spec before = self
   @taken = @taken.without(LaneSet.only(lane))
   proof one_more_seat(self, before, lane)
-  Throw {
-    number: @numbers[lane],
-    rounds_left: @rounds_left[lane],
-    spell_end: @spell_ends[lane],
-    motion,
-    impulses,
-  }
+  Throw { number: @numbers[lane], rounds_used: @rounds_used[lane], motion, impulses }
 }
 
 proof fn one_more_seat(fewer: Seats, more: Seats, lane: Lane) {
@@ -103,27 +98,20 @@ proof fn one_more_seat(fewer: Seats, more: Seats, lane: Lane) {
   }
 }
 
-// Charges a round to some of the lanes, and returns those of them whose spells are over.
-pub simd fn Seats.spend_round(edit self, lanes: LaneSet) -> LaneSet {
+// Charges a round to some of the lanes, and returns those of them that can't just carry on.
+pub simd fn Seats.spend_round(edit self, lanes: LaneSet, max_rounds: Rounds) -> LaneSet {
   claim @taken == old @taken
   claim every n: Int { @copies(n) == (old self).copies(n) }
   claim every k in 0..rows.width {
     if result.has(k) { lanes.has(k) }
   }
 
-  for lane in 0..rows.width { @rounds_left[lane] -= Int(lanes.has(lane)) }
-  LaneSet { bits: masks.bitmask_x32(lane => @rounds_left[lane] == 0) }.both(lanes)
+  for lane in 0..rows.width { @rounds_used[lane] += Int(lanes.has(lane)) }
+  LaneSet { bits: masks.bitmask_x32(lane => @due(lane, max_rounds) is not :carry_on) }.both(lanes)
 }
 
-// Gives a lane's throw its next spell. Returns false if it has used all its rounds.
-pub fn Seats.start_spell(edit self, lane: Lane, experiment: Experiment) -> Bool {
-  claim @taken == old @taken
-  claim every n: Int { @copies(n) == (old self).copies(n) }
-
-  spell = experiment.spell_after(@spell_ends[lane])
-  @rounds_left[lane] = spell
-  @spell_ends[lane] += spell
-  spell > 0
+pub inline fn Seats.due(self, lane: Lane, max_rounds: Rounds) -> Due {
+  Due.after(@rounds_used[lane], max_rounds)
 }
 
 // Two groups are enough to keep the processor busy.
@@ -196,15 +184,15 @@ fn Rack.fill_group(edit self, group: Group, edit waiting: List<Throw>) {
   }
 }
 
-// Charges a group for a round. Returns the lanes whose throws are `leaving` or have ended a spell.
-pub fn Rack.end_round(edit self, group: Group, leaving: LaneSet) -> LaneSet {
+// Charges a group for a round. Returns the lanes whose throws are `leaving` or can't just carry on.
+pub fn Rack.end_round(edit self, group: Group, leaving: LaneSet, max_rounds: Rounds) -> LaneSet {
   claim every n: Int { @copies(n) == (old self).copies(n) }
   claim every k in 0..rows.width {
     if result.has(k) { @taken(group).has(k) }
   }
 
   taken = @taken(group)
-  @seats[group].spend_round(taken).either(leaving.both(taken))
+  @seats[group].spend_round(taken, max_rounds).either(leaving.both(taken))
 }
 
 pub fn Rack.taken(self, group: Group) -> LaneSet { @seats[group].taken }

@@ -51,79 +51,102 @@ pub fn SettlingRack.fill(edit self, edit waiting: List<Throw>, body: Body) {
   }
 }
 
-// Takes some of the dice a step further. Those that come to rest are added to `finished`, and
-// those that end a round with none left, or are no longer nearly still, to `leaving`.
+// Takes some of the dice a step further. Those that come to rest or run out of rounds are added to
+// `finished`, and those that are no longer nearly still to `tipping`.
 pub fn SettlingRack.advance(
   edit self,
   experiment: Experiment,
   corners: Corners,
   zones: Zones,
   edit finished: List<Finish>,
-  edit leaving: List<Throw>,
+  edit tipping: List<Throw>,
 ) {
   proved require zones.are_for(experiment.body)
   claim every n: Int {
-    @copies(n) + times_finished(finished, n) + copies_in(leaving, n)
-      == (old self).copies(n) + times_finished(old finished, n) + copies_in(old leaving, n)
+    @copies(n) + times_finished(finished, n) + copies_in(tipping, n)
+      == (old self).copies(n) + times_finished(old finished, n) + copies_in(old tipping, n)
   }
 
   Experiment { body, table, .. } = experiment
   held_up = @supports.hold_up(@seats.taken, body, table, corners)
   (stepped, rounded) = @count_steps(held_up)
-  for lane in zones.near_settled(@supports.dice, body).both(stepped) {
-    invariant every k in 0..rows.width {
-      if _rest.has(k) { @seats.taken.has(k) }
-    }
-
-    invariant every n: Int {
-      @copies(n) + times_finished(finished, n) + copies_in(leaving, n)
-        == (old self).copies(n) + times_finished(old finished, n) + copies_in(old leaving, n)
-    }
-
-    face = body.settled_face(@supports.dice.get(lane)) else continue
-    finished.push(Finish { number: @remove(lane).number, outcome: :face(face) })
-  }
-
-  going_on = rounded.both(@seats.taken)
-  if not going_on.is_empty() {
-    out_of_rounds = @end_round(going_on, experiment)
-    tipping = going_on.without(zones.nearly_still(@supports.dice, body))
-    for lane in out_of_rounds.either(tipping) {
-      invariant every k in 0..rows.width {
-        if _rest.has(k) { @seats.taken.has(k) }
-      }
-
-      invariant every n: Int {
-        @copies(n) + times_finished(finished, n) + copies_in(leaving, n)
-          == (old self).copies(n) + times_finished(old finished, n) + copies_in(old leaving, n)
-      }
-
-      leaving.push(@remove(lane))
-    }
+  @finish_settled(stepped, body, zones, edit finished)
+  if not rounded.is_empty() {
+    @end_round(rounded, experiment, edit finished)
+    @release_tipping(rounded, body, zones, edit tipping)
   }
 
   @supports.step(held_up.both(@seats.taken), body, table)
 }
 
-// Charges some lanes for a round, and returns those that have no more. A die starts its next spell
-// in its lane, since it would lose its contacts if it left.
-fn SettlingRack.end_round(edit self, lanes: LaneSet, experiment: Experiment) -> LaneSet {
-  claim @seats.taken == (old @seats).taken
-  claim every n: Int { @copies(n) == (old self).copies(n) }
-  claim every k in 0..rows.width {
-    if result.has(k) { lanes.has(k) }
+// This and the next two each work on those of `lanes` that still have a throw.
+fn SettlingRack.finish_settled(
+  edit self,
+  lanes: LaneSet,
+  body: Body,
+  zones: Zones,
+  edit finished: List<Finish>,
+) {
+  proved require zones.are_for(body)
+  claim every n: Int {
+    @copies(n) + times_finished(finished, n)
+      == (old self).copies(n) + times_finished(old finished, n)
   }
 
-  var out_of_rounds = LaneSet.empty()
-  for lane in @seats.spend_round(lanes) {
-    if @seats.start_spell(lane, experiment) {
-      @supports.hurry(lane, experiment.body)
-    } else {
-      out_of_rounds = out_of_rounds.either(LaneSet.only(lane))
+  for lane in zones.near_settled(@supports.dice, body).both(lanes).both(@seats.taken) {
+    invariant every k in 0..rows.width {
+      if _rest.has(k) { @seats.taken.has(k) }
+    }
+
+    face = body.settled_face(@supports.dice.get(lane)) else continue
+    finished.push(Finish { number: @remove(lane).number, outcome: :face(face) })
+  }
+}
+
+// A die is hurried in its lane, since it would lose its contacts if it left.
+fn SettlingRack.end_round(
+  edit self,
+  lanes: LaneSet,
+  experiment: Experiment,
+  edit finished: List<Finish>,
+) {
+  claim every n: Int {
+    @copies(n) + times_finished(finished, n)
+      == (old self).copies(n) + times_finished(old finished, n)
+  }
+
+  for lane in @seats.spend_round(lanes.both(@seats.taken), experiment.max_rounds) {
+    invariant every k in 0..rows.width {
+      if _rest.has(k) { @seats.taken.has(k) }
+    }
+
+    match @seats.due(lane, experiment.max_rounds) {
+      :carry_on => {}
+      :hurry => @supports.hurry(lane, experiment.body)
+      :give_up => finished.push(Finish { number: @remove(lane).number, outcome: :unsettled })
     }
   }
+}
 
-  out_of_rounds.both(lanes)
+fn SettlingRack.release_tipping(
+  edit self,
+  lanes: LaneSet,
+  body: Body,
+  zones: Zones,
+  edit tipping: List<Throw>,
+) {
+  proved require zones.are_for(body)
+  claim every n: Int {
+    @copies(n) + copies_in(tipping, n) == (old self).copies(n) + copies_in(old tipping, n)
+  }
+
+  for lane in lanes.both(@seats.taken).without(zones.nearly_still(@supports.dice, body)) {
+    invariant every k in 0..rows.width {
+      if _rest.has(k) { @seats.taken.has(k) }
+    }
+
+    tipping.push(@remove(lane))
+  }
 }
 
 // Returns the lanes that have finished a step, and those of them that have finished a round.
