@@ -2,9 +2,10 @@ import ./body { Body }
 import ./mass { Mass }
 import ./model { Table }
 import ./plain
-import ./samples { Awkward, Proportions, Sample, Surface }
+import ./samples {
+  Awkward, Proportions, Sample, Surface, Tenths, default_rounds, on_usual_table, table_of,
+}
 
-type Tenths = Int where 0 <= it <= 10
 type FewThrows = Int where 0 <= it <= 70
 type FewRounds = Int where 1 <= it <= 60  // Many throws take longer, so both outcomes come up.
 
@@ -30,7 +31,7 @@ test "each throw ends as it does in the plain version" (
   first: u32,
   count: FewThrows,
 ) {
-  table = Table { bounce: F32(bounce) / 10.0, friction: F32(friction) / 5.0 }
+  table = table_of(bounce, friction)
   experiment = Experiment { body: sample.body(), table, seed, max_rounds }
   expect roll(experiment, first, count) == plain.roll(experiment, first, count)
 }
@@ -38,8 +39,7 @@ test "each throw ends as it does in the plain version" (
 test "that holds for dice of any shape" (seed: Int) {
   set_time_limit(120s)
   solid = samples.random_solid(seed) else return
-  table = Table { bounce: 0.4, friction: 0.4 }
-  experiment = Experiment { body: Body.new(solid, Mass.of(solid)), table, seed, max_rounds: 100 }
+  experiment = on_usual_table(Body.new(solid, Mass.of(solid)), seed, max_rounds: 100)
   expect roll(experiment, 0, 20) == plain.roll(experiment, 0, 20)
 }
 
@@ -62,8 +62,7 @@ test "that holds for dice that have to settle before they're counted" (
   max_rounds: SomeRounds,
 ) {
   set_time_limit(120s)
-  table = Table { bounce: 0.4, friction: 0.4 }
-  experiment = Experiment { body: samples.body_of(awkward.file()), table, seed, max_rounds }
+  experiment = on_usual_table(samples.body_of(awkward.file()), seed, max_rounds)
   expect roll(experiment, 0, 20) == plain.roll(experiment, 0, 20)
 }
 
@@ -73,8 +72,7 @@ type LateRounds = Int where -2 <= it <= 1500
 // tumbles alone.
 test "that holds for dice that rock until they're hurried" (seed: Int, late: LateRounds) {
   set_time_limit(120s)
-  table = Table { bounce: 0.4, friction: 0.4 }
-  experiment = Experiment { body: samples.rocker(seed), table, seed, max_rounds: 4096 + late }
+  experiment = on_usual_table(samples.rocker(seed), seed, max_rounds: 4096 + late)
   expected = plain.roll(experiment, 0, 4)
   expect roll(experiment, 0, 4) == expected and roll(experiment, 0, 2) == expected[..2]
 }
@@ -85,25 +83,23 @@ test "a rocking die is counted in the very round that the plain version counts i
   body = samples.body_of(
     "A -10 0 0\nB 10 0 0\nC 0 {width} 0\nD 0 -{width} 0\nE -{ridge} 0 {height}\nF {ridge} 0 {height}"
   )
-  table = Table { bounce: 0.4, friction: 0.4 }
-  var too_few = 4096, enough = 9375
+  var too_few = 4096, enough = default_rounds
   while enough - too_few > 1 {
     max_rounds = (too_few + enough) / 2
-    outcome = plain.roll_one(Experiment { body, table, seed: 1, max_rounds }, 0)
+    outcome = plain.roll_one(on_usual_table(body, seed: 1, max_rounds), 0)
     if outcome is :unsettled { too_few = max_rounds } else { enough = max_rounds }
   }
 
   for count in [1, 4] {
-    expect roll(Experiment { body, table, seed: 1, max_rounds: too_few }, 0, count)[0] is :unsettled
-    expect roll(Experiment { body, table, seed: 1, max_rounds: enough }, 0, count)[0] is :face(_)
+    expect roll(on_usual_table(body, seed: 1, max_rounds: too_few), 0, count)[0] is :unsettled
+    expect roll(on_usual_table(body, seed: 1, max_rounds: enough), 0, count)[0] is :face(_)
   }
 }
 
 test "each throw ends as it does in the plain version when they just fill the lanes, or just fail to" {
   set_time_limit(120s)
   count = each(0, 1, rows.width - 1, rows.width, rows.width + 1, rack.capacity, 5 * rows.width + 3)
-  table = Table { bounce: 0.4, friction: 0.4 }
-  experiment = Experiment { body: Sample.wedge.body(), table, seed: 1, max_rounds: 22 }
+  experiment = on_usual_table(Sample.wedge.body(), seed: 1, max_rounds: 22)
   outcomes = roll(experiment, 0, count)
   expect outcomes == plain.roll(experiment, 0, count)
   if count > 1 {
@@ -113,9 +109,8 @@ test "each throw ends as it does in the plain version when they just fill the la
 
 test "that holds when every rack is crowded, and batches follow one another" {
   set_time_limit(120s)
-  (awkward, max_rounds) = each((Awkward.shard, 9375), (Awkward.lens, 150))
-  table = Table { bounce: 0.4, friction: 0.4 }
-  experiment = Experiment { body: samples.body_of(awkward.file()), table, seed: 1, max_rounds }
+  (awkward, max_rounds) = each((Awkward.shard, default_rounds), (Awkward.lens, 150))
+  experiment = on_usual_table(samples.body_of(awkward.file()), seed: 1, max_rounds)
   setup = Setup.of(experiment)
   var lanes = Lanes.new(setup), finished = List<Finish>(), is_settling = false, is_lying = false
   for first in 0..600 by 50 {

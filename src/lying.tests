@@ -1,9 +1,7 @@
 import ./body { Motion }
 import ./mass { Mass }
 import ./plain { Die }
-import ./samples { Build, Proportions, Sample, Surface }
-
-type Tenths = Int where 0 <= it <= 10
+import ./samples { Build, Proportions, Sample, Surface, Tenths, table_of, usual_table }
 
 // Tries a round from every state of a throw, lying or not. Returns how often the guesses were
 // right.
@@ -46,18 +44,18 @@ test "a round whose guesses were right is a plain round" (
 ) {
   set_time_limit(120s)
   solid = samples.finely_balanced_solid(seed, build)
-  table = Table { bounce: F32(bounce) / 10.0, friction: F32(friction) / 5.0 }
+  table = table_of(bounce, friction)
   _ = expect_plain_rounds(Body.new(solid, Mass.of(solid)), table, seed)
 }
 
 test "that holds on faces with more than three corners" (seed: Int, sample: Sample) {
   set_time_limit(120s)
-  _ = expect_plain_rounds(sample.body(), Table { bounce: 0.4, friction: 0.4 }, seed)
+  _ = expect_plain_rounds(sample.body(), usual_table, seed)
 }
 
 test "the guesses are mostly right for a die that lies on a triangle" {
   body = samples.body_of("A 0 0 0\nB 20 0 0\nC 0 25 0\nD 5 5 18")
-  expect expect_plain_rounds(body, Table { bounce: 0.4, friction: 0.4 }, 1) > 100
+  expect expect_plain_rounds(body, usual_table, 1) > 100
 }
 
 test "right guesses give a plain round for thin and slender dice, on any table" (

@@ -1,15 +1,12 @@
 import random
 import ./mass { Mass }
-import ./samples { Awkward, Build, Sample }
+import ./samples {
+  Awkward, Build, Sample, Tenths, default_rounds, on_usual_table, table_of, usual_table,
+}
 
-type Tenths = Int where 0 <= it <= 10
 type SomeTenths = Int where 1 <= it <= 10
 
 const still = vec3<F32>(0.0, 0.0, 0.0)
-
-fn table_of(bounce: Tenths, friction: Tenths) -> Table {
-  Table { bounce: F32(bounce) / 10.0, friction: F32(friction) / 5.0 }
-}
 
 fn lowest_corner_height(motion: Motion, body: Body) -> F32 {
   motion.height + (body.corners.map(corner => corner.dot(motion.up)).min() else panic("no corners"))
@@ -149,13 +146,13 @@ test "so does a finely balanced die, as it settles" (seed: Int, build: Build) {
   for throw in 0..4 {
     var die = Die { motion: model.launch(seed, throw) }
     var counted: Size? = none
-    for _ in 0..9375 {
-      counted = die.run_round(body, table_of(4, 2))
+    for _ in 0..default_rounds {
+      counted = die.run_round(body, usual_table)
       if counted is not none { break }
     }
 
     face = counted else panic("the die didn't settle")
-    for _ in 0..1000 { _ = die.run_round(body, table_of(4, 2)) }
+    for _ in 0..1000 { _ = die.run_round(body, usual_table) }
 
     heights = body.corners.map(corner => die.motion.height + corner.dot(die.motion.up))
     expect solid.faces[face].corners.count(corner => heights[corner].abs() < 1e-5) >= 3
@@ -165,21 +162,18 @@ test "so does a finely balanced die, as it settles" (seed: Int, build: Build) {
 test "a die settles even if the ridge of a bent face is right below its center" {
   height = each("16.02", "16.05", "16.15", "16.21", "16.5")
   body = samples.body_of(Sample.cube.file().replace("G 16 16 16", "G 16 16 {height}"))
-  expect not roll(Experiment { body, table: table_of(4, 2), seed: 1, max_rounds: 2000 }, 0, 30)
-    .has(:unsettled)
+  expect not roll(on_usual_table(body, seed: 1, max_rounds: 2000), 0, 30).has(:unsettled)
 }
 
 test "a die that stops on a face that it's easily tipped off is counted" {
   body = samples.body_of(each(Awkward.blade, Awkward.chip, Awkward.shard).file())
-  expect not roll(Experiment { body, table: table_of(4, 2), seed: 1, max_rounds: 2000 }, 0, 40)
-    .has(:unsettled)
+  expect not roll(on_usual_table(body, seed: 1, max_rounds: 2000), 0, 40).has(:unsettled)
 }
 
 test "a die that rocks on a narrow face comes to rest" {
   (sides, top_radius, height) = each((4, 0.14, 1.2), (6, 0.047, 0.66))
   body = samples.body_of(samples.frustum(sides, top_radius, height))
-  expect not roll(Experiment { body, table: table_of(4, 2), seed: 1, max_rounds: 9375 }, 0, 30)
-    .has(:unsettled)
+  expect not roll(on_usual_table(body, seed: 1), 0, 30).has(:unsettled)
 }
 
 test "every throw of a finely balanced die is counted, unless a face barely stands" (
@@ -191,7 +185,13 @@ test "every throw of a finely balanced die is counted, unless a face barely stan
   set_time_limit(120s)
   solid = samples.finely_balanced_solid(seed, build)
   body = Body.new(solid, Mass.of(solid))
-  experiment = Experiment { body, table: table_of(bounce, friction), seed, max_rounds: 9375 }
+  experiment = Experiment {
+    body,
+    table: table_of(bounce, friction),
+    seed,
+    max_rounds: default_rounds,
+  }
+
   for outcome in roll(experiment, 0, 8) {
     expect outcome is :face(face) and body.stances[face] == :stands
   }
@@ -200,8 +200,7 @@ test "every throw of a finely balanced die is counted, unless a face barely stan
 test "a spike comes to rest within the default steps, even if its tip is blunted" {
   set_time_limit(120s)
   body = samples.body_of(samples.frustum(3, 0.024, 2500.0))
-  expect not roll(Experiment { body, table: table_of(4, 2), seed: 1, max_rounds: 9375 }, 0, 5)
-    .has(:unsettled)
+  expect not roll(on_usual_table(body, seed: 1), 0, 5).has(:unsettled)
 }
 
 test "so does any spike" (seed: Int) {
@@ -209,19 +208,13 @@ test "so does any spike" (seed: Int) {
   var rng = random.new(seed)
   spike = samples.frustum(rng.between(3, 10), rng.float().powi(3), 100.0 + 2700.0 * rng.float())
   body = samples.body_of(spike)
-  outcome = roll_one(Experiment { body, table: table_of(4, 2), seed, max_rounds: 9375 }, 0)
+  outcome = roll_one(on_usual_table(body, seed), 0)
   expect outcome is :face(_)
 }
 
 test "so does any die that rocks on a short keel" (seed: Int) {
   set_time_limit(120s)
-  experiment = Experiment {
-    body: samples.rocker(seed),
-    table: table_of(4, 2),
-    seed,
-    max_rounds: 9375,
-  }
-
+  experiment = on_usual_table(samples.rocker(seed), seed)
   expect not roll(experiment, 0, 3).has(:unsettled)
 }
 
@@ -233,7 +226,7 @@ test "it does even if it spins on its keel, and wobbles as it spins" (seed: Int)
   up = (nudge.up * 0.05 - footing.down).normalize_or_zero()
   spin = up * nudge.spin.length() + nudge.spin * 0.05
   height = body.corners.map(corner => -corner.dot(up)).max() else panic("no corners")
-  experiment = Experiment { body, table: table_of(4, 2), seed, max_rounds: 9375 }
+  experiment = on_usual_table(body, seed)
   expect roll_from(experiment, Motion { height, up, velocity: still, spin }) is :face(_)
 }
 
@@ -241,15 +234,14 @@ test "a die doesn't stay on a face whose edge is right below its center" {
   set_time_limit(120s)
   body = samples.body_of(samples.balanced)
   expect not body.stances.has(:barely_stands)
-  expect not roll(Experiment { body, table: table_of(4, 2), seed: 1, max_rounds: 9375 }, 0, 60)
-    .has(:unsettled)
+  expect not roll(on_usual_table(body, seed: 1), 0, 60).has(:unsettled)
 }
 
 test "a die that's set down on any face ends up counted, unless one barely stands" (seed: Int) {
   set_time_limit(120s)
   solid = samples.whole_number_solid(seed)
   body = Body.new(solid, Mass.of(solid))
-  experiment = Experiment { body, table: table_of(4, 2), seed, max_rounds: 9375 }
+  experiment = on_usual_table(body, seed)
 
   // No throw is perfectly symmetrical. With no spin at all, a die could topple onto a knife edge.
   spin = model.launch(seed, 0).spin * 1e-7

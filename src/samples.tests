@@ -1,10 +1,10 @@
-// The sample dice, for the tests of other modules.
+// The sample dice and tables, for the tests of other modules.
 import random { Rng }
 import vectors { Vec3, vec3 }
 import ./body { Body, Vector }
 import ./hull { Hull }
 import ./mass { Mass }
-import ./model { Finish, Outcome, Table }
+import ./model { Experiment, Finish, Outcome, Rounds, Table }
 import ./shape_file { Corner }
 import ./solid { Solid }
 import ./tally { Tally }
@@ -176,6 +176,22 @@ pub table Surface | bounce: F32 | friction: F32 {
 }
 
 pub fn Surface.to_table(self) -> Table { Table { bounce: @bounce, friction: @friction } }
+
+pub const usual_table = Surface.usual.to_table()
+
+pub type Tenths = Int where 0 <= it <= 10
+
+// Takes the bounce in tenths of 1, and the friction in tenths of 2.
+pub fn table_of(bounce: Tenths, friction: Tenths) -> Table {
+  Table { bounce: F32(bounce) / 10.0, friction: F32(friction) / 5.0 }
+}
+
+// What the default --max-steps comes to.
+pub const default_rounds = 300_000 / model.ticks_per_round
+
+pub fn on_usual_table(body: Body, seed: Int, max_rounds: Rounds = default_rounds) -> Experiment {
+  Experiment { body, table: usual_table, seed, max_rounds }
+}
 
 pub type Build = chunky | flat | long
 

@@ -2,7 +2,7 @@ import ./body { Body }
 import ./game { Meaning, Result }
 import ./mass { Mass }
 import ./model { Experiment, Outcome }
-import ./samples { Surface }
+import ./samples { on_usual_table }
 import ./throwing
 
 fn game_of(meanings: [Meaning]) -> Game {
@@ -40,6 +40,6 @@ test "leaving out the faces that tip over loses no throw of a finely balanced bl
     :result(0)
   }))
 
-  experiment = Experiment { body, table: Surface.usual.to_table(), seed, max_rounds: 100 }
+  experiment = on_usual_table(body, seed, max_rounds: 100)
   expect Score.of(game, throwing.count_throws(experiment, :one_at_a_time, 10, 1)).kept() == 10
 }

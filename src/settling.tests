@@ -1,8 +1,6 @@
 import ./mass { Mass }
 import ./model { Experiment }
-import ./samples { Awkward, Build }
-
-const table = Table { bounce: 0.4, friction: 0.4 }
+import ./samples { Awkward, Build, on_usual_table, usual_table }
 
 fn lying_still(footing: body.Footing) -> Motion {
   Motion { height: footing.height, up: -footing.down, velocity: Vec3.zero(), spin: Vec3.zero() }
@@ -17,9 +15,9 @@ test "a die that's set down on a face is counted for it, and doesn't stir" (
   die = Body.new(solid, Mass.of(solid))
   for footing in die.footings {
     var motion = lying_still(footing)
-    var support = Support.start(edit motion, die, table)
-    for _ in 0..50 { _ = support.settle(edit motion, die, table) }
-    expect support.settle(edit motion, die, table) == footing.face
+    var support = Support.start(edit motion, die, usual_table)
+    for _ in 0..50 { _ = support.settle(edit motion, die, usual_table) }
+    expect support.settle(edit motion, die, usual_table) == footing.face
     expect motion.height - footing.height < footing.lift / 2.0
   }
 }
@@ -34,7 +32,7 @@ test "a die that's tilted and let go falls back, unless it's past its balance" {
   up = mass.along_axes(vectors.vec3(-tilt.sin(), 0.0, tilt.cos())).to_f32()
   height = die.corners.map(corner => -corner.dot(up)).max() else panic("no corners")
   start = Motion { height, up, velocity: Vec3.zero(), spin: Vec3.zero() }
-  outcome = plain.roll_from(Experiment { body: die, table, seed: 0, max_rounds: 1000 }, start)
+  outcome = plain.roll_from(on_usual_table(die, seed: 0, max_rounds: 1000), start)
   expect outcome is :face(face) and solid.face_name(solid.faces[face]) == face_name
 }
 
@@ -47,7 +45,7 @@ test "a die that spins on a blunt point comes to rest, unless there's no frictio
   start = Motion { height: -die.corners[7].dot(up), up, velocity: Vec3.zero(), spin: up }
   experiment = Experiment {
     body: die,
-    table: Table { ..table, friction },
+    table: Table { ..usual_table, friction },
     seed: 0,
     max_rounds: 3000,
   }
@@ -78,7 +76,7 @@ test "any blunt top comes to rest, unless a face barely stands" (
   up = mass.along_axes(vectors.vec3(0.001, 0.002, 1.0).normalize_or_zero()).to_f32()
   spin = up * (F32(tenths) / 10.0)
   start = Motion { height: -die.corners[0].dot(up), up, velocity: Vec3.zero(), spin }
-  experiment = Experiment { body: die, table, seed: 0, max_rounds: 9375 }
+  experiment = on_usual_table(die, seed: 0)
   expect plain.roll_from(experiment, start) is :face(_)
 }
 
@@ -96,13 +94,14 @@ test "the table only pushes, within its friction, and never makes a settling die
   }
 
   start_energy = motion.height + die.kinetic_energy(motion.velocity, motion.spin)
-  var support = Support.start(edit motion, die, table)
+  var support = Support.start(edit motion, die, usual_table)
   for _ in 0..30 {
     if not die.is_nearly_still(motion) { return }
-    _ = support.settle(edit motion, die, table)
+    _ = support.settle(edit motion, die, usual_table)
     expect Body { ..die, time_step: die.slow_step }.energy(motion) < start_energy + 1e-5
     for contact in support.contacts {
-      expect contact.push >= 0.0 and contact.rub.length() <= table.friction * contact.push * 1.0001
+      expect contact.push >= 0.0
+        and contact.rub.length() <= usual_table.friction * contact.push * 1.0001
 
       corner = contact.corner
       next_gap =
@@ -130,10 +129,10 @@ test "a die that's tilted and let go never rocks higher, however narrow its face
   across = model.launch(seed, 0).up.cross(footing.down).normalize_or_zero()
   up = (across * (tipping_tilt * F32(percent) / 100.0) - footing.down).normalize_or_zero()
   var motion = Motion { ..lying_still(footing), up }
-  var support = Support.start(edit motion, die, table)
+  var support = Support.start(edit motion, die, usual_table)
   start_height = motion.height
   for _ in 0..1500 {
-    support.step(edit motion, die, table)
+    support.step(edit motion, die, usual_table)
     expect motion.height <= start_height + footing.lift / 100.0 + F32.epsilon() * footing.height
   }
 }

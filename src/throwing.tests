@@ -1,7 +1,7 @@
 import random
 import ./model { Table }
 import ./plain
-import ./samples { Sample }
+import ./samples { Sample, on_usual_table }
 
 fn expect_same_counts(found: Tally, expected: Tally) {
   expect (found.by_face, found.unsettled, found.throws)
@@ -68,8 +68,7 @@ test "jobs that overlap, and end in any order, give those counts too" (
 
 test "even the longest run has few batches, and they cover it" {
   (throws, cores) = (each(2_000_000, Int.max_value()), each(1, 4, 64))
-  table = Table { bounce: 0.4, friction: 0.4 }
-  experiment = Experiment { body: Sample.wedge.body(), table, seed: 1, max_rounds: 1 }
+  experiment = on_usual_table(Sample.wedge.body(), seed: 1, max_rounds: 1)
   setup = Setup.of(experiment)
   var agenda = Agenda.new(experiment, 0), taken = List<Batch>()
   while agenda.next_job(setup, :one_at_a_time, throws, cores) is some(:roll(batch)) {

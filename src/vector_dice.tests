@@ -1,9 +1,7 @@
 import random
 import ./mass { Mass }
 import ./plain { Die }
-import ./samples { Build, Proportions, Sample }
-
-type Tenths = Int where 0 <= it <= 10
+import ./samples { Build, Proportions, Sample, Tenths, table_of, usual_table }
 
 // Unlike `==`, this tells 0 from -0.
 fn bits(motion: Motion) -> List<u32> {
@@ -19,7 +17,7 @@ test "each lane matches a plain die bit for bit, whatever the other lanes are do
   friction: Tenths,
 ) {
   body = sample.body()
-  table = Table { bounce: F32(bounce) / 10.0, friction: F32(friction) / 5.0 }
+  table = table_of(bounce, friction)
   var groups = [Dice.filled(model.launch(seed, 0))]
   var expected = List.filled(rows.width, Die { motion: model.launch(seed, 0) })
   for round in 0..40 {
@@ -49,7 +47,7 @@ test "an airborne die flies just as it would tumble, and isn't near rest afterwa
   for _ in 0..30 {
     var groups = [Dice.filled(die.motion)]
     is_clear = is_airborne(die.motion, body) or groups[0].airborne(body).has(0)
-    die.tumble(body, Table { bounce: F32(bounce) / 10.0, friction: 0.4 })
+    die.tumble(body, table_of(bounce, 2))
     if not is_clear { continue }
 
     flights += 1
@@ -110,7 +108,7 @@ test "a die that's only just airborne can't touch the table, whichever way its c
     var groups = [Dice.filled(start)]
     groups[0].start(0, start, die.impulses)
     fly(edit groups, body)
-    die.tumble(body, Table { bounce: 0.4, friction: 0.4 })
+    die.tumble(body, usual_table)
     expect groups[0].motions.get(0) == die.motion and groups[0].impulses_taken(0) == die.impulses
   }
 }

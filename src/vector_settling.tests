@@ -1,10 +1,8 @@
 import random
 import vectors { vec3 }
 import ./mass { Mass }
-import ./samples { Build, Sample }
+import ./samples { Build, Sample, Tenths, table_of, usual_table }
 import ./settling { Support }
-
-type Tenths = Int where 0 <= it <= 10
 
 // Starts each lane's die a little off one of its footings, and stirs it by up to `speed`.
 fn stirred(body: Body, seed: Int, lane: Lane, speed: F32) -> Motion {
@@ -44,19 +42,19 @@ test "each lane takes a plain die's steps exactly" (
 ) {
   set_time_limit(120s)
   solid = samples.finely_balanced_solid(seed, build)
-  table = Table { bounce: 0.4, friction: F32(friction) / 5.0 }
+  table = table_of(4, friction)
   expect_plain_steps(Body.new(solid, Mass.of(solid)), seed, table, F32(speed) / 100.0)
 }
 
 test "that holds on faces with many corners" (seed: Int, sample: Sample, speed: Tenths) {
   set_time_limit(120s)
-  expect_plain_steps(sample.body(), seed, Table { bounce: 0.4, friction: 0.4 }, F32(speed) / 100.0)
+  expect_plain_steps(sample.body(), seed, usual_table, F32(speed) / 100.0)
 }
 
 test "that holds for corners that are close together" (seed: Int, top: Tenths, speed: Tenths) {
   set_time_limit(120s)
   body = samples.body_of(samples.frustum(6, F64(top) / 50.0, 0.66))
-  expect_plain_steps(body, seed, Table { bounce: 0.4, friction: 0.4 }, F32(speed) / 100.0)
+  expect_plain_steps(body, seed, usual_table, F32(speed) / 100.0)
 }
 
 test "the lanes choose the library's perpendicular, even if two components tie" (seed: Int) {

@@ -1,7 +1,7 @@
 import ./mass { Mass }
 import ./model { Table }
 import ./plain { Die }
-import ./samples { Build, Proportions, Surface }
+import ./samples { Build, Proportions, Surface, usual_table }
 
 test "every die that's at rest or nearly still is picked out" (seed: Int, build: Build) {
   set_time_limit(120s)
@@ -10,7 +10,7 @@ test "every die that's at rest or nearly still is picked out" (seed: Int, build:
   zones = Zones.of(body)
   var die = Die { motion: model.launch(seed, 0) }
   for _ in 0..1000 {
-    die.tumble(body, Table { bounce: 0.4, friction: 0.4 })
+    die.tumble(body, usual_table)
     if body.resting_face(die.motion) is not none or body.is_nearly_still(die.motion) {
       expect zones.near_rest(Motions.of(die.motion), body).has(0)
     }
@@ -24,7 +24,7 @@ test "the tests for a settling die agree with the body's" (seed: Int, build: Bui
   zones = Zones.of(body)
   var die = Die { motion: model.launch(seed, 0) }
   for _ in 0..400 {
-    _ = die.run_round(body, Table { bounce: 0.4, friction: 0.4 })
+    _ = die.run_round(body, usual_table)
     dice = Motions.of(die.motion)
     expect zones.nearly_still(dice, body).has(0) == body.is_nearly_still(die.motion)
     if body.settled_face(die.motion) is not none { expect zones.near_settled(dice, body).has(0) }
