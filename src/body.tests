@@ -1,34 +1,29 @@
-import ./samples { Proportions, Sample, body_of }
+import ./samples { Proportions, Sample, body_from, body_of, lying_on }
 import ./shape_file { Corner }
 
-fn lying_on(sample: Sample, face: Int) -> Motion {
-  pole = samples.poles(sample.solid())[face]
-  still = Vec3.zero<F32>()
-  Motion { height: 1.0 / pole.length(), up: -pole / pole.length(), velocity: still, spin: still }
-}
-
 test "a die that lies still on a face rests there" {
-  sample = each(Sample.barrel, Sample.cube, Sample.d12, Sample.wedge)
-  die = sample.body()
-  for face in 0..die.stances.size { expect die.resting_face(lying_on(sample, face)) == face }
+  solid = each(Sample.barrel, Sample.cube, Sample.d12, Sample.wedge).solid()
+  die = body_from(solid)
+  for face in 0..die.stances.size { expect die.resting_face(lying_on(solid, face)) == face }
 }
 
 test "a leaning block doesn't rest on either end" {
   solid = Sample.leaning.solid()
-  die = Sample.leaning.body()
+  die = body_from(solid)
   for index, face in solid.faces {
     is_end = solid.face_name(face) is "A B C D" | "E F G H"
-    expect die.resting_face(lying_on(:leaning, index)) == if is_end { none } else { index }
+    expect die.resting_face(lying_on(solid, index)) == if is_end { none } else { index }
   }
 }
 
 test "a cube isn't at rest in the air, on an edge, or with the energy to tip over" {
-  die = Sample.cube.body()
-  flat = lying_on(:cube, 0)
+  cube = Sample.cube.solid()
+  die = body_from(cube)
+  flat = lying_on(cube, 0)
   edge_height = F32(2.0 / 3.0).sqrt()
-  on_edge = (flat.up + lying_on(:cube, 1).up).normalize_or_zero()
+  on_edge = (flat.up + lying_on(cube, 1).up).normalize_or_zero()
   tipping_speed = (2.0 * (edge_height - flat.height)).sqrt()
-  sideways = lying_on(:cube, 1).up
+  sideways = lying_on(cube, 1).up
 
   expect die.resting_face(Motion { ..flat, height: 3.0 }) is none
   expect die.resting_face(Motion { ..flat, height: edge_height, up: on_edge }) is none
@@ -82,12 +77,12 @@ test "a die's farthest corner is 1 from its center" (seed: Int, proportions: Pro
 
 test "fine steps are those that a die gets anyway if it's balanced finely enough" {
   solid = samples.solid_of(each(samples.leaning_block(9.99), samples.frustum(3, 0.0, 2900.0)))
-  expect Body.new(solid, Mass.of(solid), :fine) == Body.new(solid, Mass.of(solid))
+  expect body_from(solid, :fine) == body_from(solid)
 }
 
 test "fine steps are never longer, and change nothing else about a die" (seed: Int) {
   solid = samples.random_solid(seed) else return
-  (usual, fine) = (Body.new(solid, Mass.of(solid)), Body.new(solid, Mass.of(solid), :fine))
+  (usual, fine) = (body_from(solid), body_from(solid, :fine))
   expect usual.time_step / 8.0 <= fine.time_step <= usual.time_step
   expect Body { ..fine, time_step: usual.time_step } == usual
 }

@@ -1,12 +1,10 @@
 import random
-import ./body { Body }
-import ./mass { Mass }
-import ./samples { Sample, solid_of }
+import ./samples { Sample, body_from, solid_of }
 
 // The wedge's faces are A B C D, A B E, A D E F, B C E F and C D F.
 fn game_of(text: Str, die: Str = Sample.wedge.file()) -> Game {
   solid = solid_of(die)
-  parse(text, solid, Body.new(solid, Mass.of(solid)).stances)
+  parse(text, solid, body_from(solid).stances)
 }
 
 fn refusal(text: Str, die: Str = Sample.wedge.file()) -> BadGame? {

@@ -1,9 +1,7 @@
-import ./body { Body }
-import ./mass { Mass }
-import ./model { Table }
 import ./plain
 import ./samples {
-  Awkward, Proportions, Sample, Surface, Tenths, default_rounds, on_usual_table, table_of,
+  Awkward, Proportions, Sample, Surface, Tenths, body_from, default_rounds, on_usual_table,
+  table_of,
 }
 
 type FewThrows = Int where 0 <= it <= 70
@@ -39,7 +37,7 @@ test "each throw ends as it does in the plain version" (
 test "that holds for dice of any shape" (seed: Int) {
   set_time_limit(120s)
   solid = samples.random_solid(seed) else return
-  experiment = on_usual_table(Body.new(solid, Mass.of(solid)), seed, max_rounds: 100)
+  experiment = on_usual_table(body_from(solid), seed, max_rounds: 100)
   expect roll(experiment, 0, 20) == plain.roll(experiment, 0, 20)
 }
 

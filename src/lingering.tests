@@ -1,14 +1,5 @@
-import ./body { Vector }
-import ./mass { Mass }
 import ./model
-import ./samples { Sample }
-import ./solid { Solid }
-
-fn lying_on(solid: Solid, face: Size) -> Motion {
-  pole = samples.poles(solid)[face]
-  (up, still) = (-pole / pole.length(), Vector.zero())
-  Motion { height: 1.0 / pole.length(), up, velocity: still, spin: still }
-}
+import ./samples { Sample, body_from, lying_on }
 
 test "the first spell ends after 131,072 steps, and another after every 2,048" {
   ends = List.filled_by(4300, rounds => rounds).filter(rounds => ends_spell(rounds))
@@ -17,21 +8,15 @@ test "the first spell ends after 131,072 steps, and another after every 2,048" {
 
 test "a die is only slowed if it's rocking slowly on the table" {
   body = Sample.cube.body()
-  poles = samples.poles(Sample.cube.solid())
-  (up, across) = (-poles[0].normalize_or_zero(), poles[1].normalize_or_zero())
-  rocking = Motion {
-    height: 1.0 / poles[0].length(),
-    up,
-    velocity: Vector.zero(),
-    spin: across * 0.1,
-  }
-
+  lying = lying_on(Sample.cube.solid(), 0)
+  across = -lying_on(Sample.cube.solid(), 1).up
+  rocking = Motion { ..lying, spin: across * 0.1 }
   expect hurry(rocking, body) == Motion { ..rocking, spin: across * 0.05 }
 
   other = each(
     Motion { ..rocking, height: rocking.height + 0.05 },
     Motion { ..rocking, velocity: across * 0.2 },
-    Motion { ..rocking, spin: rocking.spin + up * 0.2 },
+    Motion { ..rocking, spin: rocking.spin + lying.up * 0.2 },
     Motion { ..rocking, spin: across },
   )
   expect hurry(other, body) == other
@@ -48,7 +33,7 @@ test "a die that has stopped is only tilted on a face that tips over, and never 
   seed: Int,
 ) {
   solid = samples.whole_number_solid(seed)
-  body = Body.new(solid, Mass.of(solid))
+  body = body_from(solid)
   for face, stance in body.stances {
     lying = lying_on(solid, face)
     hurried = hurry(lying, body)
@@ -62,5 +47,5 @@ test "a die is left alone in the air, and on a face that barely stands" {
   solid = samples.solid_of(samples.leaning_block(lean))
   lying = lying_on(solid, 0)
   motion = Motion { ..lying, height: lying.height + gap }
-  expect hurry(motion, Body.new(solid, Mass.of(solid))) == motion
+  expect hurry(motion, body_from(solid)) == motion
 }

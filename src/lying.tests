@@ -1,7 +1,6 @@
 import ./body { Motion }
-import ./mass { Mass }
 import ./plain { Die }
-import ./samples { Build, Proportions, Sample, Surface, Tenths, table_of, usual_table }
+import ./samples { Build, Proportions, Sample, Surface, Tenths, body_from, table_of, usual_table }
 
 // Tries a round from every state of a throw, lying or not. Returns how often the guesses were
 // right.
@@ -45,7 +44,7 @@ test "a round whose guesses were right is a plain round" (
   set_time_limit(120s)
   solid = samples.finely_balanced_solid(seed, build)
   table = table_of(bounce, friction)
-  _ = expect_plain_rounds(Body.new(solid, Mass.of(solid)), table, seed)
+  _ = expect_plain_rounds(body_from(solid), table, seed)
 }
 
 test "that holds on faces with more than three corners" (seed: Int, sample: Sample) {

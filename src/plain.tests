@@ -1,7 +1,7 @@
 import random
-import ./mass { Mass }
 import ./samples {
-  Awkward, Build, Sample, Tenths, default_rounds, on_usual_table, table_of, usual_table,
+  Awkward, Build, Sample, Tenths, body_from, default_rounds, lying_on, on_usual_table, table_of,
+  usual_table,
 }
 
 type SomeTenths = Int where 1 <= it <= 10
@@ -61,13 +61,8 @@ test "a die that's dropped squarely on a corner rebounds by the square of the bo
 test "a sliding die slows by the friction times gravity" {
   table = table_of(5, each(0, 1, 2))
   body = Sample.cube.body()
-  poles = samples.poles(Sample.cube.solid())
-  down = poles[0]
-  forward = poles[1].normalize_or_zero()
-  height = 1.0 / down.length()
-  var die = Die {
-    motion: Motion { height, up: -down * height, velocity: forward * 3.0, spin: still },
-  }
+  forward = -lying_on(Sample.cube.solid(), 1).up
+  var die = Die { motion: Motion { ..lying_on(Sample.cube.solid(), 0), velocity: forward * 3.0 } }
 
   var time: F32 = 0.0
   while time < 4.0 {
@@ -126,7 +121,7 @@ test "a die of any shape stays on the face that it was counted for" (
   friction: Tenths,
 ) {
   solid = samples.random_solid(seed) else return
-  body = Body.new(solid, Mass.of(solid))
+  body = body_from(solid)
   poles = samples.poles(solid)
   table = table_of(bounce, friction)
   var die = Die { motion: model.launch(seed, 0) }, counted: Size? = none
@@ -142,7 +137,7 @@ test "a die of any shape stays on the face that it was counted for" (
 test "so does a finely balanced die, as it settles" (seed: Int, build: Build) {
   set_time_limit(120s)
   solid = samples.finely_balanced_solid(seed, build)
-  body = Body.new(solid, Mass.of(solid))
+  body = body_from(solid)
   for throw in 0..4 {
     var die = Die { motion: model.launch(seed, throw) }
     var counted: Size? = none
@@ -184,7 +179,7 @@ test "every throw of a finely balanced die is counted, unless a face barely stan
 ) {
   set_time_limit(120s)
   solid = samples.finely_balanced_solid(seed, build)
-  body = Body.new(solid, Mass.of(solid))
+  body = body_from(solid)
   experiment = Experiment {
     body,
     table: table_of(bounce, friction),
@@ -240,13 +235,13 @@ test "a die doesn't stay on a face whose edge is right below its center" {
 test "a die that's set down on any face ends up counted, unless one barely stands" (seed: Int) {
   set_time_limit(120s)
   solid = samples.whole_number_solid(seed)
-  body = Body.new(solid, Mass.of(solid))
+  body = body_from(solid)
   experiment = on_usual_table(body, seed)
 
   // No throw is perfectly symmetrical. With no spin at all, a die could topple onto a knife edge.
   spin = model.launch(seed, 0).spin * 1e-7
-  for pole in samples.poles(solid) {
-    start = Motion { height: 1.0 / pole.length(), up: -pole / pole.length(), velocity: still, spin }
+  for lowest in 0..solid.faces.size {
+    start = Motion { ..lying_on(solid, lowest), spin }
     expect roll_from(experiment, start) is :face(face) and body.stances[face] == :stands
   }
 }

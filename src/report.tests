@@ -1,11 +1,10 @@
-import ./body { Body }
 import ./game { Result }
 import ./model { Outcome, Table }
-import ./samples { Sample, solid_of }
+import ./samples { Sample, body_from, solid_of }
 
 fn experiment_on(solid: Solid) -> Experiment {
   table = Table { bounce: 0.25, friction: 0.5 }
-  Experiment { body: Body.new(solid, Mass.of(solid)), table, seed: 7, max_rounds: 1 }
+  Experiment { body: body_from(solid), table, seed: 7, max_rounds: 1 }
 }
 
 fn report_of(solid: Solid, outcomes: [Outcome]) -> Text {

@@ -1,7 +1,7 @@
 // The sample dice and tables, for the tests of other modules.
 import random { Rng }
 import vectors { Vec3, vec3 }
-import ./body { Body, Vector }
+import ./body { Body, Motion, Steps, Vector }
 import ./hull { Hull }
 import ./mass { Mass }
 import ./model { Experiment, Finish, Outcome, Rounds, Table }
@@ -75,7 +75,13 @@ pub fn Sample.solid(self) -> Solid { solid_of(@file()) }
 
 pub fn solid_of(text: Str) -> Solid { Solid.new(shape_file.parse(text)) }
 
-pub fn Sample.body(self) -> Body { body_of(@file()) }
+pub fn body_from(solid: Solid, steps: Steps = :usual) -> Body {
+  Body.new(solid, Mass.of(solid), steps)
+}
+
+pub fn Sample.body(self) -> Body { body_from(@solid()) }
+
+pub fn body_of(text: Str) -> Body { body_from(solid_of(text)) }
 
 // The averages over a face's triangles, by their areas. The normal points out of the solid.
 pub data Average { normal: Vec3<F64>, center: Vec3<F64> }
@@ -108,9 +114,11 @@ pub fn poles(solid: Solid) -> List<Vector> {
   })
 }
 
-pub fn body_of(text: Str) -> Body {
-  solid = solid_of(text)
-  Body.new(solid, Mass.of(solid))
+// Sets a die down on a face, whether or not it can stand there.
+pub fn lying_on(solid: Solid, face: Size) -> Motion {
+  pole = poles(solid)[face]
+  still = Vector.zero()
+  Motion { height: 1.0 / pole.length(), up: -pole / pole.length(), velocity: still, spin: still }
 }
 
 // Makes a lopsided die, with its corners on a ball that's stretched differently along each axis.
@@ -150,7 +158,7 @@ pub fn drawn_body(seed: Int, proportions: Proportions) -> Body {
       prism(rng.between(3, 10), stretch)
     }
 
-    if drawn is some(solid) { return Body.new(solid, Mass.of(solid)) }
+    if drawn is some(solid) { return body_from(solid) }
   }
 }
 
@@ -207,7 +215,7 @@ pub fn finely_balanced_solid(seed: Int, build: Build) -> Solid {
     }
 
     solid = stretched_solid(edit rng, stretch, 20) else continue
-    body = Body.new(solid, Mass.of(solid))
+    body = body_from(solid)
     lowest = body.footings.map(footing => footing.height).min() else panic("a die can lie somehow")
     is_fine = body.footings.any(footing => {
       footing.height < 1.3 * lowest and footing.lift < 2e-4 * footing.height
@@ -245,7 +253,7 @@ pub fn rocker(seed: Int) -> Body {
 
     corners = List.filled_by(points.size, at => Corner { name: "c{at}", position: points[at] })
     solid = Solid.new(corners) catch :too_thin { continue }
-    body = Body.new(solid, Mass.of(solid))
+    body = body_from(solid)
     if not body.stances.has(:barely_stands) { return body }
   }
 }
@@ -262,7 +270,7 @@ pub fn whole_number_solid(seed: Int) -> Solid {
     })
 
     solid = Solid.new(corners) catch _ { continue }
-    if not Body.new(solid, Mass.of(solid)).stances.has(:barely_stands) { return solid }
+    if not body_from(solid).stances.has(:barely_stands) { return solid }
   }
 }
 

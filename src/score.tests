@@ -1,8 +1,6 @@
-import ./body { Body }
 import ./game { Meaning, Result }
-import ./mass { Mass }
-import ./model { Experiment, Outcome }
-import ./samples { on_usual_table }
+import ./model { Outcome }
+import ./samples { body_from, on_usual_table }
 import ./throwing
 
 fn game_of(meanings: [Meaning]) -> Game {
@@ -33,7 +31,7 @@ test "the score agrees with playing the throws one by one" (faces: [Choice; 3], 
 
 test "leaving out the faces that tip over loses no throw of a finely balanced block" (seed: Int) {
   solid = samples.random_block(seed)
-  body = Body.new(solid, Mass.of(solid))
+  body = body_from(solid)
   game = game_of(body.stances.map(stance => if stance is :tips_over {
     Meaning.left_out
   } else {

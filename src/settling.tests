@@ -1,6 +1,6 @@
 import ./mass { Mass }
 import ./model { Experiment }
-import ./samples { Awkward, Build, on_usual_table, usual_table }
+import ./samples { Awkward, Build, body_from, on_usual_table, usual_table }
 
 fn lying_still(footing: body.Footing) -> Motion {
   Motion { height: footing.height, up: -footing.down, velocity: Vec3.zero(), spin: Vec3.zero() }
@@ -12,7 +12,7 @@ test "a die that's set down on a face is counted for it, and doesn't stir" (
 ) {
   set_time_limit(120s)
   solid = samples.finely_balanced_solid(seed, build)
-  die = Body.new(solid, Mass.of(solid))
+  die = body_from(solid)
   for footing in die.footings {
     var motion = lying_still(footing)
     var support = Support.start(edit motion, die, usual_table)

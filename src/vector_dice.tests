@@ -1,7 +1,6 @@
 import random
-import ./mass { Mass }
 import ./plain { Die }
-import ./samples { Build, Proportions, Sample, Tenths, table_of, usual_table }
+import ./samples { Build, Proportions, Sample, Tenths, body_from, table_of, usual_table }
 
 // Unlike `==`, this tells 0 from -0.
 fn bits(motion: Motion) -> List<u32> {
@@ -42,7 +41,7 @@ test "an airborne die flies just as it would tumble, and isn't near rest afterwa
 ) {
   set_time_limit(120s)
   solid = samples.finely_balanced_solid(seed, build)
-  body = Body.new(solid, Mass.of(solid))
+  body = body_from(solid)
   var die = Die { motion: model.launch(seed, 0) }, flights = 0
   for _ in 0..30 {
     var groups = [Dice.filled(die.motion)]

@@ -1,7 +1,6 @@
 import random
 import vectors { vec3 }
-import ./mass { Mass }
-import ./samples { Build, Sample, Tenths, table_of, usual_table }
+import ./samples { Build, Sample, Tenths, body_from, table_of, usual_table }
 import ./settling { Support }
 
 // Starts each lane's die a little off one of its footings, and stirs it by up to `speed`.
@@ -43,7 +42,7 @@ test "each lane takes a plain die's steps exactly" (
   set_time_limit(120s)
   solid = samples.finely_balanced_solid(seed, build)
   table = table_of(4, friction)
-  expect_plain_steps(Body.new(solid, Mass.of(solid)), seed, table, F32(speed) / 100.0)
+  expect_plain_steps(body_from(solid), seed, table, F32(speed) / 100.0)
 }
 
 test "that holds on faces with many corners" (seed: Int, sample: Sample, speed: Tenths) {

@@ -1,12 +1,11 @@
-import ./mass { Mass }
-import ./model { Table }
+import ./model
 import ./plain { Die }
-import ./samples { Build, Proportions, Surface, usual_table }
+import ./samples { Build, Proportions, Surface, body_from, usual_table }
 
 test "every die that's at rest or nearly still is picked out" (seed: Int, build: Build) {
   set_time_limit(120s)
   solid = samples.finely_balanced_solid(seed, build)
-  body = Body.new(solid, Mass.of(solid))
+  body = body_from(solid)
   zones = Zones.of(body)
   var die = Die { motion: model.launch(seed, 0) }
   for _ in 0..1000 {
@@ -20,7 +19,7 @@ test "every die that's at rest or nearly still is picked out" (seed: Int, build:
 test "the tests for a settling die agree with the body's" (seed: Int, build: Build) {
   set_time_limit(120s)
   solid = samples.finely_balanced_solid(seed, build)
-  body = Body.new(solid, Mass.of(solid))
+  body = body_from(solid)
   zones = Zones.of(body)
   var die = Die { motion: model.launch(seed, 0) }
   for _ in 0..400 {
