@@ -1,6 +1,6 @@
 import ./body { Motion }
 import ./plain { Die }
-import ./samples { Build, Proportions, Sample, Surface, Tenths, body_from, table_of, usual_table }
+import ./samples { FinelyBalanced, Proportions, Sample, Surface, Tenths, table_of, usual_table }
 
 // Tries a round from every state of a throw, lying or not. Returns how often the guesses were
 // right.
@@ -37,14 +37,13 @@ fn expect_plain_rounds(body: Body, table: Table, seed: Int) -> Int {
 
 test "a round whose guesses were right is a plain round" (
   seed: Int,
-  build: Build,
+  kind: FinelyBalanced,
   bounce: Tenths,
   friction: Tenths,
 ) {
   set_time_limit(120s)
-  solid = samples.finely_balanced_solid(seed, build)
   table = table_of(bounce, friction)
-  _ = expect_plain_rounds(body_from(solid), table, seed)
+  _ = expect_plain_rounds(kind.body(seed), table, seed)
 }
 
 test "that holds on faces with more than three corners" (seed: Int, sample: Sample) {

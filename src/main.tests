@@ -149,7 +149,7 @@ test "a face only tips over if the die can't stand on it, even if it's bent" wit
 
 test "a slender die with a short ridge stands on the sides beside it" with scenarios {
   with_tool(() => {
-    expect labels(unsettled_report(samples.roof))
+    expect labels(unsettled_report(Awkward.roof.file()))
       == "A B C D, A C E (tips over), A D E (tips over), B C F (tips over), B D F (tips over), "
         + "C E F, D E F"
   })

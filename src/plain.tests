@@ -1,7 +1,7 @@
 import random
 import ./samples {
-  Awkward, Build, Sample, Tenths, body_from, default_rounds, lying_on, on_usual_table, table_of,
-  usual_table,
+  Awkward, FinelyBalanced, Sample, Tenths, body_from, default_rounds, lying_on, on_usual_table,
+  table_of, usual_table,
 }
 
 type SomeTenths = Int where 1 <= it <= 10
@@ -134,9 +134,9 @@ test "a die of any shape stays on the face that it was counted for" (
   }
 }
 
-test "so does a finely balanced die, as it settles" (seed: Int, build: Build) {
+test "so does a finely balanced die, as it settles" (seed: Int, kind: FinelyBalanced) {
   set_time_limit(120s)
-  solid = samples.finely_balanced_solid(seed, build)
+  solid = kind.solid(seed)
   body = body_from(solid)
   for throw in 0..4 {
     var die = Die { motion: model.launch(seed, throw) }
@@ -173,13 +173,12 @@ test "a die that rocks on a narrow face comes to rest" {
 
 test "every throw of a finely balanced die is counted, unless a face barely stands" (
   seed: Int,
-  build: Build,
+  kind: FinelyBalanced,
   bounce: Tenths,
   friction: SomeTenths,
 ) {
   set_time_limit(120s)
-  solid = samples.finely_balanced_solid(seed, build)
-  body = body_from(solid)
+  body = kind.body(seed)
   experiment = Experiment {
     body,
     table: table_of(bounce, friction),

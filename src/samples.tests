@@ -10,6 +10,7 @@ import ./solid { Solid }
 import ./tally { Tally }
 
 const files = embed "../dice/"
+const awkward_files = embed "../dice/awkward/"
 
 pub type Sample = barrel | crystal | cube | d12 | leaning | wedge
 
@@ -18,18 +19,15 @@ pub fn Sample.file(self) -> Text {
   bytes.utf8_lossy()
 }
 
-const awkward_files = embed "../dice/awkward/"
-
-// Each of these dice often lands on a face from which it's easily tipped.
-pub type Awkward = blade | chip | gem | lens | shard
+// These dice are hard to settle. The roof rocks on a short ridge, and each of the others often
+// lands on a face from which it's easily tipped.
+pub type Awkward = blade | chip | gem | lens | roof | shard
 
 pub fn Awkward.file(self) -> Text {
   (_, bytes) =
     awkward_files.first_where(((name, _)) => name == "{@name}.die") else panic("no such die")
   bytes.utf8_lossy()
 }
-
-pub const roof: Str = embed "../dice/awkward/roof.die"
 
 // A block 10 wide and 16 high, whose top is `lean` to one side. At 10, it's balanced on an edge.
 pub fn leaning_block(lean: F64) -> Text {
@@ -201,14 +199,14 @@ pub fn on_usual_table(body: Body, seed: Int, max_rounds: Rounds = default_rounds
   Experiment { body, table: usual_table, seed, max_rounds }
 }
 
-pub type Build = chunky | flat | long
+// The kinds of lopsided die that a tilt of about a degree or less would tip off one of their lower
+// faces, which are those that they often land on. None of their faces barely stands.
+pub type FinelyBalanced = chunky | flat | long
 
-// Makes a lopsided die that a tilt of about a degree or less would tip off one of its lower faces,
-// which are those that it often lands on. None of its faces barely stands.
-pub fn finely_balanced_solid(seed: Int, build: Build) -> Solid {
+pub fn FinelyBalanced.solid(self, seed: Int) -> Solid {
   var rng = random.new(seed)
   loop {
-    stretch = match build {
+    stretch = match self {
       :chunky => vec3(1.0, 1.5, 2.0)
       :flat => vec3(1.0, 10.0, 10.0) * vec3(0.1 + rng.float(), 1.0, 1.0)
       :long => vec3(1.0, 1.0 + rng.float(), 10.0)
@@ -224,6 +222,8 @@ pub fn finely_balanced_solid(seed: Int, build: Build) -> Solid {
     if is_fine and not body.stances.has(:barely_stands) { return solid }
   }
 }
+
+pub fn FinelyBalanced.body(self, seed: Int) -> Body { body_from(@solid(seed)) }
 
 // Draws evenly from the orders of magnitude between two numbers.
 pub fn any_size(edit rng: Rng, low: F64, high: F64) -> F64 { low * (high / low).pow(rng.float()) }

@@ -1,6 +1,6 @@
 import ./mass { Mass }
 import ./model { Experiment }
-import ./samples { Awkward, Build, body_from, on_usual_table, usual_table }
+import ./samples { Awkward, FinelyBalanced, on_usual_table, usual_table }
 
 fn lying_still(footing: body.Footing) -> Motion {
   Motion { height: footing.height, up: -footing.down, velocity: Vec3.zero(), spin: Vec3.zero() }
@@ -8,11 +8,10 @@ fn lying_still(footing: body.Footing) -> Motion {
 
 test "a die that's set down on a face is counted for it, and doesn't stir" (
   seed: Int,
-  build: Build,
+  kind: FinelyBalanced,
 ) {
   set_time_limit(120s)
-  solid = samples.finely_balanced_solid(seed, build)
-  die = body_from(solid)
+  die = kind.body(seed)
   for footing in die.footings {
     var motion = lying_still(footing)
     var support = Support.start(edit motion, die, usual_table)
@@ -93,7 +92,11 @@ test "the table only pushes, within its friction, and never makes a settling die
     spin: launch.spin * 0.02,
   }
 
-  start_energy = motion.height + die.kinetic_energy(motion.velocity, motion.spin)
+  // A die's energy takes its height half a step ahead, so one that's rising starts with more. The
+  // roof can be counted while it's still on that first hop, but the others have to have lost it.
+  hop = if awkward is :roof { max(motion.velocity.dot(motion.up), 0.0) } else { 0.0 }
+  start_height = motion.height + hop * die.slow_step / 2.0
+  start_energy = start_height + die.kinetic_energy(motion.velocity, motion.spin)
   var support = Support.start(edit motion, die, usual_table)
   for _ in 0..30 {
     if not die.is_nearly_still(motion) { return }

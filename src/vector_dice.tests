@@ -1,6 +1,6 @@
 import random
 import ./plain { Die }
-import ./samples { Build, Proportions, Sample, Tenths, body_from, table_of, usual_table }
+import ./samples { FinelyBalanced, Proportions, Sample, Tenths, table_of, usual_table }
 
 // Unlike `==`, this tells 0 from -0.
 fn bits(motion: Motion) -> List<u32> {
@@ -36,12 +36,11 @@ test "each lane matches a plain die bit for bit, whatever the other lanes are do
 
 test "an airborne die flies just as it would tumble, and isn't near rest afterward" (
   seed: Int,
-  build: Build,
+  kind: FinelyBalanced,
   bounce: Tenths,
 ) {
   set_time_limit(120s)
-  solid = samples.finely_balanced_solid(seed, build)
-  body = body_from(solid)
+  body = kind.body(seed)
   var die = Die { motion: model.launch(seed, 0) }, flights = 0
   for _ in 0..30 {
     var groups = [Dice.filled(die.motion)]

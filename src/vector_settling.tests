@@ -1,6 +1,6 @@
 import random
 import vectors { vec3 }
-import ./samples { Build, Sample, Tenths, body_from, table_of, usual_table }
+import ./samples { FinelyBalanced, Sample, Tenths, table_of, usual_table }
 import ./settling { Support }
 
 // Starts each lane's die a little off one of its footings, and stirs it by up to `speed`.
@@ -35,14 +35,13 @@ fn expect_plain_steps(body: Body, seed: Int, table: Table, speed: F32) {
 
 test "each lane takes a plain die's steps exactly" (
   seed: Int,
-  build: Build,
+  kind: FinelyBalanced,
   friction: Tenths,
   speed: Tenths,
 ) {
   set_time_limit(120s)
-  solid = samples.finely_balanced_solid(seed, build)
   table = table_of(4, friction)
-  expect_plain_steps(body_from(solid), seed, table, F32(speed) / 100.0)
+  expect_plain_steps(kind.body(seed), seed, table, F32(speed) / 100.0)
 }
 
 test "that holds on faces with many corners" (seed: Int, sample: Sample, speed: Tenths) {

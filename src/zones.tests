@@ -1,11 +1,10 @@
 import ./model
 import ./plain { Die }
-import ./samples { Build, Proportions, Surface, body_from, usual_table }
+import ./samples { FinelyBalanced, Proportions, Surface, usual_table }
 
-test "every die that's at rest or nearly still is picked out" (seed: Int, build: Build) {
+test "every die that's at rest or nearly still is picked out" (seed: Int, kind: FinelyBalanced) {
   set_time_limit(120s)
-  solid = samples.finely_balanced_solid(seed, build)
-  body = body_from(solid)
+  body = kind.body(seed)
   zones = Zones.of(body)
   var die = Die { motion: model.launch(seed, 0) }
   for _ in 0..1000 {
@@ -16,10 +15,9 @@ test "every die that's at rest or nearly still is picked out" (seed: Int, build:
   }
 }
 
-test "the tests for a settling die agree with the body's" (seed: Int, build: Build) {
+test "the tests for a settling die agree with the body's" (seed: Int, kind: FinelyBalanced) {
   set_time_limit(120s)
-  solid = samples.finely_balanced_solid(seed, build)
-  body = body_from(solid)
+  body = kind.body(seed)
   zones = Zones.of(body)
   var die = Die { motion: model.launch(seed, 0) }
   for _ in 0..400 {
