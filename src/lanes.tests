@@ -34,14 +34,14 @@ test "each throw ends as it does in the plain version" (
   expect roll(experiment, first, count) == plain.roll(experiment, first, count)
 }
 
-test "that holds for dice of any shape" (seed: Int) {
+test "a die of any shape ends as it does in the plain version" (seed: Int) {
   set_time_limit(120s)
   solid = samples.random_solid(seed) else return
   experiment = on_usual_table(body_from(solid), seed, max_rounds: 100)
   expect roll(experiment, 0, 20) == plain.roll(experiment, 0, 20)
 }
 
-test "that holds for thin and slender dice, on any table" (
+test "thin and slender dice end as they do in the plain version, on any table" (
   seed: Int,
   proportions: Proportions,
   surface: Surface,
@@ -54,7 +54,7 @@ test "that holds for thin and slender dice, on any table" (
 
 type SomeRounds = Int where 60 <= it <= 300  // Some throws run out of these as they settle.
 
-test "that holds for dice that have to settle before they're counted" (
+test "dice that have to settle before they're counted end as they do in the plain version" (
   awkward: Awkward,
   seed: Int,
   max_rounds: SomeRounds,
@@ -68,7 +68,10 @@ type LateRounds = Int where -2 <= it <= 1500
 
 // Some of these dice are tumbling at the end of a spell and some are settling. With only two, each
 // tumbles alone.
-test "that holds for dice that rock until they're hurried" (seed: Int, late: LateRounds) {
+test "dice that rock until they're hurried end as they do in the plain version" (
+  seed: Int,
+  late: LateRounds,
+) {
   set_time_limit(120s)
   experiment = on_usual_table(samples.rocker(seed), seed, max_rounds: 4096 + late)
   expected = plain.roll(experiment, 0, 4)
@@ -105,7 +108,7 @@ test "each throw ends as it does in the plain version when they just fill the la
   }
 }
 
-test "that holds when every rack is crowded, and batches follow one another" {
+test "batches that follow one another into crowded racks end as they do in the plain version" {
   set_time_limit(120s)
   (awkward, max_rounds) = each((Awkward.shard, default_rounds), (Awkward.lens, 150))
   experiment = on_usual_table(samples.body_of(awkward.file()), seed: 1, max_rounds)

@@ -46,7 +46,10 @@ test "a round whose guesses were right is a plain round" (
   _ = expect_plain_rounds(kind.body(seed), table, seed)
 }
 
-test "that holds on faces with more than three corners" (seed: Int, sample: Sample) {
+test "right guesses give a plain round on faces with more than three corners" (
+  seed: Int,
+  sample: Sample,
+) {
   set_time_limit(120s)
   _ = expect_plain_rounds(sample.body(), usual_table, seed)
 }

@@ -134,7 +134,10 @@ test "a die of any shape stays on the face that it was counted for" (
   }
 }
 
-test "so does a finely balanced die, as it settles" (seed: Int, kind: FinelyBalanced) {
+test "a finely balanced die stays on the face that it was counted for, as it settles" (
+  seed: Int,
+  kind: FinelyBalanced,
+) {
   set_time_limit(120s)
   solid = kind.solid(seed)
   body = body_from(solid)
@@ -197,7 +200,7 @@ test "a spike comes to rest within the default steps, even if its tip is blunted
   expect not roll(on_usual_table(body, seed: 1), 0, 5).has(:unsettled)
 }
 
-test "so does any spike" (seed: Int) {
+test "any spike comes to rest within the default steps" (seed: Int) {
   set_time_limit(120s)
   var rng = random.new(seed)
   spike = samples.frustum(rng.between(3, 10), rng.float().powi(3), 100.0 + 2700.0 * rng.float())
@@ -206,13 +209,13 @@ test "so does any spike" (seed: Int) {
   expect outcome is :face(_)
 }
 
-test "so does any die that rocks on a short keel" (seed: Int) {
+test "any die that rocks on a short keel comes to rest within the default steps" (seed: Int) {
   set_time_limit(120s)
   experiment = on_usual_table(samples.rocker(seed), seed)
   expect not roll(experiment, 0, 3).has(:unsettled)
 }
 
-test "it does even if it spins on its keel, and wobbles as it spins" (seed: Int) {
+test "a die that spins and wobbles on its keel comes to rest within the default steps" (seed: Int) {
   set_time_limit(120s)
   body = samples.rocker(seed)
   footing = body.footings.min_by(footing => footing.lift) else panic("no footings")

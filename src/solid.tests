@@ -131,7 +131,7 @@ test "a flat face stays whole at any angle to the others, however it's turned an
   }
 }
 
-test "so does each side of a cylinder, if they're one degree apart" {
+test "each side of a cylinder stays whole, even if they're one degree apart" {
   set_time_limit(120s)
   var rng = random.new(1)
   solid = turned_and_rounded(edit rng, shape_file.parse(samples.frustum(360, 10.0, 12.0)), 12)

@@ -24,7 +24,7 @@ test "batches on several cores give the counts of one plain loop over the throws
   }
 }
 
-test "carrying on from an earlier run gives those counts too, and only makes the new throws" {
+test "carrying on from an earlier run gives a plain loop's counts, and only makes the new throws" {
   (first, end) = each((0, 5), (1, 2), (7, 7), (32, 64), (45, 130))
   table = Table { bounce: 0.2, friction: 0.6 }
   experiment = Experiment { body: Sample.wedge.body(), table, seed: 5, max_rounds: 20 }
@@ -42,7 +42,7 @@ type Cores = Int where 1 <= it <= 6
 type FewThrows = Int where 0 <= it <= 300
 
 // In a test, `work_through` finishes each job before it takes the next, so this stands in for it.
-test "jobs that overlap, and end in any order, give those counts too" (
+test "jobs that overlap, and end in any order, give a plain loop's counts" (
   seed: Int,
   method: Method,
   throws: FewThrows,

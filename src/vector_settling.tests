@@ -44,12 +44,20 @@ test "each lane takes a plain die's steps exactly" (
   expect_plain_steps(kind.body(seed), seed, table, F32(speed) / 100.0)
 }
 
-test "that holds on faces with many corners" (seed: Int, sample: Sample, speed: Tenths) {
+test "each lane takes a plain die's steps on faces with many corners" (
+  seed: Int,
+  sample: Sample,
+  speed: Tenths,
+) {
   set_time_limit(120s)
   expect_plain_steps(sample.body(), seed, usual_table, F32(speed) / 100.0)
 }
 
-test "that holds for corners that are close together" (seed: Int, top: Tenths, speed: Tenths) {
+test "each lane takes a plain die's steps on corners that are close together" (
+  seed: Int,
+  top: Tenths,
+  speed: Tenths,
+) {
   set_time_limit(120s)
   body = samples.body_of(samples.frustum(6, F64(top) / 50.0, 0.66))
   expect_plain_steps(body, seed, usual_table, F32(speed) / 100.0)

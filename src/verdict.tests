@@ -87,7 +87,7 @@ test "no way of landing a few unsettled throws widens a range or changes a verdi
   }
 }
 
-test "nor does landing them in a long run" (seed: Int) {
+test "landing a long run's unsettled throws never widens a range or changes a verdict" (seed: Int) {
   var rng = random.new(seed)
   game = game_of([rng.between(1, 5), rng.between(0, 5)], 0.1 + 30.0 * rng.float())
   [a, b, first, second, rerolled, left] =
@@ -113,7 +113,7 @@ test "a die with just the wanted odds all but never misses them" {
 }
 
 // Each result has its own chance in 1,000 of being wrongly judged, and this allows twice that.
-test "nor does a fair die with many faces, however few its throws" {
+test "a fair die with many faces all but never misses, however few its throws" {
   set_time_limit(120s)
   (faces, throws) = (each(6, 20, 120), each(1, 2, 10, 100, 1000))
   game = game_of(List.filled(faces, 1), 30.0 / F64(faces))

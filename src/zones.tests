@@ -28,7 +28,7 @@ test "the tests for a settling die agree with the body's" (seed: Int, kind: Fine
   }
 }
 
-test "both hold in every lane, for thin and slender dice, on any table" (
+test "the zones agree with the body in every lane, for thin and slender dice, on any table" (
   seed: Int,
   proportions: Proportions,
   surface: Surface,
