@@ -4,20 +4,22 @@ import ./model { Experiment }
 import ./score { Score }
 import ./tally { Tally }
 import ./throwing { Method }
-import ./verdict { Ranges, Verdict }
+import ./verdict { Confidence, Verdict }
 
 // A run on one of a game's tables. The options' table has no name.
 pub data Trial { table_name: Text?, experiment: Experiment, counts: Tally }
 
-pub fn verdict_on(game: Game, trials: [Trial], ranges: Ranges = :usual) -> Verdict {
-  Verdict.of(trials.flat_map(trial => verdict.judge(game, Score.of(game, trial.counts), ranges)))
+pub fn verdict_on(game: Game, trials: [Trial], confidence: Confidence = :usual) -> Verdict {
+  Verdict.of(
+    trials.flat_map(trial => verdict.judge(game, Score.of(game, trial.counts), confidence))
+  )
 }
 
 // Each total that's tried is another chance for a range to be wrong. So a verdict only ends a run
-// early if the wide ranges give it too.
+// early if the strict ranges give it too.
 fn may_stop_early(game: Game, trials: [Trial]) -> Bool {
   usual = verdict_on(game, trials)
-  usual is not :cant_tell and verdict_on(game, trials, :wide) == usual
+  usual is not :cant_tell and verdict_on(game, trials, :strict) == usual
 }
 
 // Doubles the throws on all of the tables together, until the verdict is clear enough to stop on or
@@ -40,9 +42,9 @@ pub fn double_until_clear(
   claim (old trials)[0].counts.throws <= trials[0].counts.throws <= limit
   claim trials[0].counts.throws == limit or verdict_on(game, trials) is not :cant_tell
 
-  // A verdict that ends it early is one that the wide ranges give too.
+  // A verdict that ends it early is one that the strict ranges give too.
   claim trials[0].counts.throws == limit
-    or verdict_on(game, trials, :wide) == verdict_on(game, trials)
+    or verdict_on(game, trials, :strict) == verdict_on(game, trials)
 
   var total = trials[0].counts.throws
   while total < limit and not may_stop_early(game, trials) {

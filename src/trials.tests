@@ -39,7 +39,7 @@ test "doubling agrees with starting afresh at each total" (
   set_time_limit(120s)
   (game, limit) = (game_within(F64(tolerance)), first + more)
   var total: Int = first
-  while total != limit and verdict_on(game, trials_of(total, seed), :wide) is :cant_tell {
+  while total != limit and verdict_on(game, trials_of(total, seed), :strict) is :cant_tell {
     total = if 2 * total > limit { limit } else { 2 * total }
   }
 

@@ -67,9 +67,9 @@ fn expect_no_change(game: Game, score: Score, first: Count, second: Count, rerol
   }
 
   (before, after) = (judge(game, score), judge(game, landed))
-  for index, wide in before {
-    narrow = after[index].range
-    expect wide.range.low <= narrow.low <= narrow.high <= wide.range.high
+  for index, finding in before {
+    (outer, inner) = (finding.range, after[index].range)
+    expect outer.low <= inner.low <= inner.high <= outer.high
   }
 
   expect Verdict.of(before) is :cant_tell or Verdict.of(after) == Verdict.of(before)
@@ -128,7 +128,7 @@ test "a fair die with many faces all but never misses, however few its throws" {
   expect misses <= 200 * faces * 2 / 1000
 }
 
-test "the wide ranges are Wilson's with a z of 4.5" {
-  [hit, _] = judge(game_of([2, 3], 2.0), score_of([3817, 4897]), :wide) else panic("two results")
+test "the strict ranges are Wilson's with a z of 4.5" {
+  [hit, _] = judge(game_of([2, 3], 2.0), score_of([3817, 4897]), :strict) else panic("two results")
   expect hit.range.low.is_near(0.414284, 5e-7) and hit.range.high.is_near(0.462064, 5e-7)
 }
