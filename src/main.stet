@@ -47,7 +47,7 @@ fn run(options: Options) -> Text {
   body = Body.new(die, die_mass, if options.fine { :fine } else { :usual })
   file = options.game else {
     trial = options.throw_onto(options.table(), body)
-    return report.write(die, die_mass, trial.experiment, trial.counts)
+    return report.write(die, die_mass, trial.experiment, trial.tally)
   }
 
   game = game_file.parse(io.reader(file.path()).read_all().utf8_lossy(), die, body.stances)
@@ -69,7 +69,7 @@ fn Options.method(self) -> Method {
 
 fn Options.throw_onto_each(self, tables: [NamedTable], body: Body) -> List<Trial> {
   claim if succeeds {
-    every trial in result { trial.counts.is_run_of(@throws) }
+    every trial in result { trial.tally.is_run_of(@throws) }
   }
 
   if tables.is_empty() { return [@throw_onto(@table(), body)] }
@@ -80,8 +80,8 @@ fn Options.throw_onto_each(self, tables: [NamedTable], body: Body) -> List<Trial
 fn Options.throw_onto(self, table: Table, body: Body, table_name: Text? = none) -> Trial {
   max_rounds = @max_steps.ceil_div(model.ticks_per_round)
   experiment = Experiment { body, table, seed: @seed, max_rounds }
-  counts = throwing.count_throws(experiment, @method(), @throws, cores.count())
-  Trial { table_name, experiment, counts }
+  tally = throwing.count_throws(experiment, @method(), @throws, cores.count())
+  Trial { table_name, experiment, tally }
 }
 
 fn report_error(exit_code: u8, message: Str) -> u8 {

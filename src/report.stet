@@ -24,25 +24,25 @@ const unsettled_advice = """
 const barely_stands_advice =
   "They may also be lying on a face that barely stands, where more steps won't help."
 
-pub fn write(solid: Solid, mass: Mass, experiment: Experiment, counts: Tally) -> Text {
-  require counts.throws > 0
+pub fn write(solid: Solid, mass: Mass, experiment: Experiment, tally: Tally) -> Text {
+  require tally.throws > 0
   claim result.ends_with("\n\n{caveat}\n")
     and caveat.starts_with("Real materials may behave differently.")
 
-  with_caveat([describe_die(solid, mass), describe_faces(solid, experiment, counts)])
+  with_caveat([describe_die(solid, mass), describe_faces(solid, experiment, tally)])
 }
 
 pub fn write_game(solid: Solid, mass: Mass, game: Game, trials: [Trial]) -> Text {
-  require not trials.is_empty(), trials.all(trial => trial.counts.throws > 0)
+  require not trials.is_empty(), trials.all(trial => trial.tally.throws > 0)
   claim result.ends_with("\n\n{caveat}\n")
 
   var sections: List<Text> = [describe_die(solid, mass)]
   for trial in trials {
-    score = Score.of(game, trial.counts)
+    score = Score.of(game, trial.tally)
     findings = verdict.judge(game, score)
     title = if trial.table_name is some(name) { "Table {name}: " } else { "" }
-    sections.push(title + describe_faces(solid, trial.experiment, trial.counts))
-    sections.push(describe_results(game, score, findings, decimals(trial.counts.throws)))
+    sections.push(title + describe_faces(solid, trial.experiment, trial.tally))
+    sections.push(describe_results(game, score, findings, decimals(trial.tally.throws)))
   }
 
   sections.push("Verdict: {verdict_words(verdict_on(game, trials))}")
@@ -51,14 +51,14 @@ pub fn write_game(solid: Solid, mass: Mass, game: Game, trials: [Trial]) -> Text
 
 fn with_caveat(sections: [Text]) -> Text { sections.join("\n\n") + "\n\n{caveat}\n" }
 
-fn describe_faces(solid: Solid, experiment: Experiment, counts: Tally) -> Text {
-  require counts.throws > 0
+fn describe_faces(solid: Solid, experiment: Experiment, tally: Tally) -> Text {
+  require tally.throws > 0
 
   var sections: List<Text> = [
-    describe_run(experiment, counts),
-    shares_table(solid, experiment, counts),
+    describe_run(experiment, tally),
+    shares_table(solid, experiment, tally),
   ]
-  if counts.unsettled > 0 { sections.push(advise(experiment.body.stances)) }
+  if tally.unsettled > 0 { sections.push(advise(experiment.body.stances)) }
   sections.join("\n\n")
 }
 
@@ -88,22 +88,22 @@ fn measurement(number: F64, scale: F64) -> Text {
   if text == "-{zero}" { zero } else { text }
 }
 
-fn describe_run(experiment: Experiment, counts: Tally) -> Text {
-  throws = if counts.throws == 1 { "1 throw" } else { "{counts.throws.with_commas()} throws" }
+fn describe_run(experiment: Experiment, tally: Tally) -> Text {
+  throws = if tally.throws == 1 { "1 throw" } else { "{tally.throws.with_commas()} throws" }
   table = experiment.table
   "{throws}, with bounce {table.bounce}, friction {table.friction} and seed {experiment.seed}"
 }
 
-fn shares_table(solid: Solid, experiment: Experiment, counts: Tally) -> Text {
-  require counts.throws > 0
+fn shares_table(solid: Solid, experiment: Experiment, tally: Tally) -> Text {
+  require tally.throws > 0
 
   var rows: List<List<Text>> = [["Throws", "Share", "Std. error", "95% interval", "Face down"]]
   for index, face in solid.faces {
     label = solid.face_name(face) + mark(experiment.body.stances[index])
-    rows.push(share_row(label, counts.by_face[index], counts.throws))
+    rows.push(share_row(label, tally.by_face[index], tally.throws))
   }
 
-  rows.push(share_row("(unsettled)", counts.unsettled, counts.throws))
+  rows.push(share_row("(unsettled)", tally.unsettled, tally.throws))
   unicode.format_table(rows, [:right, :right, :right, :right, :left]).trim_end()
 }
 

@@ -138,7 +138,7 @@ fn game_report(tables: [[Size; 3]]) -> Text {
     Trial {
       table_name: "felt",
       experiment: experiment_on(solid),
-      counts: samples.tally_of(outcomes, 5),
+      tally: samples.tally_of(outcomes, 5),
     }
   })
 

@@ -10,8 +10,8 @@ fn game_of(meanings: [Meaning]) -> Game {
 
 test "a result gets the throws on its faces, and a rerolled throw isn't kept" {
   game = game_of([:result(2), :reroll, :left_out, :result(2), :result(0)])
-  counts = samples.tally_of([:face(0), :face(3), :face(1), :unsettled, :face(4), :face(3)], 5)
-  score = Score.of(game, counts)
+  tally = samples.tally_of([:face(0), :face(3), :face(1), :unsettled, :face(4), :face(3)], 5)
+  score = Score.of(game, tally)
   expect score == Score { by_result: [1, 0, 3], rerolled: 1, unsettled: 1 }
   expect score.kept() == 5
 }

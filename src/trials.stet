@@ -7,12 +7,10 @@ import ./throwing { Method }
 import ./verdict { Confidence, Verdict }
 
 // A run on one of a game's tables. The options' table has no name.
-pub data Trial { table_name: Text?, experiment: Experiment, counts: Tally }
+pub data Trial { table_name: Text?, experiment: Experiment, tally: Tally }
 
 pub fn verdict_on(game: Game, trials: [Trial], confidence: Confidence = :usual) -> Verdict {
-  Verdict.of(
-    trials.flat_map(trial => verdict.judge(game, Score.of(game, trial.counts), confidence))
-  )
+  Verdict.of(trials.flat_map(trial => verdict.judge(game, Score.of(game, trial.tally), confidence)))
 }
 
 // Each total that's tried is another chance for a range to be wrong. So a verdict only ends a run
@@ -31,26 +29,26 @@ pub fn double_until_clear(
   method: Method,
   cores: Int,
 ) {
-  require not trials.is_empty(), 1 <= trials[0].counts.throws <= limit, cores >= 1
-  proved require every trial in trials { trial.counts.is_run_of(trials[0].counts.throws) }
+  require not trials.is_empty(), 1 <= trials[0].tally.throws <= limit, cores >= 1
+  proved require every trial in trials { trial.tally.is_run_of(trials[0].tally.throws) }
 
   // Every table gets the same total, and counts each of those throws once.
   claim trials.size == (old trials).size
-  claim every trial in trials { trial.counts.is_run_of(trials[0].counts.throws) }
+  claim every trial in trials { trial.tally.is_run_of(trials[0].tally.throws) }
 
   // It never goes past the limit, and only ends on "can't tell" there.
-  claim (old trials)[0].counts.throws <= trials[0].counts.throws <= limit
-  claim trials[0].counts.throws == limit or verdict_on(game, trials) is not :cant_tell
+  claim (old trials)[0].tally.throws <= trials[0].tally.throws <= limit
+  claim trials[0].tally.throws == limit or verdict_on(game, trials) is not :cant_tell
 
   // A verdict that ends it early is one that the strict ranges give too.
-  claim trials[0].counts.throws == limit
+  claim trials[0].tally.throws == limit
     or verdict_on(game, trials, :strict) == verdict_on(game, trials)
 
-  var total = trials[0].counts.throws
+  var total = trials[0].tally.throws
   while total < limit and not may_stop_early(game, trials) {
     total = next_total(total, limit)
     for edit trial in trials {
-      trial.counts = throwing.count_more(trial.experiment, method, trial.counts, total, cores)
+      trial.tally = throwing.count_more(trial.experiment, method, trial.tally, total, cores)
     }
   }
 }

@@ -17,13 +17,13 @@ fn trials_of(throws: Int, seed: Int) -> List<Trial> {
   body = Sample.wedge.body()
   [Table { bounce: 0.0, friction: 0.6 }, Table { bounce: 0.3, friction: 0.4 }].map(table => {
     experiment = Experiment { body, table, seed, max_rounds: 30 }
-    counts = throwing.count_throws(experiment, :one_at_a_time, throws, 1)
-    Trial { table_name: none, experiment, counts }
+    tally = throwing.count_throws(experiment, :one_at_a_time, throws, 1)
+    Trial { table_name: none, experiment, tally }
   })
 }
 
 fn all_counts(trials: [Trial]) -> List<(List<Int>, Int)> {
-  trials.map(trial => (trial.counts.by_face.map(count => Int(count)), trial.counts.unsettled))
+  trials.map(trial => (trial.tally.by_face.map(count => Int(count)), trial.tally.unsettled))
 }
 
 type FewThrows = Int where 1 <= it <= 20
@@ -61,9 +61,9 @@ test "a table that was within early is thrown on until the other is too" {
 // Making them again would give the same report, but in twice the time.
 test "the earlier throws aren't made again" {
   made_up = samples.tally_of(List.filled(50, Outcome.face(2)), 5)
-  var trials = trials_of(50, 1).map(trial => Trial { ..trial, counts: made_up })
+  var trials = trials_of(50, 1).map(trial => Trial { ..trial, tally: made_up })
   double_until_clear(edit trials, game_within(1.0), 60, each(Method.all), 4)
-  expect trials.all(trial => trial.counts.throws == 60 and trial.counts.by_face[2] >= 50)
+  expect trials.all(trial => trial.tally.throws == 60 and trial.tally.by_face[2] >= 50)
 }
 
 expect next_total(3, 7) == 6 and next_total(4, 8) == 8 and next_total(4, 7) == 7
