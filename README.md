@@ -1,10 +1,13 @@
 # Odds for Odd Dice
 
-Estimates how often an oddly shaped die lands on each face. It takes the corners of a solid convex
-die, works out its center of mass and inertia, and simulates thousands of throws onto a table.
-Real materials may behave differently, so use it to compare shapes, and then roll a prototype.
+This command-line tool estimates how often an oddly shaped die lands on each face, so that a
+board-game maker can find out before paying for a mold. It takes the corners of a solid convex die,
+works out its center of mass and inertia, and simulates thousands of throws onto a table. It can
+also judge whether a die gives the odds that a game needs. Read [Limits](#limits) before you rely on
+an answer.
 
 ## Running it
+From the project's folder, build the tool and throw the sample wedge:
 ```
 stet build -o tmp/odds
 tmp/odds dice/wedge.die
@@ -30,12 +33,11 @@ sharp corners, on a simulated table. The errors above are only those of sampling
 the model's own, so roll a prototype before you pay for a mold.
 ```
 A face is named by its corners, and it's the one that's **down**. One that the die can't stand on
-is marked "tips over". The 95% interval is Wilson's.
+is marked "tips over". If the die stands on a face, but a tilt of less than a quarter of a degree
+would tip it off, the face is marked "barely stands". A throw that doesn't come to rest in time is
+unsettled. The 95% interval is Wilson's.
 
-**A known limit.** If the die stands on a face, but a tilt of less than a quarter of a degree would
-tip it off, the face is marked "barely stands". Throws that lie there may be left unsettled, however
-many steps you allow, so its share may be too low.
-
+Options change the table and the throws:
 ```
 tmp/odds dice/crystal.die --throws 100000 --bounce 0.6 --friction 0.3 --seed 7
 ```
@@ -52,15 +54,14 @@ tmp/odds dice/crystal.die --throws 100000 --bounce 0.6 --friction 0.3 --seed 7
 | `--game` | | A file with the odds that a game needs, to judge the die against |
 | `--up-to` | | With `--game`, double the throws until the verdict is clear, or they reach this many |
 
-It exits with 1 for a bad shape or game, with 2 for a bad option or a file that can't be read, and
-with 3 if the report can't be written.
+The tool exits with 1 for a bad shape or game, with 2 for a bad option or a file that can't be read,
+and with 3 if the report can't be written.
 
 ## Describing a die
 Write a line for each corner, with a name and three coordinates in any unit of length. The faces
 are worked out from the corners. `#` starts a comment, and `-` as the file reads standard input.
-There are more samples in dice/, and some that are hard to settle in dice/awkward/.
-For a die with dozens of sides, give at least five significant digits, or rounding may split or join
-its faces. Check the number of faces in the report's first line.
+There are more samples in dice/, and some that are hard to settle in dice/awkward/. This is
+dice/wedge.die:
 ```
 # A wedge, like a doorstop: 24 mm long, 16 mm wide, and 14 mm high at its thick end.
 A  0  0  0
@@ -70,19 +71,6 @@ D  0 16  0
 E  0  0 14
 F  0 16 14
 ```
-
-**Limits on shapes.**
-- A notch that runs right through a die, as in an L-shaped block, isn't noticed. The die is thrown
-  as if the notch were filled in, with no warning, so check the volume in the report.
-- Nearly level sides are joined into one face, so that a slightly wrong corner doesn't split a face.
-  Sides that are under a degree apart, or narrower than 1/667 of the die's length, may be joined in
-  uneven groups. So a fair die, such as a 360-sided coin or a nearly flat pyramid, can look unfair.
-  A flat face is always joined whole.
-- A cylinder with hundreds of sides is slow, and may leave throws unsettled. With 360 sides, a run
-  takes most of a minute.
-- A die has to be at least 1/200 as thick as it is long, measured as it lies on a face. So a twisted
-  wafer with four corners is accepted at about 1/400 between its crossed edges, and its two faces
-  have the same name.
 
 ## Judging a die against a game
 A game says what each face means, and how often each result should come up. This is dice/wedge.game:
@@ -108,6 +96,7 @@ tolerance 3
 - `*`, alone after the colon and on one line at most, means all the faces that aren't listed.
 - Every face is listed exactly once, but one that tips over may be left out.
 
+To judge the wedge against that game, run:
 ```
 tmp/odds dice/wedge.die --game dice/wedge.game
 ```
@@ -127,13 +116,10 @@ runs from the low end of Wilson's 99.9% interval for its count, to the high end 
 the unsettled. Before rounding, it's `within` if its whole range is within the tolerance of its
 wanted share, `too high` or `too low` if its whole range is beyond that, and otherwise `unsure`.
 With fewer than 1,000 throws on each table, counting the rerolled and unsettled ones, a result that
-would be `too high` or `too low` is `unsure` too. More throws narrow the range, but it leaves out
-the time step's error, which is given below.
+would be `too high` or `too low` is `unsure` too. More throws narrow the range.
 
 The die **misses** the wanted odds if any result on any table is too high or too low, and **meets**
 them if all are within. Otherwise the report can't tell. All three exit with 0.
-
-**Confirm a verdict with `--fine`,** since the time step's error can be enough to decide one.
 
 ### Throwing until there's a verdict
 ```
@@ -150,20 +136,58 @@ a run whose `--throws` is the final total: here, 80,000. The limit is a whole nu
 than `--throws`.
 
 Each doubling keeps the throws so far, so a long run takes about as long as one run of its final
-total. But each also waits for its slowest throw on each table, which shows if the totals are small:
-on 1,000 tables, going from 100 throws to 3,200 takes 7 s, against 4 s for 3,200 at once.
+total.
 
-**A known limit.** If the throws don't settle, as on a table with no friction, no total gives a
-verdict. `--up-to` still goes on to its limit, and prints nothing until then. Those throws use all
-their steps, so a million can take ten minutes. Try the game without `--up-to` first.
+## Limits
+**Real materials may behave differently.** The tool throws a rigid die of even density, with sharp
+corners, onto a table with no walls and no air. Use it to compare shapes, and then roll a prototype.
+
+### Shares and verdicts
+- **The time step has an error of its own,** which the report's errors and ranges leave out. Without
+  `--fine`, even on the default table, about one die in 25 has a share that's over a percentage
+  point out, and four and a half points has been seen. That can be enough to decide a verdict, so
+  **confirm a verdict with `--fine`.**
+- A die that's still rocking after 131,072 steps is slowed down. By then its face is usually
+  decided, but if it's still rocking across several, their shares can move by a few points.
+- Rerolled throws count toward the 1,000 that it takes to miss. So a game that rerolls nearly every
+  throw can be said to miss on a few kept ones, even if the die has the wanted odds.
+
+### Shapes
+- A notch that runs right through a die, as in an L-shaped block, isn't noticed. The die is thrown
+  as if the notch were filled in, with no warning, so check the volume in the report.
+- Nearly level sides are joined into one face, so that a slightly wrong corner doesn't split a face.
+  Sides that are under a degree apart, or narrower than 1/667 of the die's length, may be joined in
+  uneven groups. So a fair die, such as a 360-sided coin or a nearly flat pyramid, can look unfair.
+  A flat face is always joined whole.
+- For a die with dozens of sides, give at least five significant digits, or rounding may split or
+  join its faces. Check the number of faces in the report's first line.
+- A die has to be at least 1/200 as thick as it is long, measured as it lies on a face. So a twisted
+  wafer with four corners is accepted at about 1/400 between its crossed edges, and its two faces
+  have the same name.
+
+### Unsettled throws and slow runs
+- Throws that lie on a face that barely stands may be left unsettled, however many steps you allow,
+  so its share may be too low.
+- With `--fine`, a throw uses more of its `--max-steps`, so a slender die may leave more throws
+  unsettled unless you raise that too.
+- A cylinder with hundreds of sides is slow, and may leave throws unsettled. With 360 sides, a run
+  takes most of a minute. Finely balanced dice often take several times as long as others.
+- If the throws don't settle, as on a table with no friction, no total gives a verdict. `--up-to`
+  still goes on to its limit, and prints nothing until then. Those throws use all their steps, so a
+  million can take ten minutes. Try the game without `--up-to` first.
+- Each doubling of `--up-to` waits for its slowest throw on each table, which shows if the totals
+  are small. On 1,000 tables, going from 100 throws to 3,200 takes 7 s, against 4 s for 3,200 at
+  once.
 
 ## The model
+- **Faces.** The corners are wrapped in triangles, and those that are in one plane, or nearly so,
+  are joined into a face (src/faces.stet).
 - **A throw** starts in a uniformly random orientation, with a random spin. For a die that's 20 mm
   across, it's 5 to 10 cm up, moving sideways at 0.3 to 0.9 m/s and turning 2.5 to 15 times a
   second. The throw scales with the die, so only its shape matters.
 - **Contact.** When a corner is about to enter the table, it gets an upward impulse, and then one
   for Coulomb friction. Otherwise the die flies freely for a time step of about a millisecond.
-  There's no air, and the table has no walls. src/plain.stet is the definition.
+  src/plain.stet is the definition.
 - **Rest.** A die has come to rest once it has less than half of the energy that it would need to
   tip off the face below it. On a slightly bent face, that goes by the corners that it lies on.
 - **Settling.** Impulses at one corner at a time leave a lying die with a tremor, which is too much
@@ -172,18 +196,11 @@ their steps, so a million can take ten minutes. Try the game without `--up-to` f
   that spins on the spot, as if a corner touched a patch a hundredth of the die's radius in size.
 - **Lingering.** A die can rock on a short ridge like a seesaw, and lose almost nothing in each
   swing. So once a throw has taken 131,072 steps, a die that's slowly rocking or wobbling has its
-  spin halved every 2,048 (src/lingering.stet). By then its face is usually decided. If it's still
-  rocking across several, their shares can move by a few points. A die that has stopped with its
-  center right above an edge is tipped over it then, unless one of its faces barely stands.
-
-**The time step has an error of its own,** which the report's errors leave out. Without `--fine`,
-even on the default table, about one die in 25 has a share that's over a percentage point out, and
-four and a half points has been seen.
-
-`--fine` throws any die with the shortest steps that a finely balanced die of its size and inertia
-gets, which are up to eight times shorter. It works with every other option, and the report doesn't
-mention it. A throw then uses more of its `--max-steps`, so a slender die may leave more throws
-unsettled unless you raise that too.
+  spin halved every 2,048 (src/lingering.stet). A die that has stopped with its center right above
+  an edge is tipped over it then, unless one of its faces barely stands.
+- **Fine steps.** `--fine` throws any die with the shortest steps that a finely balanced die of its
+  size and inertia gets, which are up to eight times shorter, until the die is nearly still. It
+  works with every other option, and the report doesn't mention it.
 
 ## Speed
 Throws run side by side, one in each vector lane, with exactly the plain version's results. Each
@@ -191,17 +208,17 @@ core has four racks of lanes, and a die moves between them as it goes (src/lanes
 
 | Rack | What it does |
 |-|-|
-| Airborne | Only moves dice that are too high to touch the table (src/vector_dice.stet) |
-| Tumbling | Applies impulses only in the lanes that touch the table, by a mask, and moves the others |
-| Lying | Guesses each die's contacts and checks them. After a wrong guess, the die has that round again in the tumbling rack (src/lying.stet) |
-| Settling | Solves the contacts of nearly still dice (src/vector_settling.stet) |
+| Airborne | It only moves dice that are too high to touch the table (src/vector_dice.stet) |
+| Tumbling | It applies impulses only in the lanes that touch the table, by a mask, and moves the others |
+| Lying | It guesses each die's contacts and checks them. After a wrong guess, the die has that round again in the tumbling rack (src/lying.stet) |
+| Settling | It solves the contacts of nearly still dice (src/vector_settling.stet) |
 
 On four cores with AVX-512, 10,000 throws of the twelve-cornered crystal take 0.016 s, and 0.2 s
 with `--plain`. Two million take about 3 s, or 5 s with only AVX2. A run needs about 3 MB, however
-many throws it makes. Finely balanced dice often take several times as long.
+many throws it makes.
 
 ## What's proved and what's tested
-**Proved,** for any run that ends in a report:
+**These are proved,** for any run that ends in a report:
 - Every throw is counted exactly once, for the face that the simulation gave it or as unsettled, and
   the counts add up to the throws that were asked for. That holds with or without `--plain`, and on
   any number of cores.
@@ -212,9 +229,9 @@ many throws it makes. Finely balanced dice often take several times as long.
 - On each of a game's tables, every throw counts once: for one result, as rerolled, or as unsettled.
   A result's count is the sum of its faces' counts, and so is the rerolled count.
 - The verdict is "meets" just when every result is marked `within`, and "misses" just when one is
-  marked `too high` or `too low`. A narrower range, inside a result's own, would keep any of those
-  three marks. That a result gets the right mark, from its range, its wanted share and the
-  tolerance, is only tested.
+  marked `too high` or `too low`. A result would keep any of those three marks if its range were
+  narrower, as measured in points from its wanted share. Working out those points, and that they
+  give a result the right mark, is only tested.
 - With fewer than 1,000 throws on a table, no result there is marked `too high` or `too low`.
 - With `--up-to`, every table ends on the same total, and each of those throws is counted once. The
   total never passes the limit, and the run only ends on "can't tell" at the limit. Below the limit,
@@ -225,17 +242,17 @@ The proofs don't say that the odds are right. They follow each throw by its numb
 it gets, or whether it settles, is only tested. So is the code around them, which reads the files
 and options, passes on every table's results, and prints the counts and the verdict.
 
-**Checked as it runs:**
-- That the batches which come back from the cores cover each throw's number once. Handing out,
+**These are checked as it runs:**
+- The batches that come back from the cores cover each throw's number once. Handing out,
   running and collecting a job are each proved to lose or double none, but the prover can't see
   inside the library that runs the jobs. If this check ever failed, the run would be counted again,
   one die at a time, so the proof above doesn't assume that it passes.
-- That the die's resting heights are in the range for which the quick test for rest is proved.
-- That no throw rested on a face that a game left out. The die has no way to lie on one, but if this
+- The die's resting heights are in the range for which the quick test for rest is proved.
+- No throw rested on a face that a game left out. The die has no way to lie on one, but if this
   check ever failed, the run would stop with no report.
-- Indexes and integer overflow that aren't proved safe.
+- No index is out of range and no integer overflows, wherever that isn't proved.
 
-**Only tested:**
+**These are only tested:**
 - A run ends, and the report prints the counts as they are.
 - Every rack matches the plain version exactly, and so a seed gives its counts on any number of
   cores. That's tried on stout, thin and slender dice, and at the ends of the ranges of bounce and
@@ -265,4 +282,4 @@ and options, passes on every table's results, and prints the counts and the verd
 - A cube and a dodecahedron come out fair, and the intervals match published ones.
 
 Run the scripts in test/ with `stet test --thorough --scripts`. Without `--thorough` they get an
-unoptimized build, which is far too slow for them.
+unoptimized build, which is far too slow for them. `stet prove` checks the proofs.

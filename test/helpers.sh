@@ -8,7 +8,7 @@ expect_report() {
   { cat; echo; "$PROGRAM" "$1" -n 1 < /dev/null | tail -n 3; } | diff - report
 }
 
-# Prints the first column of a report with no game: each face's count, and then the unsettled throws.
+# Reads a report with no game, and prints each face's count, and then the unsettled throws.
 counts() {
   awk '$2 ~ /%$/ { gsub(",", "", $1); print $1 }'
 }
